@@ -1,0 +1,48 @@
+// DNA sequences. Each is a list of bases, from its 5' end to its 3' end.
+
+// A, C, G and T are 0 to 3, so that two bases pair when they add up to 3.
+pub type Base = u8 where it <= 3
+
+const letters = "ACGT"
+
+// `position` counts from 1.
+pub data UnknownLetter { position: Int }
+
+pub table base_of(letter: u8) -> Base? {
+  'A' or 'a' => 0
+  'C' or 'c' => 1
+  'G' or 'g' => 2
+  'T' or 't' => 3
+  else       => none
+}
+
+spec fn is_known(letter: u8) -> Bool { letter is 'A' | 'C' | 'G' | 'T' | 'a' | 'c' | 'g' | 't' }
+
+pub fn read(text: [u8]) -> List<Base> {
+  claim succeeds == every letter in text { is_known(letter) }
+  claim if succeeds {
+    result.size == text.size
+      and every at in 0..text.size { letters[result[at]] == text[at].upper_ascii() }
+  }
+
+  claim if fails UnknownLetter(unknown) {
+    1 <= unknown.position <= text.size
+      and not is_known(text[unknown.position - 1])
+      and every at in 0..unknown.position - 1 { is_known(text[at]) }
+  }
+
+  var bases = List<Base>()
+  for at, letter in text {
+    base = base_of(letter) else fail UnknownLetter { position: at + 1 }
+    bases.push(base)
+  }
+
+  bases
+}
+
+pub fn complement(base: Base) -> Base { 3 - base }
+
+// Returns the strand that pairs with all of this one.
+pub fn reverse_complement(strand: [Base]) -> List<Base> {
+  List.filled_by(strand.size, at => complement(strand[strand.size - 1 - at]))
+}
