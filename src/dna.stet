@@ -3,6 +3,7 @@
 // A, C, G and T are 0 to 3, so that two bases pair when they add up to 3.
 pub type Base = u8 where it <= 3
 
+pub const bases: [Base; 4] = [0, 1, 2, 3]
 const letters = "ACGT"
 
 // `position` counts from 1.
@@ -18,26 +19,32 @@ pub table base_of(letter: u8) -> Base? {
 
 spec fn is_known(letter: u8) -> Bool { letter is 'A' | 'C' | 'G' | 'T' | 'a' | 'c' | 'g' | 't' }
 
-pub fn read(text: [u8]) -> List<Base> {
-  claim succeeds == every letter in text { is_known(letter) }
+pub fn read(written: [u8]) -> List<Base> {
+  claim succeeds == every letter in written { is_known(letter) }
   claim if succeeds {
-    result.size == text.size
-      and every at in 0..text.size { letters[result[at]] == text[at].upper_ascii() }
+    result.size == written.size
+      and every at in 0..written.size { letters[result[at]] == written[at].upper_ascii() }
   }
 
   claim if fails UnknownLetter(unknown) {
-    1 <= unknown.position <= text.size
-      and not is_known(text[unknown.position - 1])
-      and every at in 0..unknown.position - 1 { is_known(text[at]) }
+    1 <= unknown.position <= written.size
+      and not is_known(written[unknown.position - 1])
+      and every at in 0..unknown.position - 1 { is_known(written[at]) }
   }
 
-  var bases = List<Base>()
-  for at, letter in text {
+  var strand = List<Base>()
+  for at, letter in written {
     base = base_of(letter) else fail UnknownLetter { position: at + 1 }
-    bases.push(base)
+    strand.push(base)
   }
 
-  bases
+  strand
+}
+
+pub fn text(strand: [Base]) -> Text {
+  var written = ""
+  for base in strand { written.push_char(Char(letters[base])) }
+  written
 }
 
 pub fn complement(base: Base) -> Base { 3 - base }

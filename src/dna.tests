@@ -9,3 +9,5 @@ expect reverse_complement(read("AACG")) == read("CGTT")
 test "the other strand's other strand is the first" (strand: List<Base>) {
   expect reverse_complement(reverse_complement(strand)) == strand
 }
+
+test "what's written reads back" (strand: List<Base>) { expect read(text(strand)) == strand }

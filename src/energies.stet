@@ -1,0 +1,107 @@
+// The user's table of nearest-neighbor pairing energies, worked out for one temperature.
+import ./dna { Base, complement }
+import ./input { Mistake, Row }
+
+// The temperatures at which water is liquid.
+pub type Celsius = F64 where 0.0 <= it <= 100.0, "has to be from 0 to 100 °C"
+
+const gas_constant = 0.001987204  // in kcal/(mol·K)
+const zero_celsius = 273.15       // in K
+
+// Real entries are below 50, so one beyond this is in the wrong unit, such as cal for kcal.
+const max_entry = 1000.0
+
+// Free energies, in kcal/mol. What the table doesn't allow has an infinite energy.
+pub type Energies {
+  pub readonly initiation: F64,   // once for each duplex
+  pub readonly terminal_at: F64,  // for each end of a duplex that's an A·T pair
+  pub readonly loop_start: F64,   // for each bulge or internal loop
+  pub readonly unpaired: F64,     // for each base in one
+  pub readonly thermal: F64,      // RT
+  steps: [F64; 256],
+}
+
+// The energy of 5'-ab-3' lying against 3'-cd-5', which the table calls "ab/cd".
+pub fn Energies.step(self, a: Base, b: Base, c: Base, d: Base) -> F64 {
+  @steps[step_index(a, b, c, d)]
+}
+
+fn step_index(a: Base, b: Base, c: Base, d: Base) -> u8 { 64 * a + 16 * b + 4 * c + d }
+
+// The rows of the table that aren't steps.
+type Term = initiation | terminal_at | loop_start | unpaired
+
+pub fn read(text: Str, temperature: Celsius) -> Energies {
+  kelvin = temperature + zero_celsius
+  var steps = [F64.infinity(); 256]
+  var terms: [F64; 4] = [F64.infinity(); 4]
+  for row in input.rows(text, ["step", "dh", "ds"]) {
+    enthalpy = row.number("dh", -max_entry, max_entry)
+    entropy = row.number("ds", -max_entry, max_entry)
+    energy = enthalpy - kelvin * entropy / 1000.0
+    if Term.from_name(row.cell("step").lower_ascii()) is some(term) {
+      record(edit terms[Int(term)], energy, row)
+    } else {
+      // The same step can be read from either strand.
+      (a, b, c, d) = step_of(row)
+      record(edit steps[step_index(a, b, c, d)], energy, row)
+      record(edit steps[step_index(d, c, b, a)], energy, row)
+    }
+  }
+
+  [initiation, terminal_at, loop_start, unpaired] = terms
+  energies = Energies {
+    initiation,
+    terminal_at: if terminal_at.is_finite() { terminal_at } else { 0.0 },
+    loop_start,
+    unpaired,
+    thermal: gas_constant * kelvin,
+    steps,
+  }
+
+  if energies.missing_row() is some(name) {
+    fail Mistake { line: none, message: "there's no row for {name}" }
+  }
+
+  energies
+}
+
+fn record(edit entry: F64, energy: F64, row: Row) {
+  if entry.is_finite() and entry != energy {
+    fail row.mistake("an earlier row gives {row.cell("step")} another energy")
+  }
+
+  entry = energy
+}
+
+fn step_of(row: Row) -> (Base, Base, Base, Base) {
+  name = row.cell("step")
+  [first, second, '/', third, fourth] = name.bytes else {
+    terms = Term.all.map(term => term.name).join(", ")
+    fail row.mistake("\"{name}\" isn't a step such as AG/TC, or one of {terms}")
+  }
+
+  bases = dna.read([first, second, third, fourth]) catch _ {
+    fail row.mistake("the step {name} has a letter other than A, C, G and T")
+  }
+
+  if bases[2] != complement(bases[0]) and bases[3] != complement(bases[1]) {
+    fail row.mistake("the step {name} has no A·T or G·C pair")
+  }
+
+  (bases[0], bases[1], bases[2], bases[3])
+}
+
+fn Energies.missing_row(self) -> Text? {
+  for a in dna.bases {
+    for b in dna.bases {
+      (c, d) = (complement(a), complement(b))
+      if not @step(a, b, c, d).is_finite() { return "{dna.text([a, b])}/{dna.text([c, d])}" }
+    }
+  }
+
+  if not @initiation.is_finite() { return "initiation" }
+  if @loop_start.is_finite() and not @unpaired.is_finite() { return "unpaired" }
+  if @unpaired.is_finite() and not @loop_start.is_finite() { return "loop_start" }
+  none
+}

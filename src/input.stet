@@ -1,0 +1,55 @@
+// What the readers of the user's files share.
+import csv
+
+// A fault in one of the user's files. `line` is none if it's about the whole file.
+pub data Mistake { line: Int?, message: Text }
+
+Mistake is Shown {
+  fn text(self) -> Text {
+    if @line is some(line) { "line {line}: {@message}" } else { @message }
+  }
+}
+
+// A row of a CSV file, with its cells by column name.
+pub type Row { pub readonly line: Int, cells: Map<Text, Text> }
+
+// Reads a CSV file whose header has at least these columns, in any order and in either case.
+pub fn rows(text: Str, columns: [Str]) -> List<Row> {
+  read_rows(text, columns) catch csv.ParseError(e) {
+    fail Mistake { line: e.line, message: "{e.kind.message()}" }
+  }
+}
+
+fn read_rows(text: Str, columns: [Str]) -> List<Row> {
+  var reader = csv.named_reader(text, csv.guess_separator(text))
+  reader.rename_columns(name => name.trim().lower_ascii())
+  for column in columns {
+    if not reader.names.any(name => name == column) {
+      fail Mistake { line: none, message: "there's no column called {column}" }
+    }
+  }
+
+  var found = List<Row>()
+  while reader.next() {
+    // A spreadsheet writes its empty rows as commas.
+    if reader.row.all(cell => cell.is_blank()) { continue }
+
+    var cells = Map<Text, Text>()
+    for at, name in reader.names { cells[name] = reader.row[at].trim() }
+    found.push(Row { line: reader.line, cells })
+  }
+
+  found
+}
+
+// A column that the file doesn't have reads as empty.
+pub fn Row.cell(self, column: Str) -> Str {
+  if @cells.get(column) is some(cell) { cell } else { "" }
+}
+
+pub fn Row.mistake(self, message: Str) -> Mistake { Mistake { line: @line, message } }
+
+pub fn Row.number(self, column: Str, low: F64, high: F64) -> F64 {
+  if @cell(column).to_float() is some(number) and low <= number <= high { return number }
+  fail @mistake("{column} has to be a number from {low} to {high}, not \"{@cell(column)}\"")
+}

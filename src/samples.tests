@@ -1,0 +1,15 @@
+// Inputs that several modules' tests share.
+import ./dna { Base }
+import ./energies { Celsius, Energies }
+
+const energies_file: [u8] = embed "../example/energies.csv"
+
+pub fn energies_text() -> Text { energies_file.utf8_lossy() }
+
+pub fn energies_at(temperature: Celsius) -> Energies {
+  energies.read(energies_text(), temperature) catch e { panic("the example is wrong: {e}") }
+}
+
+pub fn strand(written: Str) -> List<Base> {
+  dna.read(written) catch _ { panic("a test's sequence has an unknown letter") }
+}
