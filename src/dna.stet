@@ -47,6 +47,8 @@ pub fn text(strand: [Base]) -> Text {
   written
 }
 
+pub fn is_a_or_t(base: Base) -> Bool { base == 0 or base == 3 }
+
 pub fn complement(base: Base) -> Base { 3 - base }
 
 // Returns the strand that pairs with all of this one.

@@ -26,6 +26,11 @@ pub fn Energies.step(self, a: Base, b: Base, c: Base, d: Base) -> F64 {
   @steps[step_index(a, b, c, d)]
 }
 
+// What it costs for a duplex to end with the pair that this base is in.
+pub fn Energies.end(self, base: Base) -> F64 {
+  if dna.is_a_or_t(base) { @terminal_at } else { 0.0 }
+}
+
 fn step_index(a: Base, b: Base, c: Base, d: Base) -> u8 { 64 * a + 16 * b + 4 * c + d }
 
 // The rows of the table that aren't steps.

@@ -1,4 +1,5 @@
 // Inputs that several modules' tests share.
+import random
 import ./dna { Base }
 import ./energies { Celsius, Energies }
 
@@ -12,4 +13,10 @@ pub fn energies_at(temperature: Celsius) -> Energies {
 
 pub fn strand(written: Str) -> List<Base> {
   dna.read(written) catch _ { panic("a test's sequence has an unknown letter") }
+}
+
+pub fn random_strand(edit rng: random.Rng, length: Size) -> List<Base> {
+  var bases = List<Base>()
+  for _ in 0..length { bases.push(dna.bases[rng.below(4)]) }
+  bases
 }
