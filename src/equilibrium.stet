@@ -1,0 +1,81 @@
+// The equilibrium of a mixture of strands, in which any two may bind.
+//
+// If x[i] of strand i is free, then constants[i][j] × x[i] × x[j] of it is held by strand j. The
+// equilibrium is the x at which each strand's free and held amounts add up to its total. That's
+// also the one minimum of a convex function of ln x, and every step here lowers that function.
+import math
+import ./matrix { Matrix }
+
+// Each strand's amounts add up to its total to within this share of it.
+const tolerance = 1e-10
+
+// With a larger binding constant, a free concentration could be too small for a float.
+pub const max_constant = 1e217
+
+// Real mixtures take a few rounds, and the worst that the tests draw take a few hundred.
+const max_rounds = 100_000
+
+pub data NotSettled {}
+
+// `totals` are in mol/L, and `constants`, which is symmetric, in L/mol.
+pub data Mixture { totals: List<F64>, constants: Matrix } where constants.size == totals.size
+
+// Returns each strand's free concentration.
+pub fn Mixture.solve(self) -> List<F64> {
+  claim if succeeds { @is_balanced(result) }
+
+  var free = @totals
+  for _ in 0..max_rounds {
+    @balance_each(edit free)
+    if @is_balanced(free) { return free }
+    @newton_step(edit free)
+  }
+
+  fail NotSettled {}
+}
+
+// How much of a strand is free or held by any other.
+fn Mixture.accounted(self, strand: Int, free: [F64]) -> F64 {
+  free[strand] * (1.0 + math.dot(@constants.row(strand), free))
+}
+
+fn Mixture.is_balanced(self, free: [F64]) -> Bool {
+  for strand, total in @totals {
+    if not @accounted(strand, free).is_near(total, tolerance * total) { return false }
+  }
+
+  true
+}
+
+// Balances one strand after another, each as if the rest stood still. That brings each to the right
+// order of magnitude, but alone it takes forever for two strands that bind tightly to each other.
+fn Mixture.balance_each(self, edit free: [F64]) {
+  for strand, total in @totals {
+    free[strand] = 0.0
+    others = 1.0 + math.dot(@constants.row(strand), free)
+
+    // The root of own × x² + others × x = total, in a form that can't cancel or overflow.
+    own = @constants.at(strand, strand)
+    free[strand] = 2.0 * total / others / (1.0 + (1.0 + 4.0 * own * total / others / others).sqrt())
+  }
+}
+
+// Moves all the strands at once, by Newton's method on ln x.
+fn Mixture.newton_step(self, edit free: [F64]) {
+  accounted = List.filled_by(free.size, strand => @accounted(strand, free))
+
+  // Tight binding makes this singular to within rounding, so the diagonal gets a little extra.
+  slopes = Matrix.of(free.size, (i, j) => {
+    held = @constants.at(i, j) * free[i] * free[j]
+    if i == j { held + accounted[i] * (1.0 + 1e-12) } else { held }
+  })
+
+  step = slopes.solve(List.filled_by(free.size, strand => @totals[strand] - accounted[strand]))
+
+  // If no exponent would change by more than `reach`, this much of the step is sure to lower a sum
+  // of exponentials. So there's no need for a line search, which the scarce strands wouldn't sway.
+  var reach = F64.epsilon()
+  for change in step { reach = max(reach, 2.0 * change.abs()) }
+  damping = reach.log1p() / reach
+  for strand, change in step { free[strand] *= (damping * change).exp() }
+}

@@ -1,0 +1,65 @@
+import random
+
+fn two_strands(first: F64, second: F64, constant: F64) -> Mixture {
+  Mixture {
+    totals: [first, second],
+    constants: Matrix.of(2, (i, j) => if i == j { 0.0 } else { constant }),
+  }
+}
+
+test "two strands agree with the quadratic formula" {
+  // With 2 µM and 1.5 µM, a duplex of 1 µM leaves 1 µM and 0.5 µM.
+  free = two_strands(2e-6, 1.5e-6, 2e6).solve()
+  expect free[0].is_near(1e-6, 1e-15) and free[1].is_near(0.5e-6, 1e-15)
+}
+
+test "a strand that binds itself" {
+  free = Mixture { totals: [3e-6], constants: Matrix.of(1, (_, _) => 2e6) }.solve()
+  expect free[0].is_near(1e-6, 1e-15)
+}
+
+test "equal amounts of two strands that bind tightly" {
+  free = two_strands(2e-7, 2e-7, 5e18).solve()
+  expect free.all(amount => amount.is_near(2e-13, 1e-16))
+  expect two_strands(2e-7, 2e-7, max_constant).solve().all(amount => 0.0 < amount < 1e-16)
+}
+
+// Draws concentrations from all that the program accepts, or from a few so that many are equal.
+fn random_mixture(edit rng: random.Rng, strongest: F64, has_ties: Bool) -> Mixture {
+  size = rng.between(1, 14)
+  density = rng.float()
+  var totals = List<F64>(), drawn = List<F64>()
+  for _ in 0..size {
+    totals.push(
+      if has_ties { [2e-7, 2e-7, 4e-7, 1e-15][rng.below(4)] } else { F64(1e-21).pow(rng.float()) }
+    )
+  }
+
+  for _ in 0..size * size {
+    drawn.push(if rng.chance(density) { strongest.pow(rng.float()) } else { 0.0 })
+  }
+
+  Mixture { totals, constants: Matrix.of(size, (i, j) => drawn[min(i, j) * size + max(i, j)]) }
+}
+
+test "any mixture settles, and no strand is lost or made up" (seed: u32, has_ties: Bool) {
+  var rng = random.new(seed)
+  for strongest in [1e6, 1e12, 1e30, max_constant] {
+    mixture = random_mixture(edit rng, strongest, has_ties)
+    free = mixture.solve()
+
+    // Add up each duplex once. One of a strand with itself has half the constant, and two copies.
+    var found = copy free
+    for i in 0..free.size {
+      for j in 0..=i {
+        duplex = mixture.constants.at(i, j) * free[i] * free[j] / if i == j { 2.0 } else { 1.0 }
+        found[i] += duplex
+        found[j] += duplex
+      }
+    }
+
+    for i, total in mixture.totals {
+      expect free[i] > 0.0 and found[i].is_near(total, 2e-10 * total)
+    }
+  }
+}
