@@ -1,0 +1,140 @@
+// Which tube each pair of primers goes in. Pairs and tubes are numbered from 0.
+import ./stretch { Stretch }
+
+// Every pair is in one of the tubes, and no two in a tube overlap.
+pub spec fn is_division(stretches: [Stretch], tube_count: Int, tube_of: [Size]) -> Bool {
+  tube_of.size == stretches.size
+    and (every tube in tube_of { tube < tube_count })
+    and every p in 0..stretches.size {
+      every q in 0..stretches.size {
+        if p != q and stretches[p].overlaps(stretches[q]) { tube_of[p] != tube_of[q] }
+      }
+    }
+}
+
+pub type Plan {
+  pub readonly stretches: List<Stretch>,
+  pub readonly tube_count: Size,
+  pub readonly tube_of: List<Size>,
+}
+  claim is_division(@stretches, @tube_count, @tube_of)
+
+// All the pairs that cover one base of a target. Each needs a tube of its own.
+pub data Crowd { target: Size, position: Size, pairs: List<Size> }
+
+spec fn is_crowd(stretches: [Stretch], crowd: Crowd) -> Bool {
+  crowd.pairs.all_distinct(pair => pair) and every pair in crowd.pairs {
+    pair < stretches.size and stretches[pair].covers(crowd.target, crowd.position)
+  }
+}
+
+// Spreads the pairs evenly over the tubes, or fails with the largest crowd if there are too few.
+pub fn Plan.new(stretches: [Stretch], tubes: Size) -> Plan {
+  claim if succeeds { result.stretches == stretches and result.tube_count <= tubes }
+  claim if fails {
+    every tube_of: List<Size> { not is_division(stretches, tubes, tube_of) }
+  }
+
+  if largest_crowd(stretches) is some(crowd) and crowd.pairs.size > tubes {
+    prove every tube_of: List<Size> { not is_division(stretches, tubes, tube_of) } by {
+      needs_a_tube_each(stretches, crowd, tubes, tube_of)
+    }
+
+    fail crowd
+  }
+
+  tube_count = min(tubes, stretches.size)
+  Plan { stretches, tube_count, tube_of: deal(stretches, tube_count) }
+}
+
+proof fn needs_a_tube_each(stretches: [Stretch], crowd: Crowd, tubes: Size, tube_of: [Size]) {
+  require is_crowd(stretches, crowd)
+  claim if is_division(stretches, tubes, tube_of) { crowd.pairs.size <= tubes }
+
+  if is_division(stretches, tubes, tube_of) {
+    pigeonhole_in_range(crowd.pairs, pair => tube_of[pair], 0, tubes)
+  }
+}
+
+// Wherever stretches pile up, they do so at the start of one of them.
+fn largest_crowd(stretches: [Stretch]) -> Crowd? {
+  claim if result is some(crowd) { is_crowd(stretches, crowd) }
+
+  busiest = try stretches.max_by(each => crowd_at(stretches, each.target, each.start).pairs.size)
+  crowd_at(stretches, busiest.target, busiest.start)
+}
+
+fn crowd_at(stretches: [Stretch], target: Size, position: Size) -> Crowd {
+  claim is_crowd(stretches, result)
+
+  var pairs = List<Size>()
+  for pair, stretch in stretches {
+    if stretch.covers(target, position) { pairs.push(pair) }
+  }
+
+  Crowd { target, position, pairs }
+}
+
+// Puts each pair in the emptiest tube that it may go in. The pairs are taken from left to right, so
+// all that are in a pair's way cover its first base, and there are fewer of those than tubes.
+fn deal(stretches: [Stretch], tube_count: Size) -> List<Size> {
+  claim is_division(stretches, tube_count, result)
+
+  var dealt: List<Size?> = List.filled(stretches.size, none)
+  var sizes = List.filled(tube_count, 0)
+  order = List.filled_by(stretches.size, pair => pair).sorted_by(pair => stretches[pair].start)
+  for pair in order {
+    invariant dealt.size == stretches.size and sizes.size == tube_count
+    invariant every p in 0..dealt.size {
+      if dealt[p] is some(tube) {
+        tube < tube_count and every q in 0..dealt.size {
+          if p != q and dealt[q] == tube { not stretches[p].overlaps(stretches[q]) }
+        }
+      }
+    }
+
+    tube = emptiest_open_tube(stretches, dealt, sizes, pair)
+      else panic("no crowd is larger than the number of tubes")
+    dealt[pair] = tube
+    sizes[tube] += 1
+  }
+
+  dealt.map(tube => tube else panic("every pair was dealt"))
+}
+
+fn emptiest_open_tube(stretches: [Stretch], dealt: [Size?], sizes: [Int], pair: Int) -> Size? {
+  require dealt.size == stretches.size, 0 <= pair < stretches.size
+  claim if result is some(tube) {
+    tube < sizes.size and every other in 0..dealt.size {
+      if dealt[other] == tube { not stretches[other].overlaps(stretches[pair]) }
+    }
+  }
+
+  var blocked = Set<Int>()
+  for other, tube in dealt {
+    invariant every earlier in 0..other {
+      if dealt[earlier] is some(taken) and stretches[earlier].overlaps(stretches[pair]) {
+        blocked.has(taken)
+      }
+    }
+
+    if tube is some(taken) and stretches[other].overlaps(stretches[pair]) { blocked.add(taken) }
+  }
+
+  open = List.filled_by(sizes.size, tube => tube).filter(tube => not blocked.has(tube))
+  Size(try open.min_by(tube => sizes[tube]))
+}
+
+pub fn Plan.pairs_in(self, tube: Int) -> List<Size> {
+  claim result.all_distinct(pair => pair)
+  claim every pair: Size {
+    result.has(pair) == (pair < @tube_of.size and @tube_of[pair] == tube)
+  }
+
+  var pairs = List<Size>()
+  for pair, its_tube in @tube_of {
+    if its_tube == tube { pairs.push(pair) }
+  }
+
+  pairs
+}

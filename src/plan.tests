@@ -1,0 +1,57 @@
+type Position = Size where it <= 9
+data Drawn { is_second_target: Bool, from: Position, to: Position }
+type Few = List<Drawn> where it.size <= 6
+type TubeCount = Size where 1 <= it <= 3
+
+fn Drawn.stretch(self) -> Stretch {
+  Stretch { target: Int(@is_second_target), start: min(@from, @to), end: max(@from, @to) }
+}
+
+fn on_one_target(ends: [(Size, Size)]) -> List<Stretch> {
+  ends.map(((start, end)) => Stretch { target: 0, start, end })
+}
+
+// Whether no base is copied twice in one tube.
+fn keeps_apart(stretches: [Stretch], tube_of: [Int]) -> Bool {
+  var copied = Set<(Int, Int, Int)>()
+  for pair, stretch in stretches {
+    for position in stretch.start..=stretch.end {
+      if copied.has((tube_of[pair], stretch.target, position)) { return false }
+      copied.add((tube_of[pair], stretch.target, position))
+    }
+  }
+
+  true
+}
+
+fn can_be_divided(stretches: [Stretch], tubes: Int) -> Bool {
+  for code in 0..tubes.pow(stretches.size) {
+    tube_of = List.filled_by(stretches.size, pair => code / tubes.pow(pair) % tubes)
+    if keeps_apart(stretches, tube_of) { return true }
+  }
+
+  false
+}
+
+test "there's a plan exactly when some division works" (drawn: Few, tubes: TubeCount) {
+  stretches = drawn.map(each => each.stretch())
+  plan = Plan(stretches, tubes) catch crowd {
+    expect not can_be_divided(stretches, tubes)
+    expect Plan(stretches, crowd.pairs.size) succeeds
+    return
+  }
+
+  expect keeps_apart(stretches, plan.tube_of.map(tube => Int(tube)))
+}
+
+test "a tiled target fits two tubes, in whatever order it's listed" {
+  stretches = on_one_target([(1, 10), (28, 40), (9, 20), (19, 30)])
+  expect Plan(stretches, 2).tube_of == [0, 1, 1, 0]
+  expect Plan(stretches, 1) fails Crowd { target: 0, position: 28, pairs: [1, 3] }
+}
+
+test "pairs are spread evenly, and spare tubes aren't used" {
+  stretches = on_one_target([(1, 2), (3, 4), (5, 6), (7, 8)])
+  expect Plan(stretches, 2).pairs_in(1) == [1, 3]
+  expect Plan(stretches, 1_000_000_000_000).tube_count == 4
+}
