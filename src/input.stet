@@ -1,5 +1,6 @@
 // What the readers of the user's files share.
 import csv
+import ./dna { Base }
 
 // A fault in one of the user's files. `line` is none if it's about the whole file.
 pub data Mistake { line: Int?, message: Text }
@@ -7,6 +8,17 @@ pub data Mistake { line: Int?, message: Text }
 Mistake is Shown {
   fn text(self) -> Text {
     if @line is some(line) { "line {line}: {@message}" } else { @message }
+  }
+}
+
+// Reads a piece of the sequence that's called `name`, which has `offset` bases before this piece.
+pub fn sequence(written: Str, name: Str, line: Int, offset: Int = 0) -> List<Base> {
+  dna.read(written) catch unknown {
+    // The letters before it are ASCII, so it begins a character.
+    letter = written[unknown.position - 1..].char_list()[0]
+    shown = if letter is ' '..='~' { "'{letter}'" } else { "U+{Int(letter).hex(4).upper_ascii()}" }
+    position = offset + unknown.position
+    fail Mistake { line, message: "{name} has the unknown letter {shown} at position {position}" }
   }
 }
 
