@@ -1,0 +1,109 @@
+// The user's pairs of primers, each with the stretch that it copies and the sites that it binds.
+import ./alignment
+import ./dna { Base }
+import ./energies { Energies }
+import ./input { Mistake, Row }
+import ./locate
+import ./stretch { Stretch }
+import ./targets { Target }
+
+// From less than one molecule in a milliliter, up to 1 mol/L.
+const min_nanomolar = 1e-12
+const max_nanomolar = 1e9
+
+// `site` is the piece of the target that the primer is meant to bind. Concentrations are in mol/L.
+pub data Primer { name: Text, bases: List<Base>, concentration: F64, site: List<Base> }
+
+pub data Pair {
+  name: Text,
+  stretch: Stretch,
+  target_concentration: F64,
+  primers: [Primer; 2],  // forward, and then reverse
+}
+
+pub fn read(text: Str, targets: [Target], energies: Energies) -> List<Pair> {
+  columns = ["pair", "target", "forward", "reverse", "forward_nm", "reverse_nm", "target_nm"]
+  var pairs = List<Pair>(), names = Set<Text>()
+  for row in input.rows(text, columns) {
+    name = row.cell("pair")
+    if name.is_empty() { fail row.mistake("the pair has no name") }
+    if names.has(name) { fail row.mistake("two pairs are called {name}") }
+    names.add(name)
+    pairs.push(read_pair(row, targets, energies))
+  }
+
+  if pairs.is_empty() { fail Mistake { line: none, message: "there are no pairs" } }
+  pairs
+}
+
+fn read_pair(row: Row, targets: [Target], energies: Energies) -> Pair {
+  name = row.cell("pair")
+  var primers = [read_primer(row, "forward", "{name}/F"), read_primer(row, "reverse", "{name}/R")]
+  target_name = row.cell("target")
+  target = targets.find_where(each => each.name == target_name)
+    else fail row.mistake("there's no target called \"{target_name}\"")
+  bases = targets[target].bases
+
+  (start, end) = given_ends(row, bases.size) else found_ends(row, primers, bases)
+  add_sites(edit primers, bases[start - 1..end], energies)
+  Pair {
+    name,
+    stretch: Stretch { target, start, end },
+    target_concentration: concentration(row, "target_nm"),
+    primers,
+  }
+}
+
+fn read_primer(row: Row, column: Str, name: Str) -> Primer {
+  bases = input.sequence(row.cell(column), name, row.line)
+  if bases.is_empty() { fail row.mistake("{name} has no sequence") }
+  Primer { name, bases, concentration: concentration(row, "{column}_nm"), site: [] }
+}
+
+fn concentration(row: Row, column: Str) -> F64 {
+  row.number(column, min_nanomolar, max_nanomolar) / 1e9
+}
+
+fn given_ends(row: Row, target_size: Int) -> (Size, Size)? {
+  if row.cell("start").is_empty() and row.cell("end").is_empty() { return none }
+
+  if row.cell("start").to_int() is some(start)
+      and row.cell("end").to_int() is some(end)
+      and 1 <= start <= end <= target_size {
+    return (start, end)
+  }
+
+  fail row.mistake("start and end have to be whole numbers from 1 to {target_size}, in order")
+}
+
+fn found_ends(row: Row, primers: [Primer; 2], target: [Base]) -> (Size, Size) {
+  locate.between(
+    locate.place(primers[0].name, primers[0].bases, target),
+    locate.place(primers[1].name, primers[1].bases, target),
+  ) catch reason {
+    fail row.mistake("{reason}. Correct the pair, or give its start and end")
+  }
+}
+
+// One primer binds at each end of the stretch. A gene may lie on either strand of its target, so
+// they go whichever way round binds more strongly.
+fn add_sites(edit primers: [Primer; 2], copied: [Base], energies: Energies) {
+  is_forward_first = total_energy(primers[0], primers[1], copied, energies)
+    <= total_energy(primers[1], primers[0], copied, energies)
+  primers[0].site = site(primers[0], copied, is_at_start: is_forward_first)
+  primers[1].site = site(primers[1], copied, is_at_start: not is_forward_first)
+}
+
+fn total_energy(first: Primer, last: Primer, copied: [Base], energies: Energies) -> F64 {
+  alignment.strongest(first.bases, site(first, copied, is_at_start: true), energies)
+    + alignment.strongest(last.bases, site(last, copied, is_at_start: false), energies)
+}
+
+// As many bases as the primer has, from the strand that it would bind at that end of the stretch.
+fn site(primer: Primer, copied: [Base], is_at_start: Bool) -> List<Base> {
+  if is_at_start {
+    dna.reverse_complement(copied.first_items(primer.bases.size))
+  } else {
+    copy copied.last_items(primer.bases.size)
+  }
+}

@@ -1,0 +1,60 @@
+import ./samples { energies_at }
+
+const fasta = ">other\nACGT\n>gene\nTTACCAGTCGATGCAAAAAAGGCTATCCGTAGTT"
+
+fn read_rows(rows: Str) -> List<Pair> {
+  header = "pair,target,forward,reverse,forward_nM,reverse_nM,target_nM,start,end\n"
+  read(header + rows, targets.read(fasta), energies_at(37.0))
+}
+
+fn Pair.sites(self) -> Text { @primers.map(primer => dna.text(primer.site)).join(" ") }
+
+test "a pair's stretch and sites are found from its primers" {
+  pair = read_rows("a,gene,accagtcgat,CTACGGATAG,200,100,0.5,,")[0]
+  expect pair.stretch == Stretch { target: 1, start: 3, end: 32 }
+  expect pair.sites() == "ATCGACTGGT CTATCCGTAG"
+  expect pair.primers.map(primer => primer.concentration) == [2e-7, 1e-7]
+  expect pair.target_concentration == 5e-10
+}
+
+test "the forward primer may be on the other strand" {
+  pair = read_rows("a,gene,CTACGGATAG,ACCAGTCGAT,1,1,1,{each(",", "3,32")}")[0]
+  expect pair.stretch == Stretch { target: 1, start: 3, end: 32 }
+  expect pair.sites() == "CTATCCGTAG ATCGACTGGT"
+}
+
+test "with a start and an end, a primer may have a tail or a mismatch" {
+  pair = read_rows("a,gene,GGGGACCAGTCGAT,CTACGGGTAG,1,1,1,3,32")[0]
+  expect pair.sites() == "TTGCATCGACTGGT CTATCCGTAG"
+}
+
+fn mistake_in(rows: Str) -> Text {
+  _ = read_rows(rows) catch e { return "{e}" }
+  "nothing"
+}
+
+test "each mistake is reported with its line" {
+  bad_ends = "start and end have to be whole numbers from 1 to 34, in order"
+  (row, message) = each(
+    ("a,gene,ACCAGT,CTACGG,1,1,1,,", "two pairs are called a"),
+    (",gene,ACCAGT,CTACGG,1,1,1,,", "the pair has no name"),
+    ("b,gone,ACCAGT,CTACGG,1,1,1,,", "there's no target called \"gone\""),
+    ("b,gene,ACCAGT,CTAYGG,1,1,1,,", "b/R has the unknown letter 'Y' at position 4"),
+    ("b,gene,,CTACGG,1,1,1,3,32", "b/F has no sequence"),
+    (
+      "b,gene,ACCAGT,CTACGG,1,0,1,,",
+      "reverse_nm has to be a number from 1e-12 to 1000000000, not \"0\"",
+    ),
+    (
+      "b,gene,ACCAGT,CCGTAG,1,1,1,,",
+      "the primers don't face each other. Correct the pair, or give its start and end",
+    ),
+    ("b,gene,ACCAGT,CTACGG,1,1,1,3,", bad_ends),
+    ("b,gene,ACCAGT,CTACGG,1,1,1,0,32", bad_ends),
+    ("b,gene,ACCAGT,CTACGG,1,1,1,3,35", bad_ends),
+    ("b,gene,ACCAGT,CTACGG,1,1,1,32,3", bad_ends),
+  )
+  expect mistake_in("a,gene,ACCAGT,CTACGG,1,1,1,,\n{row}") == "line 3: {message}"
+}
+
+expect mistake_in("") == "there are no pairs"
