@@ -2,6 +2,8 @@
 import random
 import ./dna { Base }
 import ./energies { Celsius, Energies }
+import ./panel { Pair, Primer }
+import ./stretch { Stretch }
 
 const energies_file: [u8] = embed "../example/energies.csv"
 
@@ -19,4 +21,26 @@ pub fn random_strand(edit rng: random.Rng, length: Size) -> List<Base> {
   var bases = List<Base>()
   for _ in 0..length { bases.push(dna.bases[rng.below(4)]) }
   bases
+}
+
+// A pair at 200 nM whose primers match their sites, which are at 1 pM.
+pub fn pair(name: Str, stretch: Stretch, forward: [Base], backward: [Base]) -> Pair {
+  Pair {
+    name,
+    stretch,
+    target_concentration: 1e-12,
+    primers: [primer("{name}/F", forward), primer("{name}/R", backward)],
+  }
+}
+
+fn primer(name: Str, bases: [Base]) -> Primer {
+  Primer { name, bases, concentration: 2e-7, site: dna.reverse_complement(bases) }
+}
+
+// Pairs called p0, p1 and so on, each on a target of its own.
+pub fn pairs(sequences: [(Str, Str)]) -> List<Pair> {
+  List.filled_by(sequences.size, at => {
+    stretch = Stretch { target: at, start: 1, end: 100 }
+    pair("p{at}", stretch, strand(sequences[at].0), strand(sequences[at].1))
+  })
 }

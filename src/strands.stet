@@ -1,0 +1,74 @@
+// All the strands of a panel, and how strongly any two of them bind.
+//
+// Each pair brings four strands, which are numbered in this order: its forward primer, its reverse
+// primer, and then their two sites on the target. Any list of whole pairs is numbered the same way.
+import parallel
+import ./alignment
+import ./dna { Base }
+import ./energies { Energies }
+import ./equilibrium
+import ./panel { Pair }
+
+pub const per_pair = 4
+
+pub fn is_primer(strand: Int) -> Bool { strand % per_pair < 2 }
+
+pub fn site_of(primer: Int) -> Int { primer + 2 }
+
+pub fn primers_of(pair: Int) -> [Int; 2] { [per_pair * pair, per_pair * pair + 1] }
+
+pub type Strands {
+  pub readonly names: List<Text>,
+  pub readonly concentrations: List<F64>,  // in mol/L
+  constants: List<List<F64>>,              // for each strand, with those up to and including itself
+  thermal: F64,
+}
+
+pub data TooTight { first: Text, second: Text }
+
+TooTight is Shown {
+  fn text(self) -> Text {
+    "{@first} and {@second} bind too tightly to calculate. Are they short strands?"
+  }
+}
+
+// Aligns every primer with every primer and every site.
+pub fn Strands.new(pairs: [Pair], energies: Energies) -> Strands {
+  var names = List<Text>(), concentrations = List<F64>(), sequences = List<List<Base>>()
+  for pair in pairs {
+    for primer in pair.primers {
+      names.push(primer.name)
+      concentrations.push(primer.concentration)
+      sequences.push(primer.bases)
+    }
+
+    for primer in pair.primers {
+      names.push("the site of {primer.name}")
+      concentrations.push(pair.target_concentration)
+      sequences.push(primer.site)
+    }
+  }
+
+  constants = parallel.filled_by(sequences.size, a => List.filled_by(a + 1, b => {
+    // Sites are parts of long targets, which are taken to stay apart.
+    if not is_primer(a) and not is_primer(b) { return 0.0 }
+    (-alignment.strongest(sequences[a], sequences[b], energies) / energies.thermal).exp()
+  }))
+
+  for a, row in constants {
+    if row.find_where(constant => constant > equilibrium.max_constant) is some(b) {
+      fail TooTight { first: names[b], second: names[a] }
+    }
+  }
+
+  Strands { names, concentrations, constants, thermal: energies.thermal }
+}
+
+// The binding constant of two strands' strongest alignment, in L/mol.
+//
+// By symmetry, a strand's duplex with itself has half of this constant. But it holds two copies of
+// the strand, so the amount that's held follows the same formula as for any other duplex.
+pub fn Strands.constant(self, a: Int, b: Int) -> F64 { @constants[max(a, b)][min(a, b)] }
+
+// The free energy of that alignment, in kcal/mol.
+pub fn Strands.energy(self, a: Int, b: Int) -> F64 { -@thermal * @constant(a, b).ln() }
