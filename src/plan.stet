@@ -29,7 +29,8 @@ spec fn is_crowd(stretches: [Stretch], crowd: Crowd) -> Bool {
 }
 
 // Spreads the pairs evenly over the tubes, or fails with the largest crowd if there are too few.
-pub fn Plan.new(stretches: [Stretch], tubes: Size) -> Plan {
+pub fn Plan.new(stretches: [Stretch], tubes: Int) -> Plan {
+  require tubes >= 0
   claim if succeeds { result.stretches == stretches and result.tube_count <= tubes }
   claim if fails {
     every tube_of: List<Size> { not is_division(stretches, tubes, tube_of) }
@@ -47,8 +48,8 @@ pub fn Plan.new(stretches: [Stretch], tubes: Size) -> Plan {
   Plan { stretches, tube_count, tube_of: deal(stretches, tube_count) }
 }
 
-proof fn needs_a_tube_each(stretches: [Stretch], crowd: Crowd, tubes: Size, tube_of: [Size]) {
-  require is_crowd(stretches, crowd)
+proof fn needs_a_tube_each(stretches: [Stretch], crowd: Crowd, tubes: Int, tube_of: [Size]) {
+  require is_crowd(stretches, crowd), tubes >= 0
   claim if is_division(stretches, tubes, tube_of) { crowd.pairs.size <= tubes }
 
   if is_division(stretches, tubes, tube_of) {

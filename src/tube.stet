@@ -59,3 +59,8 @@ pub fn Tube.main_competitor(self, primer: Int) -> Competitor? {
 
   competitors.max_by(competitor => competitor.share)
 }
+
+// A share in tenths of a percent, which is how it's reported.
+pub fn per_mille(share: F64) -> Int {
+  (1000.0 * share).round().to_int(0, 1000) else panic("a share is from 0 to 1")
+}
