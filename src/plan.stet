@@ -1,4 +1,5 @@
 // Which tube each pair of primers goes in. Pairs and tubes are numbered from 0.
+import graph
 import ./stretch { Stretch }
 
 // Every pair is in one of the tubes, and no two in a tube overlap.
@@ -138,4 +139,56 @@ pub fn Plan.pairs_in(self, tube: Int) -> List<Size> {
   }
 
   pairs
+}
+
+// Some pairs that change sides between two tubes.
+pub data Swap { one: Size, other: Size, movers: List<Size> }
+
+pub fn Swap.opposite(self, tube: Size) -> Size {
+  if tube == @one { @other } else { @one }
+}
+
+// Splits the pairs of two tubes into the smallest groups that can change sides. When a pair moves,
+// any that it overlaps have to move the other way, and so on along the target.
+pub fn Plan.groups(self, one: Size, other: Size) -> List<List<Size>> {
+  (here, there) = (@pairs_in(one), @pairs_in(other))
+  var linked = graph.UnionFind()
+  for p in here {
+    for q in there {
+      if @stretches[p].overlaps(@stretches[q]) { _ = linked.union(p, q) }
+    }
+  }
+
+  var groups = Map<Size, List<Size>>()
+  for pair in here + there { groups.get_or_insert(linked.find(pair), []).push(pair) }
+  groups.values()
+}
+
+// The movers have to be whole groups.
+pub fn Plan.apply(edit self, swap: Swap) {
+  require swap.one < @tube_count, swap.other < @tube_count
+  require every pair in swap.movers {
+    pair < @tube_of.size and (@tube_of[pair] == swap.one or @tube_of[pair] == swap.other)
+  }
+
+  require every pair in swap.movers {
+    every q in 0..@tube_of.size {
+      if @tube_of[q] == swap.opposite(@tube_of[pair]) and @stretches[pair].overlaps(@stretches[q]) {
+        swap.movers.has(q)
+      }
+    }
+  }
+
+  claim @stretches == old @stretches and @tube_count == old @tube_count
+
+  @tube_of = List.filled_by(@tube_of.size, pair => @tube_after(swap, Size(pair)))
+}
+
+fn Plan.tube_after(self, swap: Swap, pair: Size) -> Size {
+  if swap.movers.has(pair) { swap.opposite(@tube_of[pair]) } else { @tube_of[pair] }
+}
+
+// The pairs that a tube would have after a swap.
+pub fn Plan.pairs_after(self, swap: Swap, tube: Size) -> List<Size> {
+  List.filled_by(@tube_of.size, pair => Size(pair)).filter(pair => @tube_after(swap, pair) == tube)
 }

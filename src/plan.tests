@@ -55,3 +55,27 @@ test "pairs are spread evenly, and spare tubes aren't used" {
   expect Plan(stretches, 2).pairs_in(1) == [1, 3]
   expect Plan(stretches, 1_000_000_000_000).tube_count == 4
 }
+
+test "a chain of overlapping pairs changes sides together" {
+  var plan = Plan(on_one_target([(1, 10), (9, 20), (19, 30), (50, 60)]), 2)
+  expect plan.tube_of == [0, 1, 0, 1]
+  expect plan.groups(0, 1) == [[0, 2, 1], [3]]
+
+  swap = Swap { one: 0, other: 1, movers: [0, 2, 1] }
+  expect plan.pairs_after(swap, 1) == [0, 2, 3]
+  plan.apply(swap)
+  expect plan.tube_of == [1, 0, 1, 1]
+}
+
+test "any group can change sides, one after another" (drawn: Few) {
+  stretches = drawn.map(each => each.stretch())
+  var plan = Plan(stretches, 3) catch _ { return }
+  for one in 0..plan.tube_count {
+    for other in 0..one {
+      for movers in plan.groups(one, other) {
+        plan.apply(Swap { one, other, movers })
+        expect keeps_apart(stretches, plan.tube_of.map(tube => Int(tube)))
+      }
+    }
+  }
+}
