@@ -8,6 +8,7 @@ import ./input
 import ./panel
 import ./plan { Plan }
 import ./report
+import ./search
 import ./strands { Strands }
 import ./targets
 
@@ -45,7 +46,7 @@ fn run(options: Options) {
   }
 
   strands = Strands(pairs, energy_table) catch e { fail Failure.bad_input("{e}") }
-  text = report.division(plan, strands, target_list) catch NotSettled(_) {
+  text = report.division(search.improve(plan, strands), strands, target_list) catch NotSettled(_) {
     fail Failure.unfinished("a tube's equilibrium didn't settle")
   }
 

@@ -44,3 +44,27 @@ pub fn pairs(sequences: [(Str, Str)]) -> List<Pair> {
     pair("p{at}", stretch, strand(sequences[at].0), strand(sequences[at].1))
   })
 }
+
+// Pairs along one target, of which some overlap. Many primers end with part of an earlier one's
+// complement, so that they cling to it.
+pub fn clingy_pairs(edit rng: random.Rng, count: Size) -> List<Pair> {
+  var sequences = List<List<Base>>(), made = List<Pair>()
+  for _ in 0..2 * count {
+    var bases = random_strand(edit rng, 18)
+    if rng.choice(sequences) is some(earlier) and rng.chance(0.6) {
+      shared = rng.between(10, 17)
+      bases = bases[shared..] + dna.reverse_complement(earlier)[..shared]
+    }
+
+    sequences.push(bases)
+  }
+
+  rng.shuffle(edit sequences)
+  for at in 0..count {
+    end = 100 * at + if rng.chance(0.3) { 150 } else { 90 }
+    stretch = Stretch { target: 0, start: 100 * at + 1, end }
+    made.push(pair("p{at}", stretch, sequences[2 * at], sequences[2 * at + 1]))
+  }
+
+  made
+}

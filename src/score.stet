@@ -1,0 +1,49 @@
+// How good a tube is, or two tubes together. Shares are in tenths of a percent, as they're
+// reported, so that nothing is given up for a gain that's too small to see.
+import ./tube { Tube, per_mille }
+
+pub type Score {
+  bound: List<Int>,  // each primer's bound share, from the weakest up
+  stuck: Int,        // the total of their stuck shares
+}
+  claim @bound.is_sorted()
+
+pub fn Score.new(bound: [Int], stuck: Int) -> Score { Score { bound: bound.sorted(), stuck } }
+
+pub fn Score.of(tube: Tube) -> Score {
+  primers = tube.primers()
+  Score(
+    primers.map(primer => per_mille(tube.bound_share(primer))),
+    primers.sum(primer => per_mille(tube.stuck_share(primer))),
+  )
+}
+
+pub fn Score.plus(self, other: Score) -> Score { Score(@bound + other.bound, @stuck + other.stuck) }
+
+// Compares the weakest primers, then the next weakest, and so on. If all are level, it's better to
+// have less stuck. Primers that are in both scores don't affect the answer, so a swap can be judged
+// by its two tubes alone.
+pub fn Score.beats(self, other: Score) -> Bool {
+  require @bound.size == other.bound.size
+
+  // No primer of the better score is weaker than the other's weakest.
+  claim if result {
+    every share in @bound { share >= other.bound[0] }
+  }
+
+  // A stronger weakest primer always wins.
+  claim if @bound.size > 0 and @bound[0] > other.bound[0] { result }
+
+  for rank, share in @bound {
+    if share != other.bound[rank] { return share > other.bound[rank] }
+  }
+
+  @stuck < other.stuck
+}
+
+test "the weakest comes first, then the next weakest, then what's stuck" {
+  expect Score([510, 520], 900).beats(Score([990, 500], 0))
+  expect Score([900, 500], 900).beats(Score([500, 890], 0))
+  expect Score([900, 500], 1).beats(Score([500, 900], 2))
+  expect not Score([900, 500], 2).beats(Score([500, 900], 2))
+}

@@ -1,0 +1,82 @@
+import random
+import ./samples { clingy_pairs, energies_at }
+import ./tube { per_mille }
+
+// Every primer's bound share from the weakest up, and then minus the total that's stuck. So the
+// greater list is the better division.
+fn merit(strands: Strands, tube_of: [Size], tube_count: Int) -> List<Int> {
+  var bound = List<Int>(), stuck = 0
+  for number in 0..tube_count {
+    pairs = List.filled_by(tube_of.size, pair => Size(pair)).filter(pair => tube_of[pair] == number)
+    tube = Tube(strands, pairs)
+    for primer in tube.primers() {
+      bound.push(per_mille(tube.bound_share(primer)))
+      stuck += per_mille(tube.stuck_share(primer))
+    }
+  }
+
+  bound.sorted() + [-stuck]
+}
+
+// In these panels, a pair can only overlap the next one.
+fn has_overlap(plan: Plan, tube_of: [Size]) -> Bool {
+  for pair in 1..tube_of.size {
+    if tube_of[pair] == tube_of[pair - 1]
+        and plan.stretches[pair].start <= plan.stretches[pair - 1].end {
+      return true
+    }
+  }
+
+  false
+}
+
+type PairCount = Size where 1 <= it <= 7
+type TubeCount = Size where 2 <= it <= 3
+
+test "the weakest is no worse off, and no move or swap that's left would help" (
+  seed: u32,
+  count: PairCount,
+  tubes: TubeCount,
+) {
+  var rng = random.new(seed)
+  pairs = clingy_pairs(edit rng, count)
+  strands = Strands(pairs, energies_at(60.0))
+  start = Plan(pairs.map(pair => pair.stretch), tubes)
+  plan = improve(start, strands)
+  reached = merit(strands, plan.tube_of, tubes)
+  expect not has_overlap(plan, plan.tube_of)
+  expect reached[0] >= merit(strands, start.tube_of, tubes)[0]
+
+  var neighbors = List<List<Size>>()
+  for pair in 0..count {
+    for tube in 0..plan.tube_count {
+      neighbors.push(List.filled_by(count, each => if each == pair {
+        tube
+      } else {
+        plan.tube_of[each]
+      }))
+    }
+
+    for other in 0..pair {
+      var swapped = copy plan.tube_of
+      swapped.swap(pair, other)
+      neighbors.push(swapped)
+    }
+  }
+
+  for tube_of in neighbors {
+    expect has_overlap(plan, tube_of) or merit(strands, tube_of, tubes) <= reached
+  }
+}
+
+test "primers that cling together are parted, even if both still bind all of their target" {
+  pairs = samples.pairs([
+    ("CACCAACACCCAACACCAACCA", "AACCCCACAAACCACCCAAACC"),
+    ("CCCACACAACCACAAACCCACA", "ACAACCCACCCCAAACACACCC"),
+    ("GGTGTTGGGTGTTGGTGAAAAA", "CAAACACCCCACCAACCCACAC"),
+  ])
+  start = Plan(pairs.map(pair => pair.stretch), 2)
+  plan = improve(start, Strands(pairs, energies_at(each(45.0, 70.0))))
+  expect start.tube_of[0] == start.tube_of[2]
+  expect plan.tube_of[0] != plan.tube_of[2]
+}
