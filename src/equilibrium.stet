@@ -3,6 +3,7 @@
 // If x[i] of strand i is free, then constants[i][j] × x[i] × x[j] of it is held by strand j. The
 // equilibrium is the x at which each strand's free and held amounts add up to its total. That's
 // also the one minimum of a convex function of ln x, and every step here lowers that function.
+import graph
 import math
 import ./matrix { Matrix }
 
@@ -15,6 +16,10 @@ pub const max_constant = 1e217
 // Real mixtures take a few rounds, and the worst that the tests draw take a few hundred.
 const max_rounds = 100_000
 
+// Two strands are solved together if their duplex could reach this share of the geometric mean of
+// their free amounts. This only affects the speed.
+const tight_coupling = 0.01
+
 pub data NotSettled {}
 
 // `totals` are in mol/L, and `constants`, which is symmetric, in L/mol.
@@ -24,14 +29,30 @@ pub data Mixture { totals: List<F64>, constants: Matrix } where constants.size =
 pub fn Mixture.solve(self) -> List<F64> {
   claim if succeeds { @is_balanced(result) }
 
+  clusters = @clusters()
   var free = @totals
   for _ in 0..max_rounds {
     @balance_each(edit free)
     if @is_balanced(free) { return free }
-    @newton_step(edit free)
+    for cluster in clusters { @newton_step(cluster, edit free) }
   }
 
   fail NotSettled {}
+}
+
+// The sets of strands that are linked by tight binding. Most are just a primer and its site.
+fn Mixture.clusters(self) -> List<List<Int>> {
+  roots = @totals.map(total => total.sqrt())
+  var linked = graph.UnionFind()
+  for a in 0..@totals.size {
+    for b, constant in @constants.row(a)[..a] {
+      if constant * roots[a] * roots[b] > tight_coupling { _ = linked.union(a, b) }
+    }
+  }
+
+  var clusters = Map<Size, List<Int>>()
+  for strand in 0..@totals.size { clusters.get_or_insert(linked.find(strand), []).push(strand) }
+  clusters.values().filter(cluster => cluster.size > 1)
 }
 
 // How much of a strand is free or held by any other.
@@ -60,22 +81,22 @@ fn Mixture.balance_each(self, edit free: [F64]) {
   }
 }
 
-// Moves all the strands at once, by Newton's method on ln x.
-fn Mixture.newton_step(self, edit free: [F64]) {
-  accounted = List.filled_by(free.size, strand => @accounted(strand, free))
+// Moves all the strands of a cluster at once, by Newton's method on ln x.
+fn Mixture.newton_step(self, cluster: [Int], edit free: [F64]) {
+  accounted = cluster.map(strand => @accounted(strand, free))
 
   // Tight binding makes this singular to within rounding, so the diagonal gets a little extra.
-  slopes = Matrix.of(free.size, (i, j) => {
-    held = @constants.at(i, j) * free[i] * free[j]
+  slopes = Matrix.of(cluster.size, (i, j) => {
+    held = @constants.at(cluster[i], cluster[j]) * free[cluster[i]] * free[cluster[j]]
     if i == j { held + accounted[i] * (1.0 + 1e-12) } else { held }
   })
 
-  step = slopes.solve(List.filled_by(free.size, strand => @totals[strand] - accounted[strand]))
+  step = slopes.solve(List.filled_by(cluster.size, i => @totals[cluster[i]] - accounted[i]))
 
   // If no exponent would change by more than `reach`, this much of the step is sure to lower a sum
   // of exponentials. So there's no need for a line search, which the scarce strands wouldn't sway.
   var reach = F64.epsilon()
   for change in step { reach = max(reach, 2.0 * change.abs()) }
   damping = reach.log1p() / reach
-  for strand, change in step { free[strand] *= (damping * change).exp() }
+  for i, change in step { free[cluster[i]] *= (damping * change).exp() }
 }

@@ -63,3 +63,11 @@ test "any mixture settles, and no strand is lost or made up" (seed: u32, has_tie
     }
   }
 }
+
+test "many strands settle when all bind a little too loosely to be solved together" {
+  mixture = Mixture { totals: List.filled(100, 1e-6), constants: Matrix.of(100, (_, _) => 7500.0) }
+  expect mixture.clusters().is_empty()
+
+  // The free share f solves 0.75 f² + f = 1.
+  expect mixture.solve().all(amount => amount.is_near(2e-6 / 3.0, 1e-15))
+}
