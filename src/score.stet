@@ -1,6 +1,6 @@
 // How good a tube is, or two tubes together. Shares are in tenths of a percent, as they're
 // reported, so that nothing is given up for a gain that's too small to see.
-import ./tube { Tube, per_mille }
+import ./tube { Shares, per_mille }
 
 pub type Score {
   bound: List<Int>,  // each primer's bound share, from the weakest up
@@ -10,15 +10,9 @@ pub type Score {
 
 pub fn Score.new(bound: [Int], stuck: Int) -> Score { Score { bound: bound.sorted(), stuck } }
 
-pub fn Score.of(tube: Tube) -> Score {
-  primers = tube.primers()
-  Score(
-    primers.map(primer => per_mille(tube.bound_share(primer))),
-    primers.sum(primer => per_mille(tube.stuck_share(primer))),
-  )
+pub fn Score.of(primers: [Shares]) -> Score {
+  Score(primers.map(each => per_mille(each.bound)), primers.sum(each => per_mille(each.stuck)))
 }
-
-pub fn Score.plus(self, other: Score) -> Score { Score(@bound + other.bound, @stuck + other.stuck) }
 
 // Compares the weakest primers, then the next weakest, and so on. If all are level, it's better to
 // have less stuck. Primers that are in both scores don't affect the answer, so a swap can be judged

@@ -1,22 +1,38 @@
 // Improves a plan by swapping pairs between tubes, for as long as that helps.
+import ./forecast { Forecast }
 import ./plan { Plan, Swap }
 import ./score { Score }
 import ./strands { Strands }
-import ./tube { Tube }
+import ./tube { Shares, Tube }
+
+// A panel of up to this many pairs has every swap solved. In a larger one that would be slow, so a
+// forecast picks the swaps that are worth solving.
+const small_panel = 64
 
 type Search {
   plan: Plan,
-  scores: List<Score>,  // of each tube
+  shares: List<Shares>,  // of each pair's two primers, under that plan
+  forecast: Forecast?,
 }
 
 // Each swap raises a score that has only so many values, so this ends.
-pub fn improve(plan: Plan, strands: Strands) -> Plan {
+pub fn improve(plan: Plan, strands: Strands, forecast_above: Int = small_panel) -> Plan {
   claim if succeeds {
     result.stretches == plan.stretches and result.tube_count == plan.tube_count
   }
 
-  scores = List.filled_by(plan.tube_count, tube => Score.of(Tube(strands, plan.pairs_in(tube))))
-  var search = Search { plan, scores }
+  pair_count = plan.tube_of.size
+  var search = Search {
+    plan,
+    shares: List.filled(2 * pair_count, Shares { bound: 0.0, stuck: 0.0 }),
+    forecast: if pair_count > forecast_above { Forecast(strands, pair_count) } else { none },
+  }
+
+  for tube in 0..plan.tube_count {
+    pairs = plan.pairs_in(tube)
+    search.record(pairs, Tube(strands, pairs).shares())
+  }
+
   loop {
     var has_improved = false
     for one in 0..plan.tube_count {
@@ -40,9 +56,8 @@ fn Search.trade_between(edit self, one: Size, other: Size, strands: Strands) -> 
 
   for at, first in groups {
     for second in groups[..at] {
-      if @try_swap(Swap { one, other, movers: copy first + second }, strands) {
-        has_improved = true
-      }
+      swap = Swap { one, other, movers: copy first + second }
+      if @try_swap(swap, strands) { has_improved = true }
     }
   }
 
@@ -51,12 +66,24 @@ fn Search.trade_between(edit self, one: Size, other: Size, strands: Strands) -> 
 
 // Solves both tubes as they would be, and makes the swap if they'd be better.
 fn Search.try_swap(edit self, swap: Swap, strands: Strands) -> Bool {
-  one = Score.of(Tube(strands, @plan.pairs_after(swap, swap.one)))
-  other = Score.of(Tube(strands, @plan.pairs_after(swap, swap.other)))
-  if not one.plus(other).beats(@scores[swap.one].plus(@scores[swap.other])) { return false }
+  if @forecast is some(forecast) and not forecast.expects_gain(@plan, swap, @shares) {
+    return false
+  }
 
+  (one, other) = (@plan.pairs_after(swap, swap.one), @plan.pairs_after(swap, swap.other))
+  pairs = one + other
+  before = pairs.flat_map(pair => @shares[2 * pair..2 * pair + 2])
+  after = Tube(strands, one).shares() + Tube(strands, other).shares()
+  if not Score.of(after).beats(Score.of(before)) { return false }
+
+  // allow(slow-guard): checking for overlaps costs far less than solving the tubes did.
   @plan.apply(swap)
-  @scores[swap.one] = one
-  @scores[swap.other] = other
+  @record(pairs, after)
   true
+}
+
+fn Search.record(edit self, pairs: [Size], shares: [Shares]) {
+  for at, pair in pairs {
+    @shares[2 * pair..2 * pair + 2].copy_from(shares[2 * at..2 * at + 2])
+  }
 }

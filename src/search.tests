@@ -80,3 +80,17 @@ test "primers that cling together are parted, even if both still bind all of the
   expect start.tube_of[0] == start.tube_of[2]
   expect plan.tube_of[0] != plan.tube_of[2]
 }
+
+test "with a forecast too, the weakest is no worse off" (
+  seed: u32,
+  count: PairCount,
+  tubes: TubeCount,
+) {
+  var rng = random.new(seed)
+  pairs = clingy_pairs(edit rng, count)
+  strands = Strands(pairs, energies_at(60.0))
+  start = Plan(pairs.map(pair => pair.stretch), tubes)
+  plan = improve(start, strands, forecast_above: 0)
+  expect not has_overlap(plan, plan.tube_of)
+  expect merit(strands, plan.tube_of, tubes) >= merit(strands, start.tube_of, tubes)
+}

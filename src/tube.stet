@@ -41,6 +41,17 @@ pub fn Tube.stuck_share(self, primer: Int) -> F64 {
   pull * @free[primer] / @mixture.totals[primer]
 }
 
+pub data Shares { bound: F64, stuck: F64 }
+
+pub fn Shares.plus(self, other: Shares, times: F64) -> Shares {
+  Shares { bound: @bound + times * other.bound, stuck: @stuck + times * other.stuck }
+}
+
+// The shares of each primer, in order.
+pub fn Tube.shares(self) -> List<Shares> {
+  @primers().map(primer => Shares { bound: @bound_share(primer), stuck: @stuck_share(primer) })
+}
+
 // A strand that keeps a primer from its site, by holding `share` of the one that's `taken`.
 pub data Competitor { strand: Int, taken: Int, share: F64 }
 

@@ -1,0 +1,63 @@
+// A quick guess at whether a swap would help, which saves solving most of those that wouldn't.
+//
+// It solves each two pairs alone together, and supposes that their effects on a primer add up. A
+// wrong guess can only waste time or miss a gain, since a swap is still solved before it's made.
+import parallel
+import ./plan { Plan, Swap }
+import ./score { Score }
+import ./strands { Strands }
+import ./tube { Shares, Tube }
+
+// A smaller change in a share is left out. It's a tenth of the least that the report shows.
+const least_effect = 1e-4
+
+// What happens to a primer when a pair and its `neighbor` share a tube. The primer is from one of
+// those two. A pair's primers are numbered 2 × pair and 2 × pair + 1.
+type Effect { neighbor: Size, primer: Int, change: Shares }
+
+pub type Forecast {
+  effects: List<List<Effect>>,  // for each pair
+}
+
+pub fn Forecast.new(strands: Strands, pair_count: Size) -> Forecast {
+  alone = List.filled_by(pair_count, pair => Tube(strands, [pair]).shares()).flat_map(each => each)
+  Forecast { effects: parallel.filled_by(pair_count, pair => effects_of(pair, strands, alone)) }
+}
+
+fn effects_of(pair: Size, strands: Strands, alone: [Shares]) -> List<Effect> {
+  var effects = List<Effect>()
+  for neighbor in 0..alone.size / 2 {
+    if neighbor == pair { continue }
+    together = Tube(strands, [pair, neighbor]).shares()
+    for at, primer in [2 * pair, 2 * pair + 1, 2 * neighbor, 2 * neighbor + 1] {
+      change = together[at].plus(alone[primer], times: -1.0)
+      if max(change.bound.abs(), change.stuck.abs()) >= least_effect {
+        effects.push(Effect { neighbor, primer, change })
+      }
+    }
+  }
+
+  effects
+}
+
+// `shares` are every primer's, as things stand.
+pub fn Forecast.expects_gain(self, plan: Plan, swap: Swap, shares: [Shares]) -> Bool {
+  var guesses = Map<Int, Shares>()
+  for mover in swap.movers {
+    for effect in @effects[mover] {
+      // Two pairs meet or part when both are in these tubes and just one of them moves.
+      tube = plan.tube_of[effect.neighbor]
+      if (tube != swap.one and tube != swap.other) or swap.movers.has(effect.neighbor) { continue }
+      edit guess = guesses.get_or_insert(effect.primer, shares[effect.primer])
+      guess = guess.plus(effect.change, times: if tube == plan.tube_of[mover] { -1.0 } else { 1.0 })
+    }
+  }
+
+  // Large effects overlap, so their sum can overshoot.
+  after = guesses.map((_, guess) => Shares {
+    bound: guess.bound.clamp(0.0, 1.0),
+    stuck: guess.stuck.clamp(0.0, 1.0),
+  })
+
+  Score.of(after).beats(Score.of(guesses.map((primer, _) => shares[primer])))
+}
