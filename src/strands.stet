@@ -20,6 +20,7 @@ pub fn primers_of(pair: Int) -> [Int; 2] { [per_pair * pair, per_pair * pair + 1
 pub type Strands {
   pub readonly names: List<Text>,
   pub readonly concentrations: List<F64>,  // in mol/L
+  pub readonly kinds: List<Int>,           // equal for strands with the same sequence
   constants: List<List<F64>>,              // for each strand, with those up to and including itself
   thermal: F64,
 }
@@ -61,7 +62,10 @@ pub fn Strands.new(pairs: [Pair], energies: Energies) -> Strands {
     }
   }
 
-  Strands { names, concentrations, constants, thermal: energies.thermal }
+  var kind_of = Map<List<Base>, Int>(), kinds = List<Int>()
+  for strand, bases in sequences { kinds.push(kind_of.get_or_insert(bases, strand)) }
+
+  Strands { names, concentrations, kinds, constants, thermal: energies.thermal }
 }
 
 // The binding constant of two strands' strongest alignment, in L/mol.

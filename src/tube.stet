@@ -5,7 +5,13 @@ import ./matrix { Matrix }
 import ./strands { Strands, is_primer, per_pair, site_of }
 
 // Within a tube, a strand is known by its place in `members`, which has its number in the panel.
-pub type Tube { pub readonly members: List<Int>, mixture: Mixture, free: List<F64> }
+pub type Tube {
+  pub readonly members: List<Int>,
+  kinds: List<Int>,
+  primers_by_kind: Map<Int, List<Int>>,
+  mixture: Mixture,
+  free: List<F64>,
+}
 
 pub fn Tube.new(strands: Strands, pairs: [Size]) -> Tube {
   members =
@@ -15,7 +21,13 @@ pub fn Tube.new(strands: Strands, pairs: [Size]) -> Tube {
     constants: Matrix.of(members.size, (a, b) => strands.constant(members[a], members[b])),
   }
 
-  Tube { members, mixture, free: mixture.solve() }
+  kinds = members.map(strand => strands.kinds[strand])
+  var primers_by_kind = Map<Int, List<Int>>()
+  for strand, kind in kinds {
+    if is_primer(strand) { primers_by_kind.get_or_insert(kind, []).push(strand) }
+  }
+
+  Tube { members, kinds, primers_by_kind, mixture, free: mixture.solve() }
 }
 
 pub fn Tube.primers(self) -> List<Int> {
@@ -27,18 +39,24 @@ fn Tube.held(self, strand: Int, holder: Int) -> F64 {
   @mixture.constants.at(strand, holder) * @free[strand] * @free[holder]
 }
 
+// The primers with the same sequence as this one, including itself. Two pairs may list the same
+// primer, and then its molecules do the job of either.
+fn Tube.copies(self, primer: Int) -> [Int] {
+  @primers_by_kind.get(@kinds[primer]) else panic("every primer is listed under its kind")
+}
+
 // The primer's duplex with its own site, as a share of the scarcer of the two.
 pub fn Tube.bound_share(self, primer: Int) -> F64 {
   site = site_of(primer)
-  @held(primer, site) / min(@mixture.totals[primer], @mixture.totals[site])
+  duplex = @copies(primer).sum(each => @held(site, each))
+  duplex / min(@copies(primer).sum(each => @mixture.totals[each]), @mixture.totals[site])
 }
 
 // The share of the primer that's held by anything but its own site.
 pub fn Tube.stuck_share(self, primer: Int) -> F64 {
-  site = site_of(primer)
-  row = @mixture.constants.row(primer)
-  pull = math.dot(row[..site], @free[..site]) + math.dot(row[site + 1..], @free[site + 1..])
-  pull * @free[primer] / @mixture.totals[primer]
+  held = @free[primer] * math.dot(@mixture.constants.row(primer), @free)
+  on_target = @copies(primer).sum(each => @held(primer, site_of(each)))
+  (held - on_target) / @mixture.totals[primer]
 }
 
 pub data Shares { bound: F64, stuck: F64 }
@@ -59,10 +77,10 @@ pub data Competitor { strand: Int, taken: Int, share: F64 }
 pub fn Tube.main_competitor(self, primer: Int) -> Competitor? {
   site = site_of(primer)
   var competitors = List<Competitor>()
-  for (taken, intended) in [(primer, site), (site, primer)] {
+  for (taken, intended) in [(primer, @copies(primer).map(site_of)), (site, copy @copies(primer))] {
     for strand in 0..@members.size {
       share = @held(taken, strand) / @mixture.totals[taken]
-      if strand != intended and share > 0.0 {
+      if not intended.has(strand) and share > 0.0 {
         competitors.push(Competitor { strand, taken, share })
       }
     }

@@ -51,3 +51,12 @@ test "a tube holds both primers of just its own pairs" {
   tube = tube_of(samples.pairs([("A", "C"), ("A", "C"), ("A", "C")]), [0, 2])
   expect tube.primers().map(primer => tube.members[primer]) == [0, 1, 8, 9]
 }
+
+test "a primer that two pairs list doesn't compete with itself" {
+  pairs = samples.pairs([(plain, "AAAA"), (plain, "CCCC")])
+  tube = tube_of(pairs, [0, 1])
+  pull = 4e-7 * Strands(pairs, energies_at(66.0)).constant(0, 2)
+  expect tube.bound_share(0).is_near(pull / (1.0 + pull), 1e-4)
+  expect tube.stuck_share(0) < 1e-6
+  expect tube.main_competitor(0) is some(competitor) and competitor.share < 1e-4
+}
