@@ -6,7 +6,8 @@
   as 0%. It's taken to be the primer–target duplex as a share of the scarcer of the two. When the
   target is as plentiful as the primer, or more so, both readings agree.
 - **Does the weakest primer come before everything else?** It's taken to. A swap that raises the
-  weakest is made even if a stronger primer loses more, as long as that one stays above it.
+  weakest by 0.1% is made even if a stronger primer loses more, or two strong ones end up clinging.
+  The report's `stuck` column shows where that happens.
 - **Who chooses the number of tubes?** The user does, since a request could not be refused otherwise.
 
 ## Rules that must always hold
@@ -16,4 +17,24 @@
 4. A sequence with an unknown letter is rejected, with the position of the first one.
 5. The energy used for two strands is that of their strongest alignment.
 6. The shares that I'm shown are those of the whole tube at equilibrium: no strand is lost or made up.
-7. Swapping never leaves the weakest primer worse off.
+7. Swapping never lowers the weakest bound share that the report would show.
+
+## Other rules
+- Divisions are compared by their bound shares from the weakest up, to the nearest 0.1%. If those are
+  all level, the one with less stuck in total wins.
+- Tubes needn't be equally full, and an empty one isn't listed. The same input gives the same report.
+- Stretches overlap if they're on the same named target and have a base in common. Targets are linear.
+- A given `start` and `end` are trusted. If they're wrong, the primers show as barely bound.
+- Either primer of a pair may be the one that reads as the target is written.
+- A primer's site is as long as the primer, at its end of the stretch. Each site is a strand of its
+  own, at its pair's `target_nM`.
+- Primers in one tube that have the same sequence count together toward their sites' bound shares.
+- A single mismatch costs its two steps or a loop of two bases, whichever is less.
+- N and the other ambiguity codes, U, and spaces inside a sequence are unknown letters, in targets too.
+- Only the first mistake in the files is reported.
+- A CSV may be separated by commas, semicolons, tabs or bars. Its columns may come in any order and
+  case, and others are ignored.
+- A step may be written from either strand, and may be repeated if its energy is the same.
+- Temperatures are from 0 to 100 °C, concentrations from 1e-12 to 1e9 nM, and dH and dS within ±1000.
+- A duplex with a binding constant above 1e217 L/mol is refused, since floats can't hold its
+  equilibrium. With real energies that takes some 90 bases of G and C at 0 °C, or 200 at 60 °C.
