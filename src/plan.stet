@@ -86,7 +86,6 @@ fn deal(stretches: [Stretch], tube_count: Size) -> List<Size> {
   var sizes = List.filled(tube_count, 0)
   order = List.filled_by(stretches.size, pair => pair).sorted_by(pair => stretches[pair].start)
   for pair in order {
-    invariant dealt.size == stretches.size and sizes.size == tube_count
     invariant every p in 0..dealt.size {
       if dealt[p] is some(tube) {
         tube < tube_count and every q in 0..dealt.size {

@@ -13,10 +13,7 @@ pub fn Stretch.overlaps(self, other: Stretch) -> Bool {
     @covers(@target, position) and other.covers(@target, position)
   }
 
-  spec later = max(@start, other.start)
-  overlap = @target == other.target and @start <= other.end and other.start <= @end
-  prove if overlap { @covers(@target, later) and other.covers(@target, later) }
-  overlap
+  @target == other.target and @start <= other.end and other.start <= @end
 }
 
 test "one base in common is an overlap, on the same target" {
