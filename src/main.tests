@@ -78,6 +78,21 @@ test "the report shows competition for a site, and a primer that can't bind" wit
   })
 }
 
+test "a primer with no competitor, and one that's far too long" with scenarios {
+  with_example(() => {
+    write_file("targets.fasta", ">a\nAAAA{"G".repeat(400)}\n")
+    header = "pair,target,forward,reverse,forward_nM,reverse_nM,target_nM,start,end\n"
+    write_file("pairs.csv", header + "x,a,AAAA,CCCC,200,200,1,1,404\n")
+    expect run_command(example).stdout.lines()[1].ends_with("0.0%  none")
+
+    write_file("pairs.csv", header + "x,a,AAAA,{"C".repeat(400)},200,200,1,1,404\n")
+    expect run_command("{inputs} --temperature 20 --tubes 1") == refused(
+      2,
+      "x/R and the site of x/R bind too tightly to calculate. Are they short strands?",
+    )
+  })
+}
+
 type File = pairs | targets | energies
 
 // Changes one byte of a file, or cuts it short there.

@@ -15,8 +15,6 @@ pub fn is_primer(strand: Int) -> Bool { strand % per_pair < 2 }
 
 pub fn site_of(primer: Int) -> Int { primer + 2 }
 
-pub fn primers_of(pair: Int) -> [Int; 2] { [per_pair * pair, per_pair * pair + 1] }
-
 pub type Strands {
   pub readonly names: List<Text>,
   pub readonly concentrations: List<F64>,  // in mol/L
