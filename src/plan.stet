@@ -1,5 +1,4 @@
 // Which tube each pair of primers goes in. Pairs and tubes are numbered from 0.
-import graph
 import ./stretch { Stretch }
 
 // Every pair is in one of the tubes, and no two in a tube overlap.
@@ -147,38 +146,101 @@ pub fn Swap.opposite(self, tube: Size) -> Size {
   if tube == @one { @other } else { @one }
 }
 
+pub spec fn Plan.is_in_either(self, pair: Int, one: Size, other: Size) -> Bool {
+  0 <= pair < @tube_of.size and (@tube_of[pair] == one or @tube_of[pair] == other)
+}
+
+// The movers are all in these two tubes, and any pair there that overlaps one is a mover too.
+pub spec fn Plan.is_whole(self, one: Size, other: Size, movers: [Size]) -> Bool {
+  every pair in movers {
+    @is_in_either(pair, one, other) and every q in 0..@tube_of.size {
+      if @is_in_either(q, one, other) and @stretches[pair].overlaps(@stretches[q]) { movers.has(q) }
+    }
+  }
+}
+
+// The two tubes hold the same pairs between them as they did before.
+pub spec fn Plan.trades_only(self, before: Plan, one: Size, other: Size) -> Bool {
+  @stretches == before.stretches
+    and @tube_count == before.tube_count
+    and every pair in 0..@tube_of.size {
+      @is_in_either(pair, one, other) == before.is_in_either(pair, one, other)
+    }
+}
+
 // Splits the pairs of two tubes into the smallest groups that can change sides. When a pair moves,
 // any that it overlaps have to move the other way, and so on along the target.
 pub fn Plan.groups(self, one: Size, other: Size) -> List<List<Size>> {
-  (here, there) = (@pairs_in(one), @pairs_in(other))
-  var linked = graph.UnionFind()
-  for p in here {
-    for q in there {
-      if @stretches[p].overlaps(@stretches[q]) { _ = linked.union(p, q) }
+  claim every group in result { @is_whole(one, other, group) }
+
+  // No pair is left out, and so kept from moving.
+  claim every pair in 0..@tube_of.size {
+    if @is_in_either(pair, one, other) {
+      any group in result { group.has(pair) }
     }
   }
 
-  var groups = Map<Size, List<Size>>()
-  for pair in here + there { groups.get_or_insert(linked.find(pair), []).push(pair) }
-  groups.values()
+  (here, there) = (@pairs_in(one), @pairs_in(other))
+  labels = label_chains(@stretches, here, there)
+  (here + there).group_by(pair => labels[pair]).values()
 }
 
-// The movers have to be whole groups.
-pub fn Plan.apply(edit self, swap: Swap) {
-  require swap.one < @tube_count, swap.other < @tube_count
-  require every pair in swap.movers {
-    pair < @tube_of.size and (@tube_of[pair] == swap.one or @tube_of[pair] == swap.other)
+// Gives each pair a label, which it shares with those that a chain of overlaps links it to.
+fn label_chains(stretches: [Stretch], here: [Size], there: [Size]) -> List<Int> {
+  proved require every pair in here + there { pair < stretches.size }
+  claim result.size == stretches.size
+  claim every p in here {
+    every q in there {
+      if stretches[p].overlaps(stretches[q]) { result[p] == result[q] }
+    }
   }
 
-  require every pair in swap.movers {
-    every q in 0..@tube_of.size {
-      if @tube_of[q] == swap.opposite(@tube_of[pair]) and @stretches[pair].overlaps(@stretches[q]) {
-        swap.movers.has(q)
+  var labels = List.filled_by(stretches.size, pair => pair)
+  for done, p in here {
+    invariant labels.size == stretches.size
+    invariant every a in here[..done] {
+      every b in there {
+        if stretches[a].overlaps(stretches[b]) { labels[a] == labels[b] }
+      }
+    }
+
+    for seen, q in there {
+      invariant labels.size == stretches.size
+      invariant every a in here[..done] {
+        every b in there {
+          if stretches[a].overlaps(stretches[b]) { labels[a] == labels[b] }
+        }
+      }
+
+      invariant every b in there[..seen] {
+        if stretches[p].overlaps(stretches[b]) { labels[p] == labels[b] }
+      }
+
+      if stretches[p].overlaps(stretches[q]) and labels[p] != labels[q] {
+        labels = labels.map(label => if label == labels[q] { labels[p] } else { label })
       }
     }
   }
 
+  labels
+}
+
+pub fn Plan.apply(edit self, swap: Swap) {
+  proved require swap.one < @tube_count and swap.other < @tube_count
+  proved require @is_whole(swap.one, swap.other, swap.movers)
   claim @stretches == old @stretches and @tube_count == old @tube_count
+
+  // The movers change sides, and no other pair moves.
+  claim every pair, tube in old @tube_of {
+    @tube_of[pair]
+      == if not swap.movers.has(pair) {
+        tube
+      } else if tube == swap.one {
+        swap.other
+      } else {
+        swap.one
+      }
+  }
 
   @tube_of = List.filled_by(@tube_of.size, pair => @tube_after(swap, Size(pair)))
 }

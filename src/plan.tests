@@ -79,3 +79,30 @@ test "any group can change sides, one after another" (drawn: Few) {
     }
   }
 }
+
+// The pairs that are reached from one by stepping along overlaps, in order.
+fn chain_from(first: Size, among: [Size], stretches: [Stretch]) -> List<Size> {
+  var reached: List<Size> = [first]
+  while among.first_where(
+    q => not reached.has(q) and reached.any(p => stretches[p].overlaps(stretches[q]))
+  ) is some(next) {
+    reached.push(next)
+  }
+
+  reached.sorted()
+}
+
+test "a group is just one chain of overlaps, and each pair is in one group" (drawn: List<Drawn>) {
+  stretches = drawn.map(each => each.stretch())
+  plan = Plan(stretches, 3) catch crowd { Plan(stretches, crowd.pairs.size) }
+  for one in 0..plan.tube_count {
+    for other in 0..one {
+      both = plan.pairs_in(one) + plan.pairs_in(other)
+      groups = plan.groups(one, other)
+      expect groups.flat_map(group => group).sorted() == both.sorted()
+      for group in groups {
+        expect group.sorted() == chain_from(group[0], both, stretches)
+      }
+    }
+  }
+}

@@ -48,14 +48,23 @@ pub fn improve(plan: Plan, strands: Strands, forecast_above: Int = small_panel) 
 // Tries moving each group of these two tubes, and then each two groups at once. Returns whether any
 // of that helped. The groups stay the same however they're moved.
 fn Search.trade_between(edit self, one: Size, other: Size, strands: Strands) -> Bool {
+  proved require one < @plan.tube_count and other < @plan.tube_count
+  claim @plan.stretches == old @plan.stretches and @plan.tube_count == old @plan.tube_count
+
   groups = @plan.groups(one, other)
   var has_improved = false
   for movers in groups {
+    invariant @plan.trades_only(old @plan, one, other)
+
     if @try_swap(Swap { one, other, movers }, strands) { has_improved = true }
   }
 
   for at, first in groups {
+    invariant @plan.trades_only(old @plan, one, other)
+
     for second in groups[..at] {
+      invariant @plan.trades_only(old @plan, one, other)
+
       swap = Swap { one, other, movers: copy first + second }
       if @try_swap(swap, strands) { has_improved = true }
     }
@@ -66,6 +75,10 @@ fn Search.trade_between(edit self, one: Size, other: Size, strands: Strands) -> 
 
 // Solves both tubes as they would be, and makes the swap if they'd be better.
 fn Search.try_swap(edit self, swap: Swap, strands: Strands) -> Bool {
+  proved require swap.one < @plan.tube_count and swap.other < @plan.tube_count
+  proved require @plan.is_whole(swap.one, swap.other, swap.movers)
+  claim @plan.trades_only(old @plan, swap.one, swap.other)
+
   if @forecast is some(forecast) and not forecast.expects_gain(@plan, swap, @shares) {
     return false
   }
@@ -76,7 +89,6 @@ fn Search.try_swap(edit self, swap: Swap, strands: Strands) -> Bool {
   after = Tube(strands, one).shares() + Tube(strands, other).shares()
   if not Score.of(after).beats(Score.of(before)) { return false }
 
-  // allow(slow-guard): checking for overlaps costs far less than solving the tubes did.
   @plan.apply(swap)
   @record(pairs, after)
   true
