@@ -28,13 +28,36 @@ spec fn is_crowd(stretches: [Stretch], crowd: Crowd) -> Bool {
   }
 }
 
+// The number of stretches that have this base.
+spec fn depth(stretches: [Stretch], target: Int, position: Int) -> Int {
+  stretches.count(each => each.covers(target, position))
+}
+
+// No stretch starts where there are more stretches than tubes.
+spec fn has_room(stretches: [Stretch], tubes: Int) -> Bool {
+  every stretch in stretches { depth(stretches, stretch.target, stretch.start) <= tubes }
+}
+
 // Spreads the pairs evenly over the tubes, or fails with the largest crowd if there are too few.
 pub fn Plan.new(stretches: [Stretch], tubes: Int) -> Plan {
   require tubes >= 0
   claim if succeeds { result.stretches == stretches and result.tube_count <= tubes }
+
+  // Every request is either met or refused, and it's only refused if it can't be met.
+  claim never panics
+  claim terminates
   claim if fails {
     every tube_of: List<Size> { not is_division(stretches, tubes, tube_of) }
   }
+
+  // The crowd is real, and a tube for each of its pairs would be enough.
+  claim if fails Crowd(crowd) {
+    is_crowd(stretches, crowd)
+      and crowd.pairs.size > tubes
+      and has_room(stretches, crowd.pairs.size)
+  }
+
+  claim succeeds == has_room(stretches, tubes)
 
   if largest_crowd(stretches) is some(crowd) and crowd.pairs.size > tubes {
     prove every tube_of: List<Size> { not is_division(stretches, tubes, tube_of) } by {
@@ -59,7 +82,12 @@ proof fn needs_a_tube_each(stretches: [Stretch], crowd: Crowd, tubes: Int, tube_
 
 // Wherever stretches pile up, they do so at the start of one of them.
 fn largest_crowd(stretches: [Stretch]) -> Crowd? {
-  claim if result is some(crowd) { is_crowd(stretches, crowd) }
+  claim (result is none) == stretches.is_empty()
+  claim if result is some(crowd) {
+    is_crowd(stretches, crowd)
+      and has_room(stretches, crowd.pairs.size)
+      and not has_room(stretches, crowd.pairs.size - 1)
+  }
 
   busiest = try stretches.max_by(each => crowd_at(stretches, each.target, each.start).pairs.size)
   crowd_at(stretches, busiest.target, busiest.start)
@@ -67,9 +95,17 @@ fn largest_crowd(stretches: [Stretch]) -> Crowd? {
 
 fn crowd_at(stretches: [Stretch], target: Size, position: Size) -> Crowd {
   claim is_crowd(stretches, result)
+  claim result.pairs.size == depth(stretches, target, position)
+  claim every pair, stretch in stretches {
+    if stretch.covers(target, position) { result.pairs.has(pair) }
+  }
+
+  claim never panics
 
   var pairs = List<Size>()
   for pair, stretch in stretches {
+    invariant pairs.size == depth(stretches[..pair], target, position)
+
     if stretch.covers(target, position) { pairs.push(pair) }
   }
 
@@ -79,12 +115,19 @@ fn crowd_at(stretches: [Stretch], target: Size, position: Size) -> Crowd {
 // Puts each pair in the emptiest tube that it may go in. The pairs are taken from left to right, so
 // all that are in a pair's way cover its first base, and there are fewer of those than tubes.
 fn deal(stretches: [Stretch], tube_count: Size) -> List<Size> {
+  proved require has_room(stretches, tube_count)
   claim is_division(stretches, tube_count, result)
+  claim never panics
 
   var dealt: List<Size?> = List.filled(stretches.size, none)
   var sizes = List.filled(tube_count, 0)
   order = List.filled_by(stretches.size, pair => pair).sorted_by(pair => stretches[pair].start)
-  for pair in order {
+  prove every pair in order { 0 <= pair < stretches.size }
+  prove every pair in 0..stretches.size { order.has(pair) }
+  for done, pair in order {
+    invariant dealt.size == stretches.size and sizes.size == tube_count
+    invariant every size in sizes { 0 <= size <= done }
+    invariant every p in 0..dealt.size { (dealt[p] is not none) == order[..done].has(p) }
     invariant every p in 0..dealt.size {
       if dealt[p] is some(tube) {
         tube < tube_count and every q in 0..dealt.size {
@@ -93,6 +136,13 @@ fn deal(stretches: [Stretch], tube_count: Size) -> List<Size> {
       }
     }
 
+    prove dealt[pair] is none
+    prove every p in 0..dealt.size {
+      if dealt[p] is not none { stretches[p].start <= stretches[pair].start }
+    }
+
+    proof leaves_a_tube(stretches, dealt, pair, tube_count)
+    prove 0 <= pair < stretches.size
     tube = emptiest_open_tube(stretches, dealt, sizes, pair)
       else panic("no crowd is larger than the number of tubes")
     dealt[pair] = tube
@@ -102,26 +152,73 @@ fn deal(stretches: [Stretch], tube_count: Size) -> List<Size> {
   dealt.map(tube => tube else panic("every pair was dealt"))
 }
 
-fn emptiest_open_tube(stretches: [Stretch], dealt: [Size?], sizes: [Int], pair: Int) -> Size? {
-  require dealt.size == stretches.size, 0 <= pair < stretches.size
-  claim if result is some(tube) {
-    tube < sizes.size and every other in 0..dealt.size {
-      if dealt[other] == tube { not stretches[other].overlaps(stretches[pair]) }
-    }
+// The tube holds a pair that this one overlaps.
+spec fn is_blocked(stretches: [Stretch], dealt: [Size?], pair: Int, tube: Int) -> Bool {
+  any other in 0..dealt.size {
+    other < stretches.size
+      and 0 <= pair < stretches.size
+      and dealt[other] is some(taken)
+      and taken == tube
+      and stretches[other].overlaps(stretches[pair])
+  }
+}
+
+// If every tube were blocked, it would take a pair in each to do it, and this one would make the
+// crowd at its first base larger than the number of tubes.
+proof fn leaves_a_tube(stretches: [Stretch], dealt: [Size?], pair: Int, tubes: Size) {
+  require dealt.size == stretches.size, 0 <= pair < stretches.size, dealt[pair] is none
+  require has_room(stretches, tubes)
+  require every p in 0..dealt.size {
+    if dealt[p] is not none { stretches[p].start <= stretches[pair].start }
   }
 
-  var blocked = Set<Int>()
-  for other, tube in dealt {
-    invariant every earlier in 0..other {
-      if dealt[earlier] is some(taken) and stretches[earlier].overlaps(stretches[pair]) {
-        blocked.has(taken)
+  claim any tube in 0..tubes { not is_blocked(stretches, dealt, pair, tube) }
+
+  if every tube in 0..tubes { is_blocked(stretches, dealt, pair, tube) } {
+    spec (target, start) = (stretches[pair].target, stretches[pair].start)
+    spec crowd = range_list(0, stretches.size).filter(p => stretches[p].covers(target, start))
+    spec held = crowd.map(p => if dealt[p] is some(tube) { Int(tube) } else { -1 })
+    prove crowd.size == depth(stretches, target, start)
+    prove crowd.has(pair)
+    prove held.has(-1)
+    prove every p in 0..dealt.size {
+      if dealt[p] is some(tube) and stretches[p].overlaps(stretches[pair]) {
+        crowd.has(p) and held.has(tube)
       }
     }
 
-    if tube is some(taken) and stretches[other].overlaps(stretches[pair]) { blocked.add(taken) }
+    prove every tube in -1..tubes { held.has(tube) }
+    pigeonhole(range_list(-1, tubes), tube => tube, held)
+  }
+}
+
+fn emptiest_open_tube(stretches: [Stretch], dealt: [Size?], sizes: [Int], pair: Int) -> Size? {
+  require dealt.size == stretches.size, 0 <= pair < stretches.size
+  proved require every tube in dealt {
+    if tube is some(taken) { taken < sizes.size }
   }
 
-  open = List.filled_by(sizes.size, tube => tube).filter(tube => not blocked.has(tube))
+  claim if result is some(tube) {
+    tube < sizes.size and not is_blocked(stretches, dealt, pair, tube)
+  }
+
+  claim if result is none {
+    every tube in 0..sizes.size { is_blocked(stretches, dealt, pair, tube) }
+  }
+
+  claim never panics
+
+  var blocked = List.filled(sizes.size, false)
+  for other, tube in dealt {
+    invariant blocked.size == sizes.size
+    invariant every each in 0..blocked.size {
+      blocked[each] == is_blocked(stretches, dealt[..other], pair, each)
+    }
+
+    if tube is some(taken) and stretches[other].overlaps(stretches[pair]) { blocked[taken] = true }
+  }
+
+  open = List.filled_by(sizes.size, tube => tube).filter(tube => not blocked[tube])
   Size(try open.min_by(tube => sizes[tube]))
 }
 

@@ -1,3 +1,5 @@
+import random
+
 type Position = Size where it <= 9
 data Drawn { is_second_target: Bool, from: Position, to: Position }
 type Few = List<Drawn> where it.size <= 6
@@ -42,6 +44,20 @@ test "there's a plan exactly when some division works" (drawn: Few, tubes: TubeC
   }
 
   expect keeps_apart(stretches, plan.tube_of.map(tube => Int(tube)))
+}
+
+test "a long list needs just as many tubes as its most copied base has pairs" (seed: u32) {
+  var rng = random.new(seed), stretches = List<Stretch>(), copies = Map<(Int, Int), Int>()
+  for _ in 0..rng.between(20, 80) {
+    (target, start) = (rng.below(3), rng.between(1, 100))
+    stretch = Stretch { target, start, end: start + rng.below(20) }
+    for position in stretch.start..=stretch.end { copies.increment((target, position)) }
+    stretches.push(stretch)
+  }
+
+  needed = copies.values().max() else panic("there are stretches")
+  expect keeps_apart(stretches, Plan(stretches, needed).tube_of.map(tube => Int(tube)))
+  expect Plan(stretches, needed - 1) fails Crowd(crowd) and crowd.pairs.size == needed
 }
 
 test "a tiled target fits two tubes, in whatever order it's listed" {
