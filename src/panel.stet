@@ -44,8 +44,11 @@ fn read_pair(row: Row, targets: [Target], energies: Energies) -> Pair {
     else fail row.mistake("there's no target called \"{target_name}\"")
   bases = targets[target].bases
 
-  (start, end) = given_ends(row, bases.size) else found_ends(row, primers, bases)
-  add_sites(edit primers, bases[start - 1..end], energies)
+  span = given_span(row, primers, bases, energies) else found_span(row, primers, bases)
+  Span { start, end, is_forward_first } = span
+  copied = bases[start - 1..end]
+  primers[0].site = site(primers[0], copied, is_at_start: is_forward_first)
+  primers[1].site = site(primers[1], copied, is_at_start: not is_forward_first)
   Pair {
     name,
     stretch: Stretch { target, start, end },
@@ -64,34 +67,34 @@ fn concentration(row: Row, column: Str) -> F64 {
   row.number(column, min_nanomolar, max_nanomolar) / 1e9
 }
 
-fn given_ends(row: Row, target_size: Int) -> (Size, Size)? {
+// Where a pair lies on its target. One primer binds at each end, and a gene may be on either
+// strand.
+type Span { start: Size, end: Size, is_forward_first: Bool }
+
+// These primers needn't match the target, so they go whichever way round binds more strongly.
+fn given_span(row: Row, primers: [Primer; 2], target: [Base], energies: Energies) -> Span? {
   if row.cell("start").is_empty() and row.cell("end").is_empty() { return none }
 
   if row.cell("start").to_int() is some(start)
       and row.cell("end").to_int() is some(end)
-      and 1 <= start <= end <= target_size {
-    return (start, end)
+      and 1 <= start <= end <= target.size {
+    copied = target[start - 1..end]
+    is_forward_first = total_energy(primers[0], primers[1], copied, energies)
+      <= total_energy(primers[1], primers[0], copied, energies)
+    return Span { start, end, is_forward_first }
   }
 
-  fail row.mistake("start and end have to be whole numbers from 1 to {target_size}, in order")
+  fail row.mistake("start and end have to be whole numbers from 1 to {target.size}, in order")
 }
 
-fn found_ends(row: Row, primers: [Primer; 2], target: [Base]) -> (Size, Size) {
-  locate.between(
-    locate.place(primers[0].name, primers[0].bases, target),
-    locate.place(primers[1].name, primers[1].bases, target),
-  ) catch reason {
+fn found_span(row: Row, primers: [Primer; 2], target: [Base]) -> Span {
+  {
+    forward = locate.place(primers[0].name, primers[0].bases, target)
+    (start, end) = locate.between(forward, locate.place(primers[1].name, primers[1].bases, target))
+    Span { start, end, is_forward_first: forward.points_right }
+  } catch reason {
     fail row.mistake("{reason}. Correct the pair, or give its start and end")
   }
-}
-
-// One primer binds at each end of the stretch. A gene may lie on either strand of its target, so
-// they go whichever way round binds more strongly.
-fn add_sites(edit primers: [Primer; 2], copied: [Base], energies: Energies) {
-  is_forward_first = total_energy(primers[0], primers[1], copied, energies)
-    <= total_energy(primers[1], primers[0], copied, energies)
-  primers[0].site = site(primers[0], copied, is_at_start: is_forward_first)
-  primers[1].site = site(primers[1], copied, is_at_start: not is_forward_first)
 }
 
 fn total_energy(first: Primer, last: Primer, copied: [Base], energies: Energies) -> F64 {

@@ -1,10 +1,17 @@
-import ./samples { energies_at }
+import random
+import ./energies { Celsius }
+import ./samples { energies_at, other_strand, random_strand }
 
 const fasta = ">other\nACGT\n>gene\nTTACCAGTCGATGCAAAAAAGGCTATCCGTAGTT"
 
 fn read_rows(rows: Str) -> List<Pair> {
   header = "pair,target,forward,reverse,forward_nM,reverse_nM,target_nM,start,end\n"
   read(header + rows, targets.read(fasta), energies_at(37.0))
+}
+
+fn read_one(primers: Str, target: Str, temperature: Celsius) -> Pair {
+  header = "pair,target,forward,reverse,forward_nM,reverse_nM,target_nM"
+  read("{header}\na,t,{primers},1,1,1", targets.read(">t\n{target}"), energies_at(temperature))[0]
 }
 
 fn Pair.sites(self) -> Text { @primers.map(primer => dna.text(primer.site)).join(" ") }
@@ -21,6 +28,11 @@ test "the forward primer may be on the other strand" {
   pair = read_rows("a,gene,CTACGGATAG,ACCAGTCGAT,1,1,1,{each(",", "3,32")}")[0]
   expect pair.stretch == Stretch { target: 1, start: 3, end: 32 }
   expect pair.sites() == "CTATCCGTAG ATCGACTGGT"
+}
+
+test "a primer keeps the end where it was found, even if it would bind the other as strongly" {
+  // At this temperature, no alignment is stronger than a single G·C pair.
+  expect read_one("ATTGAT,AATCTT", "AATCTTGGATCAAT", 100.0).sites() == "ATCAAT AAGATT"
 }
 
 test "with a start and an end, a primer may have a tail or a mismatch" {
@@ -58,3 +70,36 @@ test "each mistake is reported with its line" {
 }
 
 expect mistake_in("") == "there are no pairs"
+
+fn match_count(primer: Str, target: Str) -> Int {
+  List
+    .filled_by(target.size, at => {
+      Int(target[at..].starts_with(primer)) + Int(target[at..].starts_with(other_strand(primer)))
+    })
+    .sum()
+}
+
+// Two primers cut from the ends of a stretch of a drawn target, which may be its very ends.
+test "a stretch is found to the base, and each primer's site is its complement" (
+  seed: u32,
+  temperature: Celsius,
+  is_forward_first: Bool,
+) {
+  var rng = random.new(seed)
+  (before, first, last) = (rng.below(3), rng.between(4, 20), rng.between(4, 20))
+  (size, after) = (max(first, last) + rng.below(30), rng.below(3))
+  target = dna.text(random_strand(edit rng, before + size + after))
+  copied = target[before..before + size]
+  var primers: List<Text> = [copied[..first], other_strand(copied[size - last..])]
+  if not is_forward_first { primers.reverse() }
+
+  if primers.any(primer => match_count(primer, target) > 1) {
+    expect read_one(primers.join(","), target, temperature) fails Mistake(mistake)
+      and mistake.message.contains("is in its target at both")
+    return
+  }
+
+  pair = read_one(primers.join(","), target, temperature)
+  expect pair.stretch == Stretch { target: 0, start: before + 1, end: before + size }
+  expect pair.sites() == primers.map(primer => other_strand(primer)).join(" ")
+}

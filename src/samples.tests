@@ -17,6 +17,21 @@ pub fn strand(written: Str) -> List<Base> {
   dna.read(written) catch _ { panic("a test's sequence has an unknown letter") }
 }
 
+// The reverse complement, worked out on the letters.
+pub fn other_strand(written: Str) -> Text {
+  var other = ""
+  for letter in written.bytes.reversed() {
+    other.add(match letter {
+      'A' => "T"
+      'C' => "G"
+      'G' => "C"
+      else => "A"
+    })
+  }
+
+  other
+}
+
 pub fn random_strand(edit rng: random.Rng, length: Size) -> List<Base> {
   var bases = List<Base>()
   for _ in 0..length { bases.push(dna.bases[rng.below(4)]) }
