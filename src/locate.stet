@@ -20,32 +20,105 @@ Unplaced is Shown {
 // right if it reads as the target is written, and left if it reads as the other strand.
 pub data Place { start: Size, end: Size, points_right: Bool }
 
+pub spec fn is_at(primer: [Base], target: [Base], place: Place) -> Bool {
+  1 <= place.start <= place.end <= target.size
+    and if place.points_right {
+      primer == target[place.start - 1..place.end]
+    } else {
+      dna.is_duplex(primer, target[place.start - 1..place.end])
+    }
+}
+
+pub spec fn is_only_at(primer: [Base], target: [Base], place: Place) -> Bool {
+  is_at(primer, target, place) and every other: Place {
+    if is_at(primer, target, other) { other == place }
+  }
+}
+
 // Fails unless the primer is on just one of the target's strands, once.
 pub fn place(name: Str, primer: [Base], target: [Base]) -> Place {
   require not primer.is_empty()
+  claim if succeeds { is_only_at(primer, target, result) }
+  claim if fails {
+    every place: Place { not is_only_at(primer, target, place) }
+  }
 
-  var places = List<Place>()
-  for (letters, points_right) in [(copy primer, true), (dna.reverse_complement(primer), false)] {
-    var from = 0
-    while places.size < 2 and find(target[from..], letters) is some(offset) {
-      at = from + offset
-      places.push(Place { start: at + 1, end: at + letters.size, points_right })
-      from = at + 1
-    }
+  other_strand = dna.reverse_complement(primer)
+  places = first_two(primer, target, points_right: true)
+    + first_two(other_strand, target, points_right: false)
+  prove every place: Place {
+    is_at(primer, target, place)
+      == (reads_at(primer, target, true, place) or reads_at(other_strand, target, false, place))
   }
 
   match places {
     [] => fail Unplaced.missing(name)
     [only] => only
-    [first, second, ..] => fail Unplaced.repeated(name, first.start, second.start)
+    [first, second, ..] => {
+      prove is_at(primer, target, first) and is_at(primer, target, second) and first != second
+      fail Unplaced.repeated(name, first.start, second.start)
+    }
   }
+}
+
+spec fn reads_at(letters: [Base], target: [Base], points_right: Bool, place: Place) -> Bool {
+  place.points_right == points_right
+    and place.end == place.start + letters.size - 1
+    and appears_at(target, letters, place.start - 1)
+}
+
+// The places where the target has these letters, as far as the second.
+fn first_two(letters: [Base], target: [Base], points_right: Bool) -> List<Place> {
+  require not letters.is_empty()
+  claim every place in result { reads_at(letters, target, points_right, place) }
+  claim if result.size >= 2 {
+    result[0] != result[1]
+  } else {
+    every place: Place {
+      if reads_at(letters, target, points_right, place) { result.has(place) }
+    }
+  }
+
+  var places = List<Place>(), from = 0
+  while places.size < 2 and find(target[from..], letters) is some(offset) {
+    invariant 0 <= from <= target.size
+    invariant every place in places {
+      place.start <= from and reads_at(letters, target, points_right, place)
+    }
+
+    invariant places.size < 2 or places[0] != places[1]
+    invariant every place: Place {
+      if place.start <= from and reads_at(letters, target, points_right, place) {
+        places.has(place)
+      }
+    }
+
+    at = from + offset
+    places.push(Place { start: at + 1, end: at + letters.size, points_right })
+    from = at + 1
+  }
+
+  places
 }
 
 // Bases are bytes, so they can use the fast search for those.
 fn find(bases: [u8], wanted: [u8]) -> Int? { bases.find_bytes(wanted) }
 
+// `left` points right and `right` points left, and neither reaches past the other's far end.
+pub spec fn faces(left: Place, right: Place) -> Bool {
+  left.points_right
+    and not right.points_right
+    and left.start <= right.start
+    and left.end <= right.end
+}
+
 // Returns the first and last positions that two primers copy, which include the primers themselves.
 pub fn between(one: Place, other: Place) -> (Size, Size) {
+  claim succeeds == (faces(one, other) or faces(other, one))
+  claim if succeeds {
+    result.0 == min(one.start, other.start) and result.1 == max(one.end, other.end)
+  }
+
   (left, right) = if one.points_right { (one, other) } else { (other, one) }
   if not left.points_right
       or right.points_right

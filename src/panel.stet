@@ -21,10 +21,56 @@ pub data Pair {
   primers: [Primer; 2],  // forward, and then reverse
 }
 
+// The pair is the one that this row describes.
+spec fn is_read_from(pair: Pair, row: Row, targets: [Target]) -> Bool {
+  Stretch { target, start, end } = pair.stretch
+  [forward, backward] = pair.primers
+  if target >= targets.size or start < 1 or end > targets[target].bases.size { return false }
+
+  copied = targets[target].bases[start - 1..end]
+  pair.name == row.cell("pair")
+    and targets[target].name == row.cell("target")
+    and dna.spells(row.cell("forward"), forward.bases)
+    and dna.spells(row.cell("reverse"), backward.bases)
+    and (has_sites(forward, backward, copied) or has_sites(backward, forward, copied))
+    and if row.cell("start").is_empty() and row.cell("end").is_empty() {
+      (bounds(forward.bases, backward.bases, copied)
+          or bounds(backward.bases, forward.bases, copied))
+        and every primer in pair.primers { dna.is_duplex(primer.bases, primer.site) }
+    } else {
+      row.cell("start").to_int() == start and row.cell("end").to_int() == end
+    }
+}
+
+// The stretch begins with one primer, and ends with the bases that pair with the other.
+spec fn bounds(first: [Base], last: [Base], copied: [Base]) -> Bool {
+  first.is_prefix_of(copied)
+    and last.size <= copied.size
+    and dna.is_duplex(last, copied[copied.size - last.size..])
+}
+
+// One site is at each end of the stretch, on opposite strands. Each is as long as its primer, or
+// else is the whole stretch.
+spec fn has_sites(first: Primer, last: Primer, copied: [Base]) -> Bool {
+  dna.is_duplex(copied[..min(first.bases.size, copied.size)], first.site)
+    and last.site == copied[max(copied.size - last.bases.size, 0)..]
+}
+
 pub fn read(text: Str, targets: [Target], energies: Energies) -> List<Pair> {
   columns = ["pair", "target", "forward", "reverse", "forward_nm", "reverse_nm", "target_nm"]
+  read_pairs(input.rows(text, columns), targets, energies)
+}
+
+fn read_pairs(rows: [Row], targets: [Target], energies: Energies) -> List<Pair> {
+  claim if succeeds {
+    result.size == rows.size and every at, pair in result { is_read_from(pair, rows[at], targets) }
+  }
+
   var pairs = List<Pair>(), names = Set<Text>()
-  for row in input.rows(text, columns) {
+  for done, row in rows {
+    invariant pairs.size == done
+    invariant every at, pair in pairs { is_read_from(pair, rows[at], targets) }
+
     name = row.cell("pair")
     if name.is_empty() { fail row.mistake("the pair has no name") }
     if names.has(name) { fail row.mistake("two pairs are called {name}") }
@@ -37,6 +83,8 @@ pub fn read(text: Str, targets: [Target], energies: Energies) -> List<Pair> {
 }
 
 fn read_pair(row: Row, targets: [Target], energies: Energies) -> Pair {
+  claim if succeeds { is_read_from(result, row, targets) }
+
   name = row.cell("pair")
   var primers = [read_primer(row, "forward", "{name}/F"), read_primer(row, "reverse", "{name}/R")]
   target_name = row.cell("target")
@@ -58,6 +106,8 @@ fn read_pair(row: Row, targets: [Target], energies: Energies) -> Pair {
 }
 
 fn read_primer(row: Row, column: Str, name: Str) -> Primer {
+  claim if succeeds { dna.spells(row.cell(column), result.bases) }
+
   bases = input.sequence(row.cell(column), name, row.line)
   if bases.is_empty() { fail row.mistake("{name} has no sequence") }
   Primer { name, bases, concentration: concentration(row, "{column}_nm"), site: [] }
@@ -73,6 +123,16 @@ type Span { start: Size, end: Size, is_forward_first: Bool }
 
 // These primers needn't match the target, so they go whichever way round binds more strongly.
 fn given_span(row: Row, primers: [Primer; 2], target: [Base], energies: Energies) -> Span? {
+  claim if succeeds {
+    if result is some(span) {
+      row.cell("start").to_int() == span.start
+        and row.cell("end").to_int() == span.end
+        and 1 <= span.start <= span.end <= target.size
+    } else {
+      row.cell("start").is_empty() and row.cell("end").is_empty()
+    }
+  }
+
   if row.cell("start").is_empty() and row.cell("end").is_empty() { return none }
 
   if row.cell("start").to_int() is some(start)
@@ -88,6 +148,15 @@ fn given_span(row: Row, primers: [Primer; 2], target: [Base], energies: Energies
 }
 
 fn found_span(row: Row, primers: [Primer; 2], target: [Base]) -> Span {
+  claim if succeeds {
+    1 <= result.start <= result.end <= target.size
+      and if result.is_forward_first {
+        bounds(primers[0].bases, primers[1].bases, target[result.start - 1..result.end])
+      } else {
+        bounds(primers[1].bases, primers[0].bases, target[result.start - 1..result.end])
+      }
+  }
+
   {
     forward = locate.place(primers[0].name, primers[0].bases, target)
     (start, end) = locate.between(forward, locate.place(primers[1].name, primers[1].bases, target))
