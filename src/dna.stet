@@ -17,7 +17,7 @@ pub table base_of(letter: u8) -> Base? {
   else       => none
 }
 
-spec fn is_known(letter: u8) -> Bool { letter is 'A' | 'C' | 'G' | 'T' | 'a' | 'c' | 'g' | 't' }
+pub spec fn is_known(letter: u8) -> Bool { letter is 'A' | 'C' | 'G' | 'T' | 'a' | 'c' | 'g' | 't' }
 
 // These are the strand's letters, in either case.
 pub spec fn spells(written: [u8], strand: [Base]) -> Bool {

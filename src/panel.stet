@@ -107,6 +107,9 @@ fn read_pair(row: Row, targets: [Target], energies: Energies) -> Pair {
 
 fn read_primer(row: Row, column: Str, name: Str) -> Primer {
   claim if succeeds { dna.spells(row.cell(column), result.bases) }
+  claim if input.first_unknown(row.cell(column)) is some(position) {
+    fails Mistake(mistake) and mistake.points_to(row.line, position)
+  }
 
   bases = input.sequence(row.cell(column), name, row.line)
   if bases.is_empty() { fail row.mistake("{name} has no sequence") }

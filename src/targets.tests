@@ -1,4 +1,5 @@
-import ./samples { strand }
+import random
+import ./samples { random_strand, strand }
 
 test "a target's name is its header's first word, and its lines are joined" {
   expect read("\u{feff}>one a gene\r\nACG \r\n\r\nttt\r\n>two\nGG") == [
@@ -19,4 +20,20 @@ test mistake_in {
   "ACGT"                   => "line 1: expected a header such as >name"
   "> \nACGT"               => "line 1: the target has no name"
   ">a\nAC\n>a\nGT"         => "line 3: two targets are called a"
+}
+
+test "an unknown letter's line and position are right however the file is wrapped" (seed: u32) {
+  var rng = random.new(seed)
+  (letter, shown) = each(("N", "'N'"), ("-", "'-'"), ("é", "U+00E9"), ("\u{1f9ec}", "U+1F9EC"))
+  ending = each("\n", "\r\n", " \n\n")
+  (width, position) = (rng.between(1, 70), rng.between(1, 200))
+  var text = ">first{ending}acgt{ending}>second{ending}", line = 0
+  for at, base in random_strand(edit rng, 200) {
+    if at + 1 == position { line = text.count("\n") + 1 }
+    text.add(if at + 1 == position { letter } else if at == 199 { "X" } else { dna.text([base]) })
+    if (at + 1) % width == 0 { text.add(ending) }
+  }
+
+  expect mistake_in(text)
+    == "line {line}: the target second has the unknown letter {shown} at position {position}"
 }
