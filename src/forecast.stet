@@ -4,7 +4,7 @@
 // wrong guess can only waste time or miss a gain, since a swap is still solved before it's made.
 import parallel
 import ./plan { Plan, Swap }
-import ./score { Score }
+import ./score
 import ./strands { Strands }
 import ./tube { Shares, Tube }
 
@@ -59,5 +59,5 @@ pub fn Forecast.expects_gain(self, plan: Plan, swap: Swap, shares: [Shares]) -> 
     stuck: guess.stuck.clamp(0.0, 1.0),
   })
 
-  Score.of(after).beats(Score.of(guesses.map((primer, _) => shares[primer])))
+  score.is_gain(guesses.map((primer, _) => shares[primer]), after)
 }

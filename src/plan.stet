@@ -222,14 +222,48 @@ fn emptiest_open_tube(stretches: [Stretch], dealt: [Size?], sizes: [Int], pair: 
   Size(try open.min_by(tube => sizes[tube]))
 }
 
+// The pairs that are in a tube, in order.
+pub spec fn members(tube_of: [Size], tube: Int) -> [Size] {
+  claim result.size <= tube_of.size
+  claim result.all_distinct(pair => pair)
+  claim every pair in result { pair < tube_of.size and tube_of[pair] == tube }
+  claim every pair: Size {
+    if pair < tube_of.size and tube_of[pair] == tube { result.has(pair) }
+  }
+
+  its_tube = tube_of.last() else return []
+  earlier = members(tube_of[..tube_of.size - 1], tube)
+  if its_tube == tube and Size.of(tube_of.size - 1) is some(pair) {
+    earlier + [pair]
+  } else {
+    earlier
+  }
+}
+
+pub proof fn same_members(a: [Size], b: [Size], tube: Int) {
+  require a.size == b.size, every pair in 0..a.size { (a[pair] == tube) == (b[pair] == tube) }
+  claim members(a, tube) == members(b, tube)
+
+  if a.size > 0 { same_members(a[..a.size - 1], b[..b.size - 1], tube) }
+}
+
 pub fn Plan.pairs_in(self, tube: Int) -> List<Size> {
+  claim result == members(@tube_of, tube)
   claim result.all_distinct(pair => pair)
   claim every pair: Size {
     result.has(pair) == (pair < @tube_of.size and @tube_of[pair] == tube)
   }
 
+  list_members(@tube_of, tube)
+}
+
+fn list_members(tube_of: [Size], tube: Int) -> List<Size> {
+  claim result == members(tube_of, tube)
+
   var pairs = List<Size>()
-  for pair, its_tube in @tube_of {
+  for pair, its_tube in tube_of {
+    invariant pairs == members(tube_of[..pair], tube)
+
     if its_tube == tube { pairs.push(pair) }
   }
 
@@ -339,14 +373,16 @@ pub fn Plan.apply(edit self, swap: Swap) {
       }
   }
 
-  @tube_of = List.filled_by(@tube_of.size, pair => @tube_after(swap, Size(pair)))
+  @tube_of = @tubes_after(swap)
 }
 
-fn Plan.tube_after(self, swap: Swap, pair: Size) -> Size {
-  if swap.movers.has(pair) { swap.opposite(@tube_of[pair]) } else { @tube_of[pair] }
+fn Plan.tubes_after(self, swap: Swap) -> List<Size> {
+  List.filled_by(@tube_of.size, pair => {
+    if swap.movers.has(Size(pair)) { swap.opposite(@tube_of[pair]) } else { @tube_of[pair] }
+  })
 }
 
 // The pairs that a tube would have after a swap.
 pub fn Plan.pairs_after(self, swap: Swap, tube: Size) -> List<Size> {
-  List.filled_by(@tube_of.size, pair => Size(pair)).filter(pair => @tube_after(swap, pair) == tube)
+  list_members(@tubes_after(swap), tube)
 }

@@ -1,6 +1,6 @@
 // How good a tube is, or two tubes together. Shares are in tenths of a percent, as they're
 // reported, so that nothing is given up for a gain that's too small to see.
-import ./tube { Shares, per_mille }
+import ./tube { Shares, all_reach, per_mille }
 
 pub type Score {
   bound: List<Int>,  // each primer's bound share, from the weakest up
@@ -11,6 +11,10 @@ pub type Score {
 pub fn Score.new(bound: [Int], stuck: Int) -> Score { Score { bound: bound.sorted(), stuck } }
 
 pub fn Score.of(primers: [Shares]) -> Score {
+  // It has each primer's bound share once, and all of their stuck shares.
+  claim is_permutation(result.bound, primers.map(each => per_mille(each.bound)))
+  claim result.stuck == primers.sum(each => per_mille(each.stuck))
+
   Score(primers.map(each => per_mille(each.bound)), primers.sum(each => per_mille(each.stuck)))
 }
 
@@ -33,6 +37,25 @@ pub fn Score.beats(self, other: Score) -> Bool {
   }
 
   @stuck < other.stuck
+}
+
+// Compares the same primers' shares before and after a swap.
+pub fn is_gain(before: [Shares], after: [Shares]) -> Bool {
+  require before.size == after.size
+
+  // A gain never lowers the weakest.
+  claim if result {
+    every least: Int {
+      if all_reach(before, least) { all_reach(after, least) }
+    }
+  }
+
+  // Raising the weakest is always a gain.
+  claim every least: Int {
+    if all_reach(after, least) and not all_reach(before, least) { result }
+  }
+
+  Score.of(after).beats(Score.of(before))
 }
 
 test "the weakest comes first, then the next weakest, then what's stuck" {

@@ -1,9 +1,11 @@
 // Improves a plan by swapping pairs between tubes, for as long as that helps.
+part proofs/search
+
 import ./forecast { Forecast }
-import ./plan { Plan, Swap }
-import ./score { Score }
+import ./plan { Plan, Swap, members, same_members }
+import ./score
 import ./strands { Strands }
-import ./tube { Shares, Tube }
+import ./tube { Shares, Tube, all_reach, solved }
 
 // A panel of up to this many pairs has every swap solved. In a larger one that would be slow, so a
 // forecast picks the swaps that are worth solving.
@@ -15,10 +17,25 @@ type Search {
   forecast: Forecast?,
 }
 
+// Under this plan, every primer would be reported with at least this many tenths of a percent
+// bound.
+pub spec fn reaches(plan: Plan, strands: Strands, least: Int) -> Bool {
+  every tube in 0..plan.tube_count {
+    solved(strands, members(plan.tube_of, tube)) is some(shares) and all_reach(shares, least)
+  }
+}
+
 // Each swap raises a score that has only so many values, so this ends.
 pub fn improve(plan: Plan, strands: Strands, forecast_above: Int = small_panel) -> Plan {
   claim if succeeds {
     result.stretches == plan.stretches and result.tube_count == plan.tube_count
+  }
+
+  // The weakest primer ends up no weaker than it was.
+  claim if succeeds {
+    every least: Int {
+      if reaches(plan, strands, least) { reaches(result, strands, least) }
+    }
   }
 
   pair_count = plan.tube_of.size
@@ -29,18 +46,35 @@ pub fn improve(plan: Plan, strands: Strands, forecast_above: Int = small_panel) 
   }
 
   for tube in 0..plan.tube_count {
+    invariant identical(search.plan, plan) and search.shares.size == 2 * pair_count
+    invariant every done in 0..tube { search.knows(done, strands) }
+
     pairs = plan.pairs_in(tube)
     search.record(pairs, Tube(strands, pairs).shares())
   }
 
+  spec first = search.shares
+  proof remembers_the_weakest(search, strands)
   loop {
+    invariant search.plan.stretches == plan.stretches and search.plan.tube_count == plan.tube_count
+    invariant search.is_current(strands) and is_no_weaker(search.shares, first)
+
     var has_improved = false
     for one in 0..plan.tube_count {
+      invariant search.plan.stretches == plan.stretches
+        and search.plan.tube_count == plan.tube_count
+      invariant search.is_current(strands) and is_no_weaker(search.shares, first)
+
       for other in 0..one {
+        invariant search.plan.stretches == plan.stretches
+          and search.plan.tube_count == plan.tube_count
+        invariant search.is_current(strands) and is_no_weaker(search.shares, first)
+
         if search.trade_between(one, other, strands) { has_improved = true }
       }
     }
 
+    proof remembers_the_weakest(search, strands)
     if not has_improved { return search.plan }
   }
 }
@@ -49,21 +83,26 @@ pub fn improve(plan: Plan, strands: Strands, forecast_above: Int = small_panel) 
 // of that helped. The groups stay the same however they're moved.
 fn Search.trade_between(edit self, one: Size, other: Size, strands: Strands) -> Bool {
   proved require one < @plan.tube_count and other < @plan.tube_count
+  proved require one != other and @is_current(strands)
   claim @plan.stretches == old @plan.stretches and @plan.tube_count == old @plan.tube_count
+  claim @is_current(strands) and is_no_weaker(@shares, old @shares)
 
   groups = @plan.groups(one, other)
   var has_improved = false
   for movers in groups {
     invariant @plan.trades_only(old @plan, one, other)
+    invariant @is_current(strands) and is_no_weaker(@shares, old @shares)
 
     if @try_swap(Swap { one, other, movers }, strands) { has_improved = true }
   }
 
   for at, first in groups {
     invariant @plan.trades_only(old @plan, one, other)
+    invariant @is_current(strands) and is_no_weaker(@shares, old @shares)
 
     for second in groups[..at] {
       invariant @plan.trades_only(old @plan, one, other)
+      invariant @is_current(strands) and is_no_weaker(@shares, old @shares)
 
       swap = Swap { one, other, movers: copy first + second }
       if @try_swap(swap, strands) { has_improved = true }
@@ -77,7 +116,10 @@ fn Search.trade_between(edit self, one: Size, other: Size, strands: Strands) -> 
 fn Search.try_swap(edit self, swap: Swap, strands: Strands) -> Bool {
   proved require swap.one < @plan.tube_count and swap.other < @plan.tube_count
   proved require @plan.is_whole(swap.one, swap.other, swap.movers)
+  proved require swap.one != swap.other and @is_current(strands)
   claim @plan.trades_only(old @plan, swap.one, swap.other)
+  claim @is_current(strands)
+  claim is_no_weaker(@shares, old @shares)
 
   if @forecast is some(forecast) and not forecast.expects_gain(@plan, swap, @shares) {
     return false
@@ -85,17 +127,69 @@ fn Search.try_swap(edit self, swap: Swap, strands: Strands) -> Bool {
 
   (one, other) = (@plan.pairs_after(swap, swap.one), @plan.pairs_after(swap, swap.other))
   pairs = one + other
-  before = pairs.flat_map(pair => @shares[2 * pair..2 * pair + 2])
+  before = @recall(pairs)
   after = Tube(strands, one).shares() + Tube(strands, other).shares()
-  if not Score.of(after).beats(Score.of(before)) { return false }
+  spec (in_one, in_other) = (after[..2 * one.size], after[2 * one.size..])
+  prove solved(strands, one) is some(shares) and identical(shares, in_one)
+  prove solved(strands, other) is some(shares) and identical(shares, in_other)
+  if not score.is_gain(before, after) { return false }
 
   @plan.apply(swap)
+  prove members(@plan.tube_of, swap.one) == one
+  prove members(@plan.tube_of, swap.other) == other
+  prove every tube in 0..@plan.tube_count {
+    if tube != swap.one and tube != swap.other {
+      members(@plan.tube_of, tube) == members(old @plan.tube_of, tube)
+    }
+  } by {
+    if tube != swap.one and tube != swap.other {
+      same_members(@plan.tube_of, old @plan.tube_of, tube)
+    }
+  }
+
   @record(pairs, after)
+  prove remembers(@shares, one, in_one)
+  prove remembers(@shares, other, in_other)
+  prove @knows(swap.one, strands)
+  prove @knows(swap.other, strands)
+  prove every tube in 0..@plan.tube_count {
+    if tube != swap.one and tube != swap.other { @knows(tube, strands) }
+  }
+
   true
 }
 
+fn Search.recall(self, pairs: [Size]) -> List<Shares> {
+  claim remembers(@shares, pairs, result)
+  claim is_no_weaker(result, @shares)
+
+  List.filled_by(2 * pairs.size, at => @shares[2 * pairs[at / 2] + at % 2])
+}
+
 fn Search.record(edit self, pairs: [Size], shares: [Shares]) {
+  proved require pairs.all_distinct(pair => pair) and shares.size == 2 * pairs.size
+  claim identical(@plan, old @plan) and @shares.size == old @shares.size
+  claim remembers(@shares, pairs, shares)
+  claim every primer, each in @shares {
+    pairs.has(primer / 2) or identical(each, (old @shares)[primer])
+  }
+
+  claim every least: Int {
+    if all_reach(old @shares, least) and all_reach(shares, least) { all_reach(@shares, least) }
+  }
+
   for at, pair in pairs {
-    @shares[2 * pair..2 * pair + 2].copy_from(shares[2 * at..2 * at + 2])
+    invariant @shares.size == old @shares.size
+    invariant remembers(@shares, pairs[..at], shares[..2 * at])
+    invariant every primer, each in @shares {
+      pairs.has(primer / 2) or identical(each, (old @shares)[primer])
+    }
+
+    invariant every least: Int {
+      if all_reach(old @shares, least) and all_reach(shares, least) { all_reach(@shares, least) }
+    }
+
+    @shares[2 * pair] = shares[2 * at]
+    @shares[2 * pair + 1] = shares[2 * at + 1]
   }
 }

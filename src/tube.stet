@@ -14,6 +14,13 @@ pub type Tube {
 }
 
 pub fn Tube.new(strands: Strands, pairs: [Size]) -> Tube {
+  // It holds all the strands of these pairs, and no others.
+  claim if succeeds {
+    result.members.size == per_pair * pairs.size and every at, strand in result.members {
+      strand == per_pair * pairs[at / per_pair] + at % per_pair
+    }
+  }
+
   members =
     List.filled_by(per_pair * pairs.size, at => per_pair * pairs[at / per_pair] + at % per_pair)
   mixture = Mixture {
@@ -30,8 +37,9 @@ pub fn Tube.new(strands: Strands, pairs: [Size]) -> Tube {
   Tube { members, kinds, primers_by_kind, mixture, free: mixture.solve() }
 }
 
+// Each pair's forward primer, and then its reverse one.
 pub fn Tube.primers(self) -> List<Int> {
-  List.filled_by(@members.size, strand => strand).filter(is_primer)
+  List.filled_by(@members.size / 2, at => per_pair * (at / 2) + at % 2)
 }
 
 // How much of one strand is held by another, in mol/L.
@@ -67,7 +75,14 @@ pub fn Shares.plus(self, other: Shares, times: F64) -> Shares {
 
 // The shares of each primer, in order.
 pub fn Tube.shares(self) -> List<Shares> {
+  claim result.size == @members.size / 2
+
   @primers().map(primer => Shares { bound: @bound_share(primer), stuck: @stuck_share(primer) })
+}
+
+// For claims: the shares in a tube of just these pairs, or none if it can't be solved.
+pub fn solved(strands: Strands, pairs: [Size]) -> List<Shares>? {
+  Tube(strands, pairs).shares() catch _ { none }
 }
 
 // A strand that keeps a primer from its site, by holding `share` of the one that's `taken`.
@@ -91,5 +106,14 @@ pub fn Tube.main_competitor(self, primer: Int) -> Competitor? {
 
 // A share in tenths of a percent, which is how it's reported.
 pub fn per_mille(share: F64) -> Int {
-  (1000.0 * share).round().to_int(0, 1000) else panic("a share is from 0 to 1")
+  checked_per_mille(share) else panic("a share is from 0 to 1")
+}
+
+fn checked_per_mille(share: F64) -> Int? { (1000.0 * share).round().to_int(0, 1000) }
+
+// Each of these primers would be reported with at least this many tenths of a percent bound.
+pub spec fn all_reach(primers: [Shares], least: Int) -> Bool {
+  every each in primers {
+    checked_per_mille(each.bound) is some(bound) and bound >= least
+  }
 }

@@ -60,3 +60,12 @@ test "a primer that two pairs list doesn't compete with itself" {
   expect tube.stuck_share(0) < 1e-6
   expect tube.main_competitor(0) is some(competitor) and competitor.share < 1e-4
 }
+
+test per_mille {
+  0.0     => 0
+  -1e-12  => 0
+  0.00049 => 0
+  0.00051 => 1
+  0.9094  => 909
+  0.99951 => 1000
+}
