@@ -5,6 +5,7 @@ import system
 import ./energies { Celsius }
 import ./equilibrium { NotSettled }
 import ./input
+import ./listing
 import ./panel
 import ./plan { Plan }
 import ./report
@@ -46,11 +47,11 @@ fn run(options: Options) {
   }
 
   strands = Strands(pairs, energy_table) catch e { fail Failure.bad_input("{e}") }
-  text = report.division(search.improve(plan, strands), strands, target_list) catch NotSettled(_) {
+  entries = listing.of(search.improve(plan, strands), strands) catch NotSettled(_) {
     fail Failure.unfinished("a tube's equilibrium didn't settle")
   }
 
-  io.with_stdout(add => add(text)) catch e {
+  io.with_stdout(add => add(report.division(entries, target_list))) catch e {
     fail Failure.unfinished("the output is incomplete: {e.text()}")
   }
 }

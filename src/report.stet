@@ -1,12 +1,12 @@
 // What the command prints.
 import printf
 import unicode
+import ./listing { Entry }
 import ./panel { Pair }
-import ./plan { Crowd, Plan }
-import ./strands { Strands, per_pair, site_of }
+import ./plan { Crowd }
 import ./stretch { Stretch }
 import ./targets { Target }
-import ./tube { Tube, per_mille }
+import ./tube { per_mille }
 
 table Column        | title: Str        | alignment: unicode.Align {
   tube              | "tube"            | :right
@@ -21,51 +21,52 @@ table Column        | title: Str        | alignment: unicode.Align {
 }
 
 // A table with a row for each primer, and then a line about the weakest.
-pub fn division(plan: Plan, strands: Strands, targets: [Target]) -> Text {
-  var rows: List<List<Text>> = [Column.all.map(column => "{column.title}")]
-  var shares = List<(F64, Int)>()
-  filled =
-    List.filled_by(plan.tube_count, tube => plan.pairs_in(tube)).filter(pairs => pairs.size > 0)
-  for index, pairs in filled {
-    if index > 0 { rows.push([]) }
-    tube = Tube(strands, pairs)
-    for primer in tube.primers() {
-      strand = tube.members[primer]
-      shares.push((tube.bound_share(primer), strand))
-      cells: List<Text> = [
-        "{index + 1}",
-        strands.names[strand],
-        stretch_text(plan.stretches[strand / per_pair], targets),
-        energy_text(strands.energy(strand, site_of(strand))),
-        percent(tube.bound_share(primer)),
-        percent(tube.stuck_share(primer)),
-      ]
-      rows.push(cells + competitor_cells(tube, primer, strands))
-    }
-  }
-
-  (share, weakest) = shares.min_by(each => each.0) else panic("a panel has a pair")
-  name = printf.replace_control_chars(strands.names[weakest])
-  unicode.format_table(rows, Column.all.map(column => column.alignment))
-    + "\nThe weakest primer is {name}, with {percent(share)} bound.\n"
+pub fn division(entries: [Entry], targets: [Target]) -> Text {
+  header = Column.all.map(column => "{column.title}")
+  weakest = entries.min_by(entry => entry.shares.bound) else panic("a panel has a pair")
+  name = printf.replace_control_chars(weakest.name)
+  unicode.format_table(
+    [header] + rows(entries, targets),
+    Column.all.map(column => column.alignment),
+  ) + "\nThe weakest primer is {name}, with {percent(weakest.shares.bound)} bound.\n"
 }
 
-fn competitor_cells(tube: Tube, primer: Int, strands: Strands) -> List<Text> {
-  competitor = tube.main_competitor(primer) else return ["none"]
-  strand = tube.members[competitor.strand]
-  name = if competitor.strand == primer {
-    "itself"
-  } else if competitor.taken == primer {
-    strands.names[strand]
-  } else {
-    "{strands.names[strand]}, on its site"
+// The row begins with the entry's tube and name.
+spec fn shows(row: [Text], entry: Entry) -> Bool {
+  row.size >= 2 and row[0] == signed_decimal(entry.tube) and row[1] == entry.name
+}
+
+// A row for each entry, with a blank one between tubes.
+fn rows(entries: [Entry], targets: [Target]) -> List<List<Text>> {
+  spec written = result.filter(row => row.size > 0)
+  claim written.size == entries.size and every at, row in written { shows(row, entries[at]) }
+
+  var lines = List<List<Text>>()
+  for at, entry in entries {
+    spec so_far = lines.filter(row => row.size > 0)
+
+    invariant so_far.size == at and every done, row in so_far { shows(row, entries[done]) }
+
+    if at > 0 and entry.tube != entries[at - 1].tube { lines.push([]) }
+    lines.push(cells(entry, targets))
   }
 
-  [
-    name,
-    energy_text(strands.energy(strand, tube.members[competitor.taken])),
-    percent(competitor.share),
+  lines
+}
+
+fn cells(entry: Entry, targets: [Target]) -> List<Text> {
+  claim shows(result, entry)
+
+  own: List<Text> = [
+    "{entry.tube}",
+    entry.name,
+    stretch_text(entry.stretch, targets),
+    energy_text(entry.energy),
+    percent(entry.shares.bound),
+    percent(entry.shares.stuck),
   ]
+  rival = entry.competitor else return own + ["none"]
+  own + [rival.name, energy_text(rival.energy), percent(rival.share)]
 }
 
 fn stretch_text(stretch: Stretch, targets: [Target]) -> Text {

@@ -1,0 +1,144 @@
+// What the user is told about each primer, before it's laid out as a table.
+import ./plan { Plan, members }
+import ./strands { Strands, per_pair, site_of }
+import ./stretch { Stretch }
+import ./tube { Shares, Tube, solved }
+
+pub data Entry {
+  tube: Int,  // counting from 1, and leaving out the empty ones
+  pair: Size,
+  side: Side,
+  name: Text,
+  stretch: Stretch,
+  energy: F64,  // with its own site
+  shares: Shares,
+  competitor: Rival?,
+}
+
+// 0 for a forward primer, and 1 for a reverse one.
+pub type Side = Int where 0 <= it <= 1
+
+// A primer's main competitor, and the share that it takes.
+pub data Rival { name: Text, energy: F64, share: F64 }
+
+// Each primer of this many pairs has just one entry, and there are no others.
+pub spec fn lists_each_once(entries: [Entry], pair_count: Int) -> Bool {
+  entries.all_distinct(entry => (entry.pair, entry.side))
+    and (every entry in entries { entry.pair < pair_count })
+    and every pair in 0..pair_count { is_listed(entries, pair) }
+}
+
+spec fn is_listed(entries: [Entry], pair: Int) -> Bool {
+  (any entry in entries { entry.pair == pair and entry.side == 0 })
+    and any entry in entries { entry.pair == pair and entry.side == 1 }
+}
+
+// The entry has its primer's name and stretch, and the shares that solving its whole tube gives it.
+pub spec fn Entry.is_true_to(self, plan: Plan, strands: Strands) -> Bool {
+  if @pair >= plan.tube_of.size { return false }
+  pairs = members(plan.tube_of, plan.tube_of[@pair])
+  strands.names.get(per_pair * @pair + @side) == @name
+    and @stretch == plan.stretches[@pair]
+    and solved(strands, pairs) is some(shares)
+    and any at in 0..pairs.size {
+      pairs[at] == @pair and shares.get(2 * at + @side) is some(own) and identical(@shares, own)
+    }
+}
+
+// Two entries have the same tube exactly when the plan puts their pairs together.
+spec fn has_tubes_of(entries: [Entry], plan: Plan) -> Bool {
+  every a in entries {
+    every b in entries {
+      (a.tube == b.tube) == (plan.tube_of.get(a.pair) == plan.tube_of.get(b.pair))
+    }
+  }
+}
+
+pub fn of(plan: Plan, strands: Strands) -> List<Entry> {
+  claim if succeeds { lists_each_once(result, plan.tube_of.size) }
+  claim if succeeds { has_tubes_of(result, plan) }
+  claim if succeeds {
+    every entry in result {
+      1 <= entry.tube <= plan.tube_count and entry.is_true_to(plan, strands)
+    }
+  }
+
+  var entries = List<Entry>(), number = 0
+  for tube in 0..plan.tube_count {
+    invariant 0 <= number <= tube
+    invariant every entry in entries {
+      1 <= entry.tube <= number
+        and entry.is_true_to(plan, strands)
+        and plan.tube_of[entry.pair] < tube
+    }
+
+    invariant entries.all_distinct(entry => (entry.pair, entry.side))
+    invariant every pair, its_tube in plan.tube_of {
+      if its_tube < tube { is_listed(entries, pair) }
+    }
+
+    invariant has_tubes_of(entries, plan)
+
+    if plan.pairs_in(tube).is_empty() { continue }
+    number += 1
+    entries.append(of_tube(plan, strands, tube, number))
+  }
+
+  entries
+}
+
+fn of_tube(plan: Plan, strands: Strands, which: Int, number: Int) -> List<Entry> {
+  claim if succeeds {
+    every entry in result {
+      entry.tube == number and entry.is_true_to(plan, strands) and plan.tube_of[entry.pair] == which
+    }
+  }
+
+  claim if succeeds { result.all_distinct(entry => (entry.pair, entry.side)) }
+  claim if succeeds {
+    every pair, its_tube in plan.tube_of {
+      if its_tube == which { is_listed(result, pair) }
+    }
+  }
+
+  pairs = plan.pairs_in(which)
+  tube = Tube(strands, pairs)
+  (primers, shares) = (tube.primers(), tube.shares())
+  entries = List.filled_by(primers.size, at => {
+    strand = tube.members[primers[at]]
+    Entry {
+      tube: number,
+      pair: pairs[at / 2],
+      side: at % 2,
+      name: strands.names[strand],
+      stretch: plan.stretches[pairs[at / 2]],
+      energy: strands.energy(strand, site_of(strand)),
+      shares: shares[at],
+      competitor: rival(tube, primers[at], strands),
+    }
+  })
+
+  prove every at, pair in pairs {
+    entries[2 * at].pair == pair
+      and entries[2 * at].side == 0
+      and entries[2 * at + 1].pair == pair
+      and entries[2 * at + 1].side == 1
+  }
+
+  entries
+}
+
+fn rival(tube: Tube, primer: Int, strands: Strands) -> Rival? {
+  competitor = try tube.main_competitor(primer)
+  strand = tube.members[competitor.strand]
+  name = if competitor.strand == primer {
+    "itself"
+  } else if competitor.taken == primer {
+    strands.names[strand]
+  } else {
+    "{strands.names[strand]}, on its site"
+  }
+
+  energy = strands.energy(strand, tube.members[competitor.taken])
+  Rival { name, energy, share: competitor.share }
+}
