@@ -2,15 +2,14 @@
 import cli
 import io
 import system
+import ./division
 import ./energies { Celsius }
 import ./equilibrium { NotSettled }
 import ./input
-import ./listing
 import ./panel
-import ./plan { Plan }
+import ./plan { Crowd }
 import ./report
-import ./search
-import ./strands { Strands }
+import ./strands { TooTight }
 import ./targets
 
 type TubeCount = Int where it >= 1
@@ -42,13 +41,12 @@ fn run(options: Options) {
   target_list = load(options.targets, text => targets.read(text))
   pairs = load(options.pairs, text => panel.read(text, target_list, energy_table))
 
-  plan = Plan(pairs.map(pair => pair.stretch), options.tubes) catch crowd {
-    fail Failure.too_few_tubes(report.refusal(crowd, pairs, target_list))
-  }
-
-  strands = Strands(pairs, energy_table) catch e { fail Failure.bad_input("{e}") }
-  entries = listing.of(search.improve(plan, strands), strands) catch NotSettled(_) {
-    fail Failure.unfinished("a tube's equilibrium didn't settle")
+  entries = division.of(pairs, energy_table, options.tubes) catch e {
+    fail match e {
+      Crowd(crowd) => Failure.too_few_tubes(report.refusal(crowd, pairs, target_list))
+      TooTight(strands) => Failure.bad_input("{strands}")
+      NotSettled(_) => Failure.unfinished("a tube's equilibrium didn't settle")
+    }
   }
 
   io.with_stdout(add => add(report.division(entries, target_list))) catch e {

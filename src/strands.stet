@@ -31,10 +31,22 @@ TooTight is Shown {
   }
 }
 
+// Each primer's name is at its number.
+pub spec fn are_named(names: [Text], pairs: [Pair]) -> Bool {
+  names.size == per_pair * pairs.size and every at, pair in pairs {
+    names[per_pair * at] == pair.primers[0].name
+      and names[per_pair * at + 1] == pair.primers[1].name
+  }
+}
+
 // Aligns every primer with every primer and every site.
 pub fn Strands.new(pairs: [Pair], energies: Energies) -> Strands {
+  claim if succeeds { are_named(result.names, pairs) }
+
   var names = List<Text>(), concentrations = List<F64>(), sequences = List<List<Base>>()
-  for pair in pairs {
+  for done, pair in pairs {
+    invariant are_named(names, pairs[..done])
+
     for primer in pair.primers {
       names.push(primer.name)
       concentrations.push(primer.concentration)
