@@ -11,6 +11,9 @@ import ./targets { Target }
 const min_nanomolar = 1e-12
 const max_nanomolar = 1e9
 
+// Energies that are this close, in kcal/mol, differ only by rounding.
+const energy_tie = 1e-9
+
 // `site` is the piece of the target that the primer is meant to bind. Concentrations are in mol/L.
 pub data Primer { name: Text, bases: List<Base>, concentration: F64, site: List<Base> }
 
@@ -143,7 +146,7 @@ fn given_span(row: Row, primers: [Primer; 2], target: [Base], energies: Energies
       and 1 <= start <= end <= target.size {
     copied = target[start - 1..end]
     is_forward_first = total_energy(primers[0], primers[1], copied, energies)
-      <= total_energy(primers[1], primers[0], copied, energies)
+      <= total_energy(primers[1], primers[0], copied, energies) + energy_tie
     return Span { start, end, is_forward_first }
   }
 

@@ -1,6 +1,6 @@
 import random
 import ./energies { Celsius }
-import ./samples { energies_at, other_strand, random_strand }
+import ./samples { energies_at, match_count, other_strand, random_strand }
 
 const fasta = ">other\nACGT\n>gene\nTTACCAGTCGATGCAAAAAAGGCTATCCGTAGTT"
 
@@ -40,6 +40,14 @@ test "with a start and an end, a primer may have a tail or a mismatch" {
   expect pair.sites() == "TTGCATCGACTGGT CTATCCGTAG"
 }
 
+test "if both ways round bind equally, the forward primer goes at the start" {
+  // Both totals have the same terms, but they're added in different orders.
+  header = "pair,target,forward,reverse,forward_nM,reverse_nM,target_nM,start,end"
+  target = targets.read(">t\nGTACTTTCATATAAGTCCATATGATAGTAC")
+  pair = read("{header}\na,t,GTACTATCATAT,GTACTATCATA,1,1,1,1,30", target, energies_at(36.0))[0]
+  expect pair.sites() == "ATATGAAAGTAC TATGATAGTAC"
+}
+
 fn mistake_in(rows: Str) -> Text {
   _ = read_rows(rows) catch e { return "{e}" }
   "nothing"
@@ -70,14 +78,6 @@ test "each mistake is reported with its line" {
 }
 
 expect mistake_in("") == "there are no pairs"
-
-fn match_count(primer: Str, target: Str) -> Int {
-  List
-    .filled_by(target.size, at => {
-      Int(target[at..].starts_with(primer)) + Int(target[at..].starts_with(other_strand(primer)))
-    })
-    .sum()
-}
 
 // Two primers cut from the ends of a stretch of a drawn target, which may be its very ends.
 test "a stretch is found to the base, and each primer's site is its complement" (

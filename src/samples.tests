@@ -32,6 +32,15 @@ pub fn other_strand(written: Str) -> Text {
   other
 }
 
+// The places where a primer matches either strand of a target.
+pub fn match_count(primer: Str, target: Str) -> Int {
+  List
+    .filled_by(target.size, at => {
+      Int(target[at..].starts_with(primer)) + Int(target[at..].starts_with(other_strand(primer)))
+    })
+    .sum()
+}
+
 pub fn random_strand(edit rng: random.Rng, length: Size) -> List<Base> {
   var bases = List<Base>()
   for _ in 0..length { bases.push(dna.bases[rng.below(4)]) }

@@ -94,9 +94,15 @@ pub fn Tube.main_competitor(self, primer: Int) -> Competitor? {
   var competitors = List<Competitor>()
   for (taken, intended) in [(primer, @copies(primer).map(site_of)), (site, copy @copies(primer))] {
     for strand in 0..@members.size {
-      share = @held(taken, strand) / @mixture.totals[taken]
+      // All the listings of one primer are one competitor. A tie goes to the first of them.
+      holders: List<Int> = if is_primer(strand) { copy @copies(strand) } else { [strand] }
+      share = holders.sum(holder => @held(taken, holder)) / @mixture.totals[taken]
       if not intended.has(strand) and share > 0.0 {
-        competitors.push(Competitor { strand, taken, share })
+        competitors.push(Competitor {
+          strand: if holders.has(primer) { primer } else { strand },
+          taken,
+          share,
+        })
       }
     }
   }

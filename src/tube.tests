@@ -61,6 +61,26 @@ test "a primer that two pairs list doesn't compete with itself" {
   expect tube.main_competitor(0) is some(competitor) and competitor.share < 1e-4
 }
 
+test "a competitor that two pairs list is one competitor" {
+  // p1/F and p2/F are the same, and together they take more of p0/F than p3/F does.
+  clinging = "GTGTTGGGTGTTGGTG"
+  var pairs = samples.pairs([(plain, "A"), (clinging, "A"), (clinging, "A"), ("{clinging}A", "A")])
+  pairs[3].primers[0].concentration = 3e-7
+  tube = tube_of(pairs, [0, 1, 2, 3])
+  competitor = tube.main_competitor(0) else panic("there is one")
+  expect (competitor.strand, competitor.taken) == (4, 0)
+  expect competitor.share.is_near(tube.stuck_share(0) * 4.0 / 7.0, 0.01)
+}
+
+test "a primer that clings to itself does so under either listing" {
+  clinging = "ACGCGATATCGCGT"
+  tube = tube_of(samples.pairs([(clinging, "A"), (clinging, "A")]), [0, 1])
+  primer = each(0, 4)
+  competitor = tube.main_competitor(primer) else panic("there is one")
+  expect competitor.strand == primer
+  expect competitor.share.is_near(tube.stuck_share(primer), 1e-6)
+}
+
 test per_mille {
   0.0     => 0
   -1e-12  => 0

@@ -1,0 +1,194 @@
+// Runs the real main on drawn panels, and compares all that it prints with model.tests.
+import random
+import server/scenarios { run_command }
+import ./main
+import ./model { Listed, Table, number }
+import ./samples { other_strand }
+
+data Drawn { name: Text, start: Int, end: Int, primers: [Listed; 2] }
+
+// The two files, and what they should be taken to mean.
+data Panel { csv: Text, fasta: Text, pairs: List<Drawn> }
+
+fn letters(edit rng: random.Rng, length: Int) -> Text {
+  var written = ""
+  for _ in 0..length { written.add(["A", "C", "G", "T"][rng.below(4)]) }
+  written
+}
+
+// A new primer, or else one that repeats an earlier one, fits its site, clings to it or clings to
+// itself.
+fn draw_primer(edit rng: random.Rng, earlier: [Text]) -> Text {
+  length = rng.between(10, 12)
+  fresh = letters(edit rng, length)
+  other = rng.choice(earlier) else return fresh
+  match rng.below(8) {
+    0 | 1 => other
+    2 => other[..9] + fresh[9..]
+    3 | 4 => other_strand(other)[..9] + fresh[9..]
+    5 => fresh[..5] + other_strand(fresh[..5])
+    else => fresh
+  }
+}
+
+fn draw_between(edit rng: random.Rng, low: F64, high: F64) -> F64 {
+  low * (high / low).pow(rng.float())
+}
+
+// Each pair has 60 bases of the target. Its stretch ends at the 30th, or runs on into the next
+// pair's.
+fn draw_panel(edit rng: random.Rng, count: Int, table: Table) -> Panel {
+  var target = letters(edit rng, 60 * count + 45).into_bytes()
+  var planted = List<Text>()
+  var ends = List<Int>()
+  for at in 0..count {
+    end = 60 * at + if rng.chance(0.2) { 105 } else { 30 }
+    first = draw_primer(edit rng, planted)
+    last = draw_primer(edit rng, planted + [first])
+    target[60 * at..60 * at + first.size].copy_from(first)
+    target[end - last.size..end].copy_from(other_strand(last))
+    if rng.chance(0.2) { target[60 * at + 5] = 'T' }  // which is usually a mismatch
+    planted += [first, last]
+    ends.push(end)
+  }
+
+  genome = target.utf8_lossy()
+  var csv = "pair,target,forward,reverse,forward_nM,reverse_nM,target_nM,start,end\n"
+  var pairs = List<Drawn>()
+  for at, end in ends {
+    (name, start) = ("p{at}", 60 * at + 1)
+    copied = genome[start - 1..end]
+    is_turned = rng.chance(0.5)
+    (forward, backward) = (planted[2 * at + Int(is_turned)], planted[2 * at + 1 - Int(is_turned)])
+    can_be_found = copied.starts_with(planted[2 * at])
+      and [forward, backward].all(primer => samples.match_count(primer, genome) == 1)
+
+    as_listed = [other_strand(copied[..forward.size]), copy copied[copied.size - backward.size..]]
+    turned = [copy copied[copied.size - forward.size..], other_strand(copied[..backward.size])]
+    binds_better_turned = table.strongest(forward, turned[0])
+        + table.strongest(backward, turned[1])
+        + 1e-9
+      < table.strongest(forward, as_listed[0]) + table.strongest(backward, as_listed[1])
+    sites = if (if can_be_found { is_turned } else { binds_better_turned }) {
+      turned
+    } else {
+      as_listed
+    }
+
+    // The target may be scarce, or more plentiful than its primers.
+    site_nanomolar = draw_between(edit rng, 0.01, 10_000.0)
+    amounts = [draw_between(edit rng, 20.0, 2000.0), draw_between(edit rng, 20.0, 2000.0)]
+    given = if can_be_found { "," } else { "{start},{end}" }
+    csv.add("{name},t,{forward},{backward},{amounts[0]},{amounts[1]},{site_nanomolar},{given}\n")
+    pairs.push(Drawn {
+      name,
+      start,
+      end,
+      primers: [
+        Listed {
+          name: "{name}/F",
+          letters: forward,
+          nanomolar: amounts[0],
+          site: sites[0],
+          site_nanomolar,
+        },
+        Listed {
+          name: "{name}/R",
+          letters: backward,
+          nanomolar: amounts[1],
+          site: sites[1],
+          site_nanomolar,
+        },
+      ],
+    })
+  }
+
+  Panel { csv, fasta: ">spare\nACGT\n>t\n{genome}\n", pairs }
+}
+
+// Whether a number is printed right to its one decimal place.
+fn shows(printed: Str, exact: F64) -> Bool {
+  if printed == "-" { return exact == F64.infinity() }
+  scale = if printed.ends_with("%") { 100.0 } else { 1.0 }
+  number(printed.trim_suffix("%")).is_near(scale * exact, 0.05001)
+}
+
+fn has_overlap(pairs: [Drawn]) -> Bool {
+  pairs.any(a => pairs.any(b => a.start < b.start <= a.end))
+}
+
+fn expect_row(row: [Str], outcome: model.Outcome) {
+  expect shows(row[3], outcome.energy)
+  expect shows(row[4], outcome.bound)
+  expect shows(row[5], outcome.stuck)
+
+  most = outcome.competitors.map(each => each.share).max() else panic("it meets itself")
+  expect (row[6] == "none") == (most == 0.0)
+  if most == 0.0 { return }
+
+  // Any competitor that ties for the most will do.
+  name = row[6..row.size - 2].join(" ")
+  expect outcome.competitors
+    .filter(each => each.share >= most * (1.0 - 1e-6))
+    .map(each => each.name)
+    .has(name)
+  expect outcome.competitors.any(
+    each => each.name == name and shows(row[row.size - 2], each.energy)
+  )
+  expect shows(row[row.size - 1], most)
+}
+
+fn expect_report(report: Str, pairs: [Drawn], tubes: Int, table: Table) {
+  lines = report.lines().filter(line => not line.is_empty())
+  rows = lines[1..lines.size - 1].map(line => line.words().list())
+  expect rows.size == 2 * pairs.size
+
+  var bound = Map<Text, F64>()
+  for tube in 1..=tubes {
+    listed = rows.filter(row => row[0] == "{tube}")
+    here = pairs.filter(pair => listed.any(row => row[1] == "{pair.name}/F"))
+    expect not has_overlap(here)
+
+    primers = here.flat_map(pair => copy pair.primers[..])
+    expect listed.map(row => "{row[1]}") == primers.map(primer => primer.name)
+    mixture = model.Tube(primers, table)
+    for at, primer in primers {
+      expect listed[at][2] == "t:{here[at / 2].start}-{here[at / 2].end}"
+      outcome = mixture.outcome(primer)
+      expect_row(listed[at], outcome)
+      bound[primer.name] = outcome.bound
+    }
+  }
+
+  expect bound.size == 2 * pairs.size
+  least = bound.values().min() else panic("there are primers")
+  [_, _, _, _, weakest, _, share, _] =
+    lines[lines.size - 1].words().list() else panic("it has eight words")
+  expect bound[weakest.trim_suffix(",")].is_near(least, 1e-7) and shows(share, least)
+}
+
+fn expect_agreement(seed: u32) {
+  var rng = random.new(seed)
+  (count, tubes, celsius) = (rng.between(1, 5), rng.between(1, 3), rng.between(35, 60))
+  table = Table(samples.energies_text(), F64(celsius))
+  panel = draw_panel(edit rng, count, table)
+  energies = samples.energies_text()
+  files = [("p.csv", panel.csv.bytes), ("t.fasta", panel.fasta.bytes), ("e.csv", energies.bytes)]
+  scenarios.run(main.main, autostart: false, files: files, () => {
+    result = run_command(
+      "p.csv --targets t.fasta --energies e.csv --temperature {celsius} --tubes {tubes}"
+    )
+    if tubes == 1 and has_overlap(panel.pairs) {
+      expect result.exit_code == 1 and result.stderr.contains("needs at least 2 tubes")
+    } else {
+      expect (result.exit_code, result.stderr) == (0, "")
+      expect_report(result.stdout, panel.pairs, tubes, table)
+    }
+  })
+}
+
+test "the report agrees with a plain model" (seed: u32) with scenarios { expect_agreement(seed) }
+
+test "it agrees on a primer that's listed twice, and on one with no competitor" with scenarios {
+  expect_agreement(each(0, 300))
+}
