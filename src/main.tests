@@ -38,6 +38,22 @@ test "too few tubes are refused" with scenarios {
   })
 }
 
+test "one base in common takes a third tube, and the refusal says so" with scenarios {
+  with_example(() => {
+    header = "pair,target,forward,reverse,forward_nM,reverse_nM,target_nM,start,end\n"
+    two = header + "a,geneA,ACGT,ACGT,1,1,1,1,90\nb,geneA,ACGT,ACGT,1,1,1,20,50\n"
+    write_file("pairs.csv", two + "c,geneA,ACGT,ACGT,1,1,1,51,99\n")
+    expect run_command(example).exit_code == 0
+
+    write_file("pairs.csv", two + "c,geneA,ACGT,ACGT,1,1,1,50,99\n")
+    expect run_command(example) == refused(
+      1,
+      "this needs at least 3 tubes, since these pairs all cover position 50 of geneA: a, b, c",
+    )
+    expect run_command("{inputs} --temperature 62 --tubes 3").exit_code == 0
+  })
+}
+
 test "an unknown letter is rejected with its position" with scenarios {
   with_example(() => {
     write_file("pairs.csv", concat([pairs_file, "new,virus,ACGT,GGNA,1,1,1\n"]))
