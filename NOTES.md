@@ -13,7 +13,7 @@
 ## Rules that must always hold
 1. Every primer goes in exactly one tube, always with its partner.
 2. Pairs whose target stretches overlap never share a tube.
-3. A request is refused for lack of tubes only when no division could keep rule 2.
+3. A request is refused for lack of tubes exactly when no division could keep rule 2.
 4. A sequence with an unknown letter is rejected, with the position of the first one.
 5. The energy used for two strands is that of their strongest alignment.
 6. The shares that I'm shown are those of the whole tube at equilibrium: no strand is lost or made up.
@@ -25,10 +25,14 @@
 - Tubes needn't be equally full, and an empty one isn't listed. The same input gives the same report.
 - Stretches overlap if they're on the same named target and have a base in common. Targets are linear.
 - A given `start` and `end` are trusted. If they're wrong, the primers show as barely bound.
-- Either primer of a pair may be the one that reads as the target is written.
+- Either primer of a pair may be the one that reads as the target is written. A primer that's found
+  binds the end where it's found. With a given `start` and `end`, the two go whichever way round binds
+  more strongly, and on a tie the forward one goes at the start.
+- A primer that's its own reverse complement matches both strands, so it needs a `start` and an `end`.
 - A primer's site is as long as the primer, at its end of the stretch. Each site is a strand of its
   own, at its pair's `target_nM`.
-- Primers in one tube that have the same sequence count together toward their sites' bound shares.
+- Primers in one tube that have the same sequence count together toward their sites' bound shares,
+  and aren't stuck on each other's sites. They're one competitor, named after the first that's listed.
 - A single mismatch costs its two steps or a loop of two bases, whichever is less.
 - N and the other ambiguity codes, U, and spaces inside a sequence are unknown letters, in targets too.
 - Only the first mistake in the files is reported.

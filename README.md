@@ -66,21 +66,36 @@ On four cores, 300 pairs in four tubes take about 2 seconds, and 1,000 pairs in 
 Fuller tubes are much slower: 1,000 pairs in two take over four minutes.
 
 ## What's proved, and what's tested
-Proved, for every input:
-- A plan gives each pair exactly one tube, and uses no more tubes than were allowed.
-- The first plan never has two stretches with a base in common in one tube. Nor does any later one,
-  given a check that's made at every swap.
-- A request is refused for lack of tubes only if no division of its stretches exists.
-- A sequence is accepted exactly when all its letters are A, C, G or T, and otherwise the first other
-  letter is the one that's pointed to.
-- The comparison that accepts a swap never prefers shares whose weakest is lower.
+**Proved, for every input.** The first four are claimed in src/division.stet, from the pairs to the
+report's entries. The proofs rely on the standard library's claims.
+- The report lists each primer once, under its own name, with its partner, in one of the tubes that
+  were allowed.
+- No tube has two stretches with a base in common, however the search swaps them.
+- A request is refused for lack of tubes only if no division exists. Otherwise a first division is
+  always found, and the number of tubes that a refusal works out is the least that will do.
+- No primer's bound share, to the 0.1% that's shown, is below the weakest of that first division.
+- A primer's bound and stuck shares are those that the solver gives for the whole tube it's listed in.
+- A primer is found on its target exactly when it matches in one place, on either strand. A stretch
+  that's found begins with one primer and ends with the other's complement, and each site is its
+  primer's complement. A stretch that's given is the row's `start` to `end`, with a site at each end.
+- A primer or a target that's accepted has only A, C, G and T, and is read letter for letter. When one
+  is rejected for a letter, the mistake has its line and the position of the first such letter,
+  counted across all of a target's lines.
 
-Checked on every run: each strand's free and bound amounts add up to its total, to one part in 10¹⁰.
+The proofs begin at a CSV's cells and a FASTA file's lines, and end at the table's rows, of which they
+cover the tube and the name. They treat the solver as a black box. Apart from the first division, they
+are about runs that finish, and don't say that a run will.
 
-Only tested:
-- Reading the files, finding the stretches, and counting a position across a FASTA file's lines.
-- That a division is found whenever one exists, against trying them all.
+**Checked on every run:** each strand's free and bound amounts add up to its total, to one part in 10¹⁰.
+
+**Only tested:**
+- Splitting the files into cells and lines, reading the energies and concentrations, and that sound
+  files are accepted.
+- Which way round a pair goes when its ends are given.
 - That the alignment is the strongest, against trying them all.
-- That the equilibrium settles, and that the shares agree with formulas for simple mixtures.
-- That the whole search never lowers the weakest share, and leaves no helpful move in a small panel.
-- That the report lists each primer once, in its partner's tube.
+- That the equilibrium settles, and that every printed energy, share and main competitor is right.
+  src/drawn.tests runs the command on drawn panels of up to five pairs, with unequal concentrations,
+  plentiful targets and repeated primers. It compares the report with src/model.tests, which shares no
+  code with the program. No result has been compared with another tool or with an experiment.
+- That the search ends, and that it improves anything. It leaves no helpful move in a small panel.
+- Rounding a share, laying out the table and the messages, the line about the weakest, and exit codes.
