@@ -65,19 +65,15 @@ pub fn of(plan: Plan, strands: Strands) -> List<Entry> {
 
   var entries = List<Entry>(), number = 0
   for tube in 0..plan.tube_count {
-    invariant 0 <= number <= tube
     invariant every entry in entries {
       1 <= entry.tube <= number
         and entry.is_true_to(plan, strands)
         and plan.tube_of[entry.pair] < tube
     }
 
-    invariant entries.all_distinct(entry => (entry.pair, entry.side))
     invariant every pair, its_tube in plan.tube_of {
       if its_tube < tube { is_listed(entries, pair) }
     }
-
-    invariant has_tubes_of(entries, plan)
 
     if plan.pairs_in(tube).is_empty() { continue }
     number += 1

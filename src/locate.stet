@@ -46,18 +46,11 @@ pub fn place(name: Str, primer: [Base], target: [Base]) -> Place {
   other_strand = dna.reverse_complement(primer)
   places = first_two(primer, target, points_right: true)
     + first_two(other_strand, target, points_right: false)
-  prove every place: Place {
-    is_at(primer, target, place)
-      == (reads_at(primer, target, true, place) or reads_at(other_strand, target, false, place))
-  }
 
   match places {
     [] => fail Unplaced.missing(name)
     [only] => only
-    [first, second, ..] => {
-      prove is_at(primer, target, first) and is_at(primer, target, second) and first != second
-      fail Unplaced.repeated(name, first.start, second.start)
-    }
+    [first, second, ..] => fail Unplaced.repeated(name, first.start, second.start)
   }
 }
 

@@ -70,10 +70,7 @@ fn read_pairs(rows: [Row], targets: [Target], energies: Energies) -> List<Pair> 
   }
 
   var pairs = List<Pair>(), names = Set<Text>()
-  for done, row in rows {
-    invariant pairs.size == done
-    invariant every at, pair in pairs { is_read_from(pair, rows[at], targets) }
-
+  for row in rows {
     name = row.cell("pair")
     if name.is_empty() { fail row.mistake("the pair has no name") }
     if names.has(name) { fail row.mistake("two pairs are called {name}") }

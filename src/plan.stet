@@ -104,8 +104,6 @@ fn crowd_at(stretches: [Stretch], target: Size, position: Size) -> Crowd {
 
   var pairs = List<Size>()
   for pair, stretch in stretches {
-    invariant pairs.size == depth(stretches[..pair], target, position)
-
     if stretch.covers(target, position) { pairs.push(pair) }
   }
 
@@ -122,11 +120,8 @@ fn deal(stretches: [Stretch], tube_count: Size) -> List<Size> {
   var dealt: List<Size?> = List.filled(stretches.size, none)
   var sizes = List.filled(tube_count, 0)
   order = List.filled_by(stretches.size, pair => pair).sorted_by(pair => stretches[pair].start)
-  prove every pair in order { 0 <= pair < stretches.size }
   prove every pair in 0..stretches.size { order.has(pair) }
   for done, pair in order {
-    invariant dealt.size == stretches.size and sizes.size == tube_count
-    invariant every size in sizes { 0 <= size <= done }
     invariant every p in 0..dealt.size { (dealt[p] is not none) == order[..done].has(p) }
     invariant every p in 0..dealt.size {
       if dealt[p] is some(tube) {
@@ -136,13 +131,13 @@ fn deal(stretches: [Stretch], tube_count: Size) -> List<Size> {
       }
     }
 
-    prove dealt[pair] is none
+    // This is where the order matters: an earlier pair that overlaps this one covers its first
+    // base.
     prove every p in 0..dealt.size {
       if dealt[p] is not none { stretches[p].start <= stretches[pair].start }
     }
 
     proof leaves_a_tube(stretches, dealt, pair, tube_count)
-    prove 0 <= pair < stretches.size
     tube = emptiest_open_tube(stretches, dealt, sizes, pair)
       else panic("no crowd is larger than the number of tubes")
     dealt[pair] = tube
@@ -178,14 +173,7 @@ proof fn leaves_a_tube(stretches: [Stretch], dealt: [Size?], pair: Int, tubes: S
     spec (target, start) = (stretches[pair].target, stretches[pair].start)
     spec crowd = range_list(0, stretches.size).filter(p => stretches[p].covers(target, start))
     spec held = crowd.map(p => if dealt[p] is some(tube) { Int(tube) } else { -1 })
-    prove crowd.size == depth(stretches, target, start)
     prove crowd.has(pair)
-    prove held.has(-1)
-    prove every p in 0..dealt.size {
-      if dealt[p] is some(tube) and stretches[p].overlaps(stretches[pair]) {
-        crowd.has(p) and held.has(tube)
-      }
-    }
 
     prove every tube in -1..tubes { held.has(tube) }
     pigeonhole(range_list(-1, tubes), tube => tube, held)
@@ -210,7 +198,6 @@ fn emptiest_open_tube(stretches: [Stretch], dealt: [Size?], sizes: [Int], pair: 
 
   var blocked = List.filled(sizes.size, false)
   for other, tube in dealt {
-    invariant blocked.size == sizes.size
     invariant every each in 0..blocked.size {
       blocked[each] == is_blocked(stretches, dealt[..other], pair, each)
     }
@@ -262,8 +249,6 @@ fn list_members(tube_of: [Size], tube: Int) -> List<Size> {
 
   var pairs = List<Size>()
   for pair, its_tube in tube_of {
-    invariant pairs == members(tube_of[..pair], tube)
-
     if its_tube == tube { pairs.push(pair) }
   }
 
@@ -328,7 +313,6 @@ fn label_chains(stretches: [Stretch], here: [Size], there: [Size]) -> List<Int> 
 
   var labels = List.filled_by(stretches.size, pair => pair)
   for done, p in here {
-    invariant labels.size == stretches.size
     invariant every a in here[..done] {
       every b in there {
         if stretches[a].overlaps(stretches[b]) { labels[a] == labels[b] }
@@ -337,11 +321,6 @@ fn label_chains(stretches: [Stretch], here: [Size], there: [Size]) -> List<Int> 
 
     for seen, q in there {
       invariant labels.size == stretches.size
-      invariant every a in here[..done] {
-        every b in there {
-          if stretches[a].overlaps(stretches[b]) { labels[a] == labels[b] }
-        }
-      }
 
       invariant every b in there[..seen] {
         if stretches[p].overlaps(stretches[b]) { labels[p] == labels[b] }

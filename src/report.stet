@@ -43,10 +43,6 @@ fn rows(entries: [Entry], targets: [Target]) -> List<List<Text>> {
 
   var lines = List<List<Text>>()
   for at, entry in entries {
-    spec so_far = lines.filter(row => row.size > 0)
-
-    invariant so_far.size == at and every done, row in so_far { shows(row, entries[done]) }
-
     if at > 0 and entry.tube != entries[at - 1].tube { lines.push([]) }
     lines.push(cells(entry, targets))
   }

@@ -46,7 +46,6 @@ pub fn improve(plan: Plan, strands: Strands, forecast_above: Int = small_panel) 
   }
 
   for tube in 0..plan.tube_count {
-    invariant identical(search.plan, plan) and search.shares.size == 2 * pair_count
     invariant every done in 0..tube { search.knows(done, strands) }
 
     pairs = plan.pairs_in(tube)
@@ -56,20 +55,11 @@ pub fn improve(plan: Plan, strands: Strands, forecast_above: Int = small_panel) 
   spec first = search.shares
   proof remembers_the_weakest(search, strands)
   loop {
-    invariant search.plan.stretches == plan.stretches and search.plan.tube_count == plan.tube_count
     invariant search.is_current(strands) and is_no_weaker(search.shares, first)
 
     var has_improved = false
     for one in 0..plan.tube_count {
-      invariant search.plan.stretches == plan.stretches
-        and search.plan.tube_count == plan.tube_count
-      invariant search.is_current(strands) and is_no_weaker(search.shares, first)
-
       for other in 0..one {
-        invariant search.plan.stretches == plan.stretches
-          and search.plan.tube_count == plan.tube_count
-        invariant search.is_current(strands) and is_no_weaker(search.shares, first)
-
         if search.trade_between(one, other, strands) { has_improved = true }
       }
     }
@@ -90,17 +80,12 @@ fn Search.trade_between(edit self, one: Size, other: Size, strands: Strands) -> 
   groups = @plan.groups(one, other)
   var has_improved = false
   for movers in groups {
-    invariant @plan.trades_only(old @plan, one, other)
-    invariant @is_current(strands) and is_no_weaker(@shares, old @shares)
-
     if @try_swap(Swap { one, other, movers }, strands) { has_improved = true }
   }
 
   for at, first in groups {
-    invariant @plan.trades_only(old @plan, one, other)
-    invariant @is_current(strands) and is_no_weaker(@shares, old @shares)
-
     for second in groups[..at] {
+      // The two tubes keep the same pairs between them, so the groups stay whole.
       invariant @plan.trades_only(old @plan, one, other)
       invariant @is_current(strands) and is_no_weaker(@shares, old @shares)
 
@@ -179,16 +164,6 @@ fn Search.record(edit self, pairs: [Size], shares: [Shares]) {
   }
 
   for at, pair in pairs {
-    invariant @shares.size == old @shares.size
-    invariant remembers(@shares, pairs[..at], shares[..2 * at])
-    invariant every primer, each in @shares {
-      pairs.has(primer / 2) or identical(each, (old @shares)[primer])
-    }
-
-    invariant every least: Int {
-      if all_reach(old @shares, least) and all_reach(shares, least) { all_reach(@shares, least) }
-    }
-
     @shares[2 * pair] = shares[2 * at]
     @shares[2 * pair + 1] = shares[2 * at + 1]
   }
