@@ -66,8 +66,8 @@ On four cores, 300 pairs in four tubes take about 2 seconds, and 1,000 pairs in 
 Fuller tubes are much slower: 1,000 pairs in two take over four minutes.
 
 ## What's proved, and what's tested
-**Proved, for every input.** The first four are claimed in src/division.stet, from the pairs to the
-report's entries. The proofs rely on the standard library's claims.
+**Proved, for every input.** src/division.stet claims the main rules, from the pairs to the report's
+entries. The proofs rely on the standard library's claims.
 - The report lists each primer once, under its own name, with its partner, in one of the tubes that
   were allowed.
 - No tube has two stretches with a base in common, however the search swaps them.
@@ -83,14 +83,15 @@ report's entries. The proofs rely on the standard library's claims.
   counted across all of a target's lines.
 
 The proofs begin at a CSV's cells and a FASTA file's lines, and end at the table's rows, of which they
-cover the tube and the name. They treat the solver as a black box. Apart from the first division, they
-are about runs that finish, and don't say that a run will.
+cover the tube and the name. They say nothing of the values that the solver and the formulas for shares
+give. Apart from the first division, they're about runs that finish, and don't say that a run will.
 
 **Checked on every run:** each strand's free and bound amounts add up to its total, to one part in 10¹⁰.
 
 **Only tested:**
-- Splitting the files into cells and lines, reading the energies and concentrations, and that sound
-  files are accepted.
+- Splitting the files into cells and lines, reading the energies and concentrations, naming the
+  targets and primers, and that sound files are accepted.
+- That the command hands the right files and options to the proved parts, and passes their mistakes on.
 - Which way round a pair goes when its ends are given.
 - That the alignment is the strongest, against trying them all.
 - That the equilibrium settles, and that every printed energy, share and main competitor is right.
