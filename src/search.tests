@@ -94,3 +94,19 @@ test "with a forecast too, the weakest is no worse off" (
   expect not has_overlap(plan, plan.tube_of)
   expect merit(strands, plan.tube_of, tubes) >= merit(strands, start.tube_of, tubes)
 }
+
+test "a large panel's weakest primer is helped where three pairs interfere" {
+  // Most of these cling to one another, so their effects don't add up. The forecast sees no gain
+  // in moving the last pair, which raises the weakest from 68.0%.
+  clinging = [
+    ("GGGAGCGTGCCACGTTCA", "ATAGTGAACGTGGCACGC"),
+    ("AGGAGTGAACGTGGCACG", "TAGTGAACGTGGCACGCC"),
+    ("ATGAACGTGGCACGCTCC", "AAGTGAACGTGGCACGCC"),
+    ("TAGGCTGTGCTATGAAAG", "CGGCGTGCCACGTTCACT"),
+  ]
+  harmless = List.filled(small_panel, ("CACCAACACCCAACACCAACCA", "AACCCCACAAACCACCCAAACC"))
+  pairs = samples.pairs(clinging + harmless)
+  strands = Strands(pairs, energies_at(60.0))
+  plan = improve(Plan(pairs.map(pair => pair.stretch), 2), strands)
+  expect merit(strands, plan.tube_of, 2)[0] == 854
+}
