@@ -72,7 +72,7 @@ pub fn pairs(sequences: [(Str, Str)]) -> List<Pair> {
 // Pairs along one target, of which some overlap. Many primers end with part of an earlier one's
 // complement, so that they cling to it.
 pub fn clingy_pairs(edit rng: random.Rng, count: Size) -> List<Pair> {
-  var sequences = List<List<Base>>(), made = List<Pair>()
+  var sequences = List<List<Base>>()
   for _ in 0..2 * count {
     var bases = random_strand(edit rng, 18)
     if rng.choice(sequences) is some(earlier) and rng.chance(0.6) {
@@ -84,7 +84,26 @@ pub fn clingy_pairs(edit rng: random.Rng, count: Size) -> List<Pair> {
   }
 
   rng.shuffle(edit sequences)
-  for at in 0..count {
+  along_one_target(edit rng, sequences)
+}
+
+// The same, but every primer is cut from either strand of one short sequence. So most of them cling
+// to several others, and compete for their sites.
+pub fn tangled_pairs(edit rng: random.Rng, count: Size) -> List<Pair> {
+  source = random_strand(edit rng, 32)
+  var sequences = List<List<Base>>()
+  for _ in 0..2 * count {
+    bases = source[rng.below(15)..].first_items(18)
+    sequences.push(if rng.chance(0.5) { copy bases } else { dna.reverse_complement(bases) })
+  }
+
+  along_one_target(edit rng, sequences)
+}
+
+// Makes a pair of each two primers. A pair can only overlap the next one.
+fn along_one_target(edit rng: random.Rng, sequences: [List<Base>]) -> List<Pair> {
+  var made = List<Pair>()
+  for at in 0..sequences.size / 2 {
     end = 100 * at + if rng.chance(0.3) { 150 } else { 90 }
     stretch = Stretch { target: 0, start: 100 * at + 1, end }
     made.push(pair("p{at}", stretch, sequences[2 * at], sequences[2 * at + 1]))

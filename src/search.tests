@@ -30,6 +30,31 @@ fn has_overlap(plan: Plan, tube_of: [Size]) -> Bool {
   false
 }
 
+// The divisions with this pair in each of the tubes.
+fn moves_of(pair: Int, plan: Plan) -> List<List<Size>> {
+  List.filled_by(plan.tube_count, tube => {
+    var moved = copy plan.tube_of
+    moved[pair] = Size(tube)
+    moved
+  })
+}
+
+// The divisions in which this pair has changed places with another.
+fn swaps_of(pair: Int, plan: Plan) -> List<List<Size>> {
+  List.filled_by(plan.tube_of.size, other => {
+    var swapped = copy plan.tube_of
+    swapped.swap(pair, other)
+    swapped
+  })
+}
+
+fn any_helps(divisions: [List<Size>], plan: Plan, strands: Strands) -> Bool {
+  reached = merit(strands, plan.tube_of, plan.tube_count)
+  divisions.any(
+    tube_of => not has_overlap(plan, tube_of) and merit(strands, tube_of, plan.tube_count) > reached
+  )
+}
+
 type PairCount = Size where 1 <= it <= 7
 type TubeCount = Size where 2 <= it <= 3
 
@@ -47,25 +72,8 @@ test "the weakest is no worse off, and no move or swap that's left would help" (
   expect not has_overlap(plan, plan.tube_of)
   expect reached[0] >= merit(strands, start.tube_of, tubes)[0]
 
-  var neighbors = List<List<Size>>()
   for pair in 0..count {
-    for tube in 0..plan.tube_count {
-      neighbors.push(List.filled_by(count, each => if each == pair {
-        tube
-      } else {
-        plan.tube_of[each]
-      }))
-    }
-
-    for other in 0..pair {
-      var swapped = copy plan.tube_of
-      swapped.swap(pair, other)
-      neighbors.push(swapped)
-    }
-  }
-
-  for tube_of in neighbors {
-    expect has_overlap(plan, tube_of) or merit(strands, tube_of, tubes) <= reached
+    expect not any_helps(moves_of(pair, plan) + swaps_of(pair, plan), plan, strands)
   }
 }
 
@@ -93,6 +101,34 @@ test "with a forecast too, the weakest is no worse off" (
   plan = improve(start, strands, forecast_above: 0)
   expect not has_overlap(plan, plan.tube_of)
   expect merit(strands, plan.tube_of, tubes) >= merit(strands, start.tube_of, tubes)
+}
+
+// The pairs that have a primer with the lowest share that would be shown.
+fn weakest_pairs(plan: Plan, strands: Strands) -> List<Size> {
+  least = merit(strands, plan.tube_of, plan.tube_count)[0]
+  var found = List<Size>()
+  for tube in 0..plan.tube_count {
+    pairs = plan.pairs_in(tube)
+    for at, shares in Tube(strands, pairs).shares() {
+      if per_mille(shares.bound) == least { found.push(pairs[at / 2]) }
+    }
+  }
+
+  found
+}
+
+test "whatever the forecast says, no move is left that would help, nor a swap of the weakest" (
+  seed: u32,
+  count: PairCount,
+  tubes: TubeCount,
+) {
+  var rng = random.new(seed)
+  pairs = samples.tangled_pairs(edit rng, count)
+  strands = Strands(pairs, energies_at(60.0))
+  plan = improve(Plan(pairs.map(pair => pair.stretch), tubes), strands, forecast_above: 0)
+  for pair in 0..count { expect not any_helps(moves_of(pair, plan), plan, strands) }
+  expect weakest_pairs(plan, strands)
+    .any(pair => not any_helps(swaps_of(pair, plan), plan, strands))
 }
 
 test "a large panel's weakest primer is helped where three pairs interfere" {
