@@ -58,9 +58,10 @@ is made for salt, so use values for your buffer. The example's are for illustrat
 | `loop_start` and `unpaired` | each bulge or internal loop, and each base in it | no loops form |
 
 ## What it leaves out
-The search stops when no move or swap helps, so a better division may exist. Above 64 pairs it only
-tries the swaps that look promising. The model has no hairpins or dangling ends, and of the targets
-it has only the sites of the tube's own primers, which don't bind each other.
+The search stops when no move or swap helps, so a better division may exist. Above 64 pairs it tries
+every move, and every swap of the weakest primer's pair, but of the other swaps only those that look
+promising. The model has no hairpins or dangling ends, and of the targets it has only the sites of
+the tube's own primers, which don't bind each other.
 
 On four cores, 300 pairs in four tubes take about 2 seconds, and 1,000 pairs in eight take a minute.
 Fuller tubes are much slower: 1,000 pairs in two take over four minutes.
@@ -98,5 +99,5 @@ give. Apart from the first division, they're about runs that finish, and don't s
   src/drawn.tests runs the command on drawn panels of up to five pairs, with unequal concentrations,
   plentiful targets and repeated primers. It compares the report with src/model.tests, which shares no
   code with the program. No result has been compared with another tool or with an experiment.
-- That the search ends, and that it improves anything. It leaves no helpful move in a small panel.
+- That the search ends, and that it leaves none of the moves and swaps above that would help.
 - Rounding a share, laying out the table and the messages, the line about the weakest, and exit codes.

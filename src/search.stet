@@ -1,6 +1,7 @@
 // Improves a plan by swapping pairs between tubes, for as long as that helps.
 part proofs/search
 
+import parallel
 import ./forecast { Forecast }
 import ./plan { Plan, Swap, members, same_members }
 import ./score
@@ -8,7 +9,8 @@ import ./strands { Strands }
 import ./tube { Shares, Tube, all_reach, solved }
 
 // A panel of up to this many pairs has every swap solved. In a larger one that would be slow, so a
-// forecast picks the swaps that are worth solving.
+// forecast picks the swaps that are worth solving, and a recheck finds the gains that matter most
+// among the rest.
 const small_panel = 64
 
 type Search {
@@ -57,16 +59,34 @@ pub fn improve(plan: Plan, strands: Strands, forecast_above: Int = small_panel) 
   loop {
     invariant search.is_current(strands) and is_no_weaker(search.shares, first)
 
-    var has_improved = false
-    for one in 0..plan.tube_count {
-      for other in 0..one {
-        if search.trade_between(one, other, strands) { has_improved = true }
-      }
-    }
-
+    has_improved = search.sweep(:trade, strands)
+      or (search.forecast is not none and search.sweep(:recheck, strands))
     proof remembers_the_weakest(search, strands)
     if not has_improved { return search.plan }
   }
+}
+
+type Sweep = trade | recheck
+
+// Goes through every two tubes, and returns whether any were improved.
+fn Search.sweep(edit self, kind: Sweep, strands: Strands) -> Bool {
+  proved require @is_current(strands)
+  claim @plan.stretches == old @plan.stretches and @plan.tube_count == old @plan.tube_count
+  claim @is_current(strands) and is_no_weaker(@shares, old @shares)
+
+  var has_improved = false
+  for one in 0..@plan.tube_count {
+    for other in 0..one {
+      has_helped = match kind {
+        :trade => @trade_between(one, other, strands)
+        :recheck => @recheck_between(one, other, strands)
+      }
+
+      if has_helped { has_improved = true }
+    }
+  }
+
+  has_improved
 }
 
 // Tries moving each group of these two tubes, and then each two groups at once. Returns whether any
@@ -80,7 +100,8 @@ fn Search.trade_between(edit self, one: Size, other: Size, strands: Strands) -> 
   groups = @plan.groups(one, other)
   var has_improved = false
   for movers in groups {
-    if @try_swap(Swap { one, other, movers }, strands) { has_improved = true }
+    swap = Swap { one, other, movers }
+    if @is_promising(swap) and @try_swap(swap, strands) { has_improved = true }
   }
 
   for at, first in groups {
@@ -90,11 +111,53 @@ fn Search.trade_between(edit self, one: Size, other: Size, strands: Strands) -> 
       invariant @is_current(strands) and is_no_weaker(@shares, old @shares)
 
       swap = Swap { one, other, movers: copy first + second }
-      if @try_swap(swap, strands) { has_improved = true }
+      if @is_promising(swap) and @try_swap(swap, strands) { has_improved = true }
     }
   }
 
   has_improved
+}
+
+fn Search.is_promising(self, swap: Swap) -> Bool {
+  forecast = @forecast else return true
+  forecast.expects_gain(@plan, swap, @shares)
+}
+
+// The forecast misses gains where three pairs or more interfere. So this does without it, and tries
+// moving each group of these two tubes, alone and with the weakest primer's group.
+fn Search.recheck_between(edit self, one: Size, other: Size, strands: Strands) -> Bool {
+  proved require one < @plan.tube_count and other < @plan.tube_count
+  proved require one != other and @is_current(strands)
+  claim @plan.stretches == old @plan.stretches and @plan.tube_count == old @plan.tube_count
+  claim @is_current(strands) and is_no_weaker(@shares, old @shares)
+
+  groups = @plan.groups(one, other)
+  weakest = @shares.find_min_by(each => each.bound) else panic("a tube is only made for a pair")
+  var choices = copy groups
+  if groups.first_where(group => group.has(Size(weakest / 2))) is some(own) {
+    for group in groups {
+      invariant every movers in choices { @plan.is_whole(one, other, movers) }
+
+      if group != own { choices.push(group + own) }
+    }
+  }
+
+  // Few of them help, so all are solved at once, and those few are solved again in their turn.
+  helps = parallel.map(choices, movers => @would_help(Swap { one, other, movers }, strands))
+  var has_improved = false
+  for at, movers in choices {
+    invariant @plan.trades_only(old @plan, one, other)
+    invariant @is_current(strands) and is_no_weaker(@shares, old @shares)
+
+    if helps[at] and @try_swap(Swap { one, other, movers }, strands) { has_improved = true }
+  }
+
+  has_improved
+}
+
+fn Search.would_help(self, swap: Swap, strands: Strands) -> Bool {
+  (one, other) = (@plan.pairs_after(swap, swap.one), @plan.pairs_after(swap, swap.other))
+  score.is_gain(@recall(one + other), Tube(strands, one).shares() + Tube(strands, other).shares())
 }
 
 // Solves both tubes as they would be, and makes the swap if they'd be better.
@@ -105,10 +168,6 @@ fn Search.try_swap(edit self, swap: Swap, strands: Strands) -> Bool {
   claim @plan.trades_only(old @plan, swap.one, swap.other)
   claim @is_current(strands)
   claim is_no_weaker(@shares, old @shares)
-
-  if @forecast is some(forecast) and not forecast.expects_gain(@plan, swap, @shares) {
-    return false
-  }
 
   (one, other) = (@plan.pairs_after(swap, swap.one), @plan.pairs_after(swap, swap.other))
   pairs = one + other
