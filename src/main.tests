@@ -109,6 +109,24 @@ test "a primer with no competitor, and one that's far too long" with scenarios {
   })
 }
 
+test "a plentiful target that soaks up a shared primer is its main competitor" with scenarios {
+  with_example(() => {
+    gene = "GACCATCTGCGAAATGCTAAAAAAAAAAACGTGGGTAGACTCCATA"
+    write_file("targets.fasta", ">rare\n{gene}\n>common\nTTCGGTTCCGTTCTGCAG{gene[18..]}\n")
+    write_file(
+      "pairs.csv",
+      """
+        pair,target,forward,reverse,forward_nM,reverse_nM,target_nM
+        a,rare,GACCATCTGCGAAATGCT,TATGGAGTCTACCCACGT,200,200,0.01
+        b,common,TTCGGTTCCGTTCTGCAG,TATGGAGTCTACCCACGT,200,200,4000
+        """,
+    )
+    row = run_command("{inputs} --temperature 62 --tubes 1").stdout.lines()[2]
+    expect row.words().list().join(" ")
+      == "1 a/R rare:1-46 -12.5 10.0% 0.0% the site of b/R -12.5 99.8%"
+  })
+}
+
 type File = pairs | targets | energies
 
 // Changes one byte of a file, or cuts it short there.
