@@ -144,9 +144,9 @@ pub fn Tube.outcome(self, primer: Listed) -> Outcome {
         outcome.bound = amount / min(@kinds[own].total, @kinds[site].total)
       } else if held == site {
         outcome.competitors.push(Hold { name: "{name}, on its site", energy, share })
-      } else if held == own and not its_sites.has(name) {
+      } else if held == own and holder != site {
         // A duplex with itself holds two copies, and so comes by here twice.
-        outcome.stuck += share
+        if not its_sites.has(name) { outcome.stuck += share }
         outcome.competitors.push(
           if holder == own {
             Hold { name: "itself", energy, share: 2.0 * share }

@@ -1,3 +1,5 @@
+import random
+import ./dna
 import ./panel { Pair }
 import ./samples { energies_at }
 
@@ -79,6 +81,48 @@ test "a primer that clings to itself does so under either listing" {
   competitor = tube.main_competitor(primer) else panic("there is one")
   expect competitor.strand == primer
   expect competitor.share.is_near(tube.stuck_share(primer), 1e-6)
+}
+
+// The duplex of two strands that are alone together, by the quadratic formula.
+fn lone_duplex(one: F64, other: F64, constant: F64) -> F64 {
+  sum = one + other + 1.0 / constant
+  2.0 * one * other / (sum + (sum * sum - 4.0 * one * other).sqrt())
+}
+
+type PairCount = Size where 1 <= it <= 4
+
+// If no strand takes more than the main competitor does, a primer and its site each keep some share
+// for the other. So they can't fall far below the duplex that they'd form alone.
+test "a primer never loses more than its main competitor can explain" (
+  seed: u32,
+  count: PairCount,
+) {
+  var rng = random.new(seed)
+  var sequences = List<Text>()
+  for _ in 0..2 * count {
+    fresh = dna.text(samples.random_strand(edit rng, 18))
+    earlier = rng.choice(sequences) else fresh
+    sequences.push(
+      [fresh, earlier, samples.other_strand(earlier), earlier[1..] + "A"][rng.below(4)]
+    )
+  }
+
+  var pairs =
+    samples.pairs(List.filled_by(count, at => (sequences[2 * at][..], sequences[2 * at + 1][..])))
+  for edit pair in pairs {
+    pair.target_concentration = 1e-11 * F64(1e6).pow(rng.float())
+  }
+
+  strands = Strands(pairs, energies_at(60.0))
+  tube = Tube(strands, List.filled_by(count, pair => Size(pair)))
+  for at, primer in tube.primers() {
+    amount = F64(sequences.count(each => each == sequences[at])) * strands.concentrations[primer]
+    site = pairs[at / 2].target_concentration
+    alone = lone_duplex(amount, site, strands.constant(primer, site_of(primer))) / min(amount, site)
+    takes = tube.main_competitor(primer)?.share else 0.0
+    kept = max(1.0 - F64(tube.members.size) * takes, 0.0)
+    expect tube.bound_share(primer) >= kept * kept * alone - 1e-6
+  }
 }
 
 test per_mille {
