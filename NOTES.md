@@ -32,7 +32,8 @@
 - A primer's site is as long as the primer, at its end of the stretch. Each site is a strand of its
   own, at its pair's `target_nM`.
 - Primers in one tube that have the same sequence count together toward their sites' bound shares,
-  and aren't stuck on each other's sites. They're one competitor, named after the first that's listed.
+  and aren't stuck on each other's sites, though those sites compete for them. They're one competitor,
+  named after the first that's listed.
 - A single mismatch costs its two steps or a loop of two bases, whichever is less.
 - N and the other ambiguity codes, U, and spaces inside a sequence are unknown letters, in targets too.
 - Only the first mistake in the files is reported.

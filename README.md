@@ -31,7 +31,7 @@ prints
 
 - **bound** is the primer's duplex with its own site, as a share of the scarcer of the two. With the
   usual excess of primer, that's the share of the target that carries it.
-- **stuck** is the share of the primer that's held by anything else.
+- **stuck** is the share of the primer that's held by anything but a site that it's listed for.
 - The **main competitor** is the strand that **takes** the largest share of the primer, or of its site.
 - Each **ΔG** is a strongest alignment's, in kcal/mol: first with the site, then the competitor's.
 
@@ -98,6 +98,7 @@ give. Apart from the first division, they're about runs that finish, and don't s
 - That the equilibrium settles, and that every printed energy, share and main competitor is right.
   src/drawn.tests runs the command on drawn panels of up to five pairs, with unequal concentrations,
   plentiful targets and repeated primers. It compares the report with src/model.tests, which shares no
-  code with the program. No result has been compared with another tool or with an experiment.
+  code with the program. Another test checks that a primer loses no more than its main competitor can
+  explain. No result has been compared with another tool or with an experiment.
 - That the search ends, and that it leaves none of the moves and swaps above that would help.
 - Rounding a share, laying out the table and the messages, the line about the weakest, and exit codes.

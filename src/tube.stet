@@ -60,7 +60,7 @@ pub fn Tube.bound_share(self, primer: Int) -> F64 {
   duplex / min(@copies(primer).sum(each => @mixture.totals[each]), @mixture.totals[site])
 }
 
-// The share of the primer that's held by anything but its own site.
+// The share of the primer that's held by anything but the sites that it's listed for.
 pub fn Tube.stuck_share(self, primer: Int) -> F64 {
   held = @free[primer] * math.dot(@mixture.constants.row(primer), @free)
   on_target = @copies(primer).sum(each => @held(primer, site_of(each)))
@@ -92,7 +92,7 @@ pub data Competitor { strand: Int, taken: Int, share: F64 }
 pub fn Tube.main_competitor(self, primer: Int) -> Competitor? {
   site = site_of(primer)
   var competitors = List<Competitor>()
-  for (taken, intended) in [(primer, @copies(primer).map(site_of)), (site, copy @copies(primer))] {
+  for (taken, intended) in [(primer, [site][..]), (site, @copies(primer))] {
     for strand in 0..@members.size {
       // All the listings of one primer are one competitor. A tie goes to the first of them.
       holders: List<Int> = if is_primer(strand) { copy @copies(strand) } else { [strand] }
