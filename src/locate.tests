@@ -23,4 +23,5 @@ test found {
   "ACCAG", "TAGGC" => "other isn't in its target letter for letter"
   "AAA", "TAGCC"   => "one is in its target at both 9 and 10"
   "TAC", "TAGCC"   => "one is in its target at both 2 and 7"
+  "ACCAG", "CG"    => "other is its own reverse complement, so it matches both strands at 13"
 }
