@@ -35,6 +35,20 @@ pub spec fn is_only_at(primer: [Base], target: [Base], place: Place) -> Bool {
   }
 }
 
+spec fn starts_at(primer: [Base], target: [Base], start: Int) -> Bool {
+  any place: Place { is_at(primer, target, place) and place.start == start }
+}
+
+// What the user is told about the primer is so.
+spec fn Unplaced.is_true_of(self, primer: [Base], target: [Base]) -> Bool {
+  match self {
+    :missing(_) => every place: Place { not is_at(primer, target, place) }
+    :repeated(_, first, second) =>
+      first != second and starts_at(primer, target, first) and starts_at(primer, target, second)
+    :not_facing => false
+  }
+}
+
 // Fails unless the primer is on just one of the target's strands, once.
 pub fn place(name: Str, primer: [Base], target: [Base]) -> Place {
   require not primer.is_empty()
@@ -42,6 +56,8 @@ pub fn place(name: Str, primer: [Base], target: [Base]) -> Place {
   claim if fails {
     every place: Place { not is_only_at(primer, target, place) }
   }
+
+  claim if fails Unplaced(reason) { reason.is_true_of(primer, target) }
 
   other_strand = dna.reverse_complement(primer)
   places = first_two(primer, target, points_right: true)
