@@ -76,9 +76,10 @@ entries. The proofs rely on the standard library's claims.
   always found, and the number of tubes that a refusal works out is the least that will do.
 - No primer's bound share, to the 0.1% that's shown, is below the weakest of that first division.
 - A primer's bound and stuck shares are those that the solver gives for the whole tube it's listed in.
-- A primer is found on its target exactly when it matches in one place, on either strand. A stretch
-  that's found begins with one primer and ends with the other's complement, and each site is its
-  primer's complement. A stretch that's given is the row's `start` to `end`, with a site at each end.
+- A primer is found on its target exactly when it matches once, counting both strands. If it isn't
+  found, the reason and the positions that are worked out for the message are true.
+- A stretch that's found begins with one primer and ends with the other's complement, and each site
+  is its primer's complement. One that's given is the row's `start` to `end`, with a site at each end.
 - A primer or a target that's accepted has only A, C, G and T, and is read letter for letter. When one
   is rejected for a letter, the mistake has its line and the position of the first such letter,
   counted across all of a target's lines.

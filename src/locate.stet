@@ -4,6 +4,7 @@ import ./dna { Base }
 pub type Unplaced =
   | missing(primer: Text)
   | repeated(primer: Text, first: Int, second: Int)
+  | on_both_strands(primer: Text, start: Int)
   | not_facing
 
 Unplaced is Shown {
@@ -11,6 +12,8 @@ Unplaced is Shown {
     match self {
       :missing(primer) => "{primer} isn't in its target letter for letter"
       :repeated(primer, first, second) => "{primer} is in its target at both {first} and {second}"
+      :on_both_strands(primer, start) =>
+        "{primer} is its own reverse complement, so it matches both strands at {start}"
       :not_facing => "the primers don't face each other"
     }
   }
@@ -45,6 +48,7 @@ spec fn Unplaced.is_true_of(self, primer: [Base], target: [Base]) -> Bool {
     :missing(_) => every place: Place { not is_at(primer, target, place) }
     :repeated(_, first, second) =>
       first != second and starts_at(primer, target, first) and starts_at(primer, target, second)
+    :on_both_strands(_, start) => dna.is_duplex(primer, primer) and starts_at(primer, target, start)
     :not_facing => false
   }
 }
@@ -66,6 +70,8 @@ pub fn place(name: Str, primer: [Base], target: [Base]) -> Place {
   match places {
     [] => fail Unplaced.missing(name)
     [only] => only
+    [first, second, ..] if first.start == second.start =>
+      fail Unplaced.on_both_strands(name, first.start)
     [first, second, ..] => fail Unplaced.repeated(name, first.start, second.start)
   }
 }

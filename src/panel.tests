@@ -93,9 +93,11 @@ test "a stretch is found to the base, and each primer's site is its complement" 
   var primers: List<Text> = [copied[..first], other_strand(copied[size - last..])]
   if not is_forward_first { primers.reverse() }
 
-  if primers.any(primer => match_count(primer, target) > 1) {
+  if primers.first_where(primer => match_count(primer, target) > 1) is some(unclear) {
+    is_in_one_place = unclear == other_strand(unclear) and match_count(unclear, target) == 2
+    reason = if is_in_one_place { "matches both strands at" } else { "is in its target at both" }
     expect read_one(primers.join(","), target, temperature) fails Mistake(mistake)
-      and mistake.message.contains("is in its target at both")
+      and mistake.message.contains(reason)
     return
   }
 
