@@ -39,10 +39,16 @@ spec fn is_read_from(pair: Pair, row: Row, targets: [Target]) -> Bool {
     and if row.cell("start").is_empty() and row.cell("end").is_empty() {
       (bounds(forward.bases, backward.bases, copied)
           or bounds(backward.bases, forward.bases, copied))
+        and matches_once(forward.bases, targets[target].bases)
+        and matches_once(backward.bases, targets[target].bases)
         and every primer in pair.primers { dna.is_duplex(primer.bases, primer.site) }
     } else {
       row.cell("start").to_int() == start and row.cell("end").to_int() == end
     }
+}
+
+spec fn matches_once(primer: [Base], target: [Base]) -> Bool {
+  any place: locate.Place { locate.is_only_at(primer, target, place) }
 }
 
 // The stretch begins with one primer, and ends with the bases that pair with the other.
@@ -153,6 +159,8 @@ fn given_span(row: Row, primers: [Primer; 2], target: [Base], energies: Energies
 fn found_span(row: Row, primers: [Primer; 2], target: [Base]) -> Span {
   claim if succeeds {
     1 <= result.start <= result.end <= target.size
+      and matches_once(primers[0].bases, target)
+      and matches_once(primers[1].bases, target)
       and if result.is_forward_first {
         bounds(primers[0].bases, primers[1].bases, target[result.start - 1..result.end])
       } else {
