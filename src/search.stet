@@ -54,39 +54,41 @@ pub fn improve(plan: Plan, strands: Strands, forecast_above: Int = small_panel) 
     search.record(pairs, Tube(strands, pairs).shares())
   }
 
-  spec first = search.shares
   proof remembers_the_weakest(search, strands)
-  loop {
-    invariant search.is_current(strands) and is_no_weaker(search.shares, first)
+  search.settle(:trade, strands)
 
-    has_improved = search.sweep(:trade, strands)
-      or (search.forecast is not none and search.sweep(:recheck, strands))
-    proof remembers_the_weakest(search, strands)
-    if not has_improved { return search.plan }
-  }
+  // Going back to trades after this would gain little, and take several times as long.
+  if search.forecast is not none { search.settle(:recheck, strands) }
+
+  proof remembers_the_weakest(search, strands)
+  search.plan
 }
 
 type Sweep = trade | recheck
 
-// Goes through every two tubes, and returns whether any were improved.
-fn Search.sweep(edit self, kind: Sweep, strands: Strands) -> Bool {
+// Sweeps through every two tubes, again and again, until none are improved.
+fn Search.settle(edit self, sweep: Sweep, strands: Strands) {
   proved require @is_current(strands)
   claim @plan.stretches == old @plan.stretches and @plan.tube_count == old @plan.tube_count
   claim @is_current(strands) and is_no_weaker(@shares, old @shares)
 
-  var has_improved = false
-  for one in 0..@plan.tube_count {
-    for other in 0..one {
-      has_helped = match kind {
-        :trade => @trade_between(one, other, strands)
-        :recheck => @recheck_between(one, other, strands)
+  loop {
+    invariant @is_current(strands) and is_no_weaker(@shares, old @shares)
+
+    var has_improved = false
+    for one in 0..@plan.tube_count {
+      for other in 0..one {
+        has_helped = match sweep {
+          :trade => @trade_between(one, other, strands)
+          :recheck => @recheck_between(one, other, strands)
+        }
+
+        if has_helped { has_improved = true }
       }
-
-      if has_helped { has_improved = true }
     }
-  }
 
-  has_improved
+    if not has_improved { return }
+  }
 }
 
 // Tries moving each group of these two tubes, and then each two groups at once. Returns whether any
