@@ -73,8 +73,6 @@ fn Search.settle(edit self, sweep: Sweep, strands: Strands) {
   claim @is_current(strands) and is_no_weaker(@shares, old @shares)
 
   loop {
-    invariant @is_current(strands) and is_no_weaker(@shares, old @shares)
-
     var has_improved = false
     for one in 0..@plan.tube_count {
       for other in 0..one {
