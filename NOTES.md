@@ -3,11 +3,23 @@
 ## Open questions about the spec
 - **What is a primer's "bound share" a share of?** Primers usually outnumber their targets many
   thousand times, so the share of a primer's own molecules that sit on the target would always print
-  as 0%. It's taken to be the primer–target duplex as a share of the scarcer of the two. When the
-  target is as plentiful as the primer, or more so, both readings agree.
-- **Does the weakest primer come before everything else?** It's taken to. A swap that raises the
-  weakest by 0.1% is made even if a stronger primer loses more, or two strong ones end up clinging.
-  The report's `stuck` column shows where that happens.
+  as 0%. It's taken to be the primer–target duplex as a share of the scarcer of the two. So a primer
+  can show as 100% bound and 100% stuck, since a trace of it is enough to cover a scarce target.
+- **And if several pairs list one primer, and their targets are plentiful?** Each site's duplex is
+  taken as a share of all of that primer in the tube. Three pairs with 200 nM of it and 1,000 nM of
+  target show 33.3% together and 100% apart, with as much duplex either way, so the search parts
+  them. The alternative is a share of the pair's own 200 nM, capped at 100%.
+- **Does the weakest primer come before everything else?** It's taken to, and then the next weakest,
+  and so on. A swap that raises a primer's shown share by 0.1%, if only by tipping its rounding, is
+  made even if a stronger primer loses more, or two strong ones end up clinging. The report's `stuck`
+  column shows where that happens. The alternative is to ignore gains below a size that you choose.
+- **Should a given `start` and `end` be checked against the primers?** They aren't. If they leave out
+  a primer's first few bases, those pass for a tail and it can still show as 100% bound. So two pairs
+  that really overlap by a few bases may share a tube. The alternative is to refuse ends that
+  disagree with a primer that matches letter for letter.
+- **Should a primer's other matches on the targets count?** They don't. One that also matches the
+  middle of another pair's stretch shows no sign of it. The alternative is to make each such match
+  a site that competes for it.
 - **Who chooses the number of tubes?** The user does, since a request could not be refused otherwise.
 
 ## Rules that must always hold
@@ -24,7 +36,7 @@
   all level, the one with less stuck in total wins.
 - Tubes needn't be equally full, and an empty one isn't listed. The same input gives the same report.
 - Stretches overlap if they're on the same named target and have a base in common. Targets are linear.
-- A given `start` and `end` are trusted. If they're wrong, the primers show as barely bound.
+- A given `start` and `end` are trusted, and overlaps are judged by them.
 - Either primer of a pair may be the one that reads as the target is written. A primer that's found
   binds the end where it's found. With a given `start` and `end`, the two go whichever way round binds
   more strongly, and on a tie the forward one goes at the start.

@@ -64,7 +64,7 @@ promising. The model has no hairpins or dangling ends, and of the targets it has
 the tube's own primers, which don't bind each other.
 
 On four cores, 300 pairs in four tubes take about 2 seconds, and 1,000 pairs in eight take a minute.
-Fuller tubes are much slower: 1,000 pairs in two take over four minutes.
+Fuller tubes are much slower: 600 pairs in two take 100 seconds, and 1,000 over a quarter of an hour.
 
 ## What's proved, and what's tested
 **Proved, for every input.** src/division.stet claims the main rules, from the pairs to the report's
@@ -75,7 +75,7 @@ entries. The proofs rely on the standard library's claims.
 - A request is refused for lack of tubes only if no division exists. Otherwise a first division is
   always found, and the number of tubes that a refusal works out is the least that will do.
 - No primer's bound share, to the 0.1% that's shown, is below the weakest of that first division.
-- A primer's bound and stuck shares are those that the solver gives for the whole tube it's listed in.
+- A primer's bound and stuck shares come from the results for the tube that it's listed in.
 - A primer is found on its target exactly when it matches once, counting both strands. If it isn't
   found, the reason and the positions that are worked out for the message are true.
 - A stretch that's found begins with one primer and ends with the other's complement, and each site
@@ -94,6 +94,8 @@ give. Apart from the first division, they're about runs that finish, and don't s
 - Splitting the files into cells and lines, reading the energies and concentrations, naming the
   targets and primers, and that sound files are accepted.
 - That the command hands the right files and options to the proved parts, and passes their mistakes on.
+- That the solver is given all of a tube's concentrations and energies, and that its results come back
+  in the primers' order.
 - Which way round a pair goes when its ends are given.
 - That the alignment is the strongest, against trying them all.
 - That the equilibrium settles, and that every printed energy, share and main competitor is right.
@@ -101,5 +103,6 @@ give. Apart from the first division, they're about runs that finish, and don't s
   plentiful targets and repeated primers. It compares the report with src/model.tests, which shares no
   code with the program. Another test checks that a primer loses no more than its main competitor can
   explain. No result has been compared with another tool or with an experiment.
-- That the search ends, and that it leaves none of the moves and swaps above that would help.
+- That the search ends, and leaves no move that would help, nor a swap of the weakest primer's pair.
+  In a small panel it leaves no helpful swap at all.
 - Rounding a share, laying out the table and the messages, the line about the weakest, and exit codes.
