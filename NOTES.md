@@ -1,26 +1,10 @@
 # Notes
 
 ## Open questions about the spec
-- **What is a primer's "bound share" a share of?** Primers usually outnumber their targets many
-  thousand times, so the share of a primer's own molecules that sit on the target would always print
-  as 0%. It's taken to be the primer–target duplex as a share of the scarcer of the two. So a primer
-  can show as 100% bound and 100% stuck, since a trace of it is enough to cover a scarce target.
-- **And if several pairs list one primer, and their targets are plentiful?** Each site's duplex is
-  taken as a share of all of that primer in the tube. Three pairs with 200 nM of it and 1,000 nM of
-  target show 33.3% together and 100% apart, with as much duplex either way, so the search parts
-  them. The alternative is a share of the pair's own 200 nM, capped at 100%.
-- **Does the weakest primer come before everything else?** It's taken to, and then the next weakest,
-  and so on. A swap that raises a primer's shown share by 0.1%, if only by tipping its rounding, is
-  made even if a stronger primer loses more, or two strong ones end up clinging. The report's `stuck`
-  column shows where that happens. The alternative is to ignore gains below a size that you choose.
 - **Should a given `start` and `end` be checked against the primers?** They aren't. If they leave out
   a primer's first few bases, those pass for a tail and it can still show as 100% bound. So two pairs
   that really overlap by a few bases may share a tube. The alternative is to refuse ends that
   disagree with a primer that matches letter for letter.
-- **Should a primer's other matches on the targets count?** They don't. One that also matches the
-  middle of another pair's stretch shows no sign of it. The alternative is to make each such match
-  a site that competes for it.
-- **Who chooses the number of tubes?** The user does, since a request could not be refused otherwise.
 
 ## Rules that must always hold
 1. Every primer goes in exactly one tube, always with its partner.
@@ -32,8 +16,16 @@
 7. Swapping never lowers the weakest bound share that the report would show.
 
 ## Other rules
-- Divisions are compared by their bound shares from the weakest up, to the nearest 0.1%. If those are
-  all level, the one with less stuck in total wins.
+- A primer's bound share is its duplex with its site, as a share of the scarcer of the two. So it can
+  show as 100% bound and 100% stuck, since a trace of it is enough to cover a scarce target.
+- A primer that several pairs list counts as all of it in the tube. With plentiful targets, three
+  such pairs show 33.3% together and 100% apart.
+- A primer's other matches on the targets don't compete for it.
+- The weakest primer comes first. Divisions are compared by their bound shares from the weakest up, at
+  the 0.1% that's shown, even if a stronger primer loses more. If those are all level, the one with
+  less stuck in total wins.
+- The search needn't find the best division, and very full tubes may be as slow as README.md says.
+- The user chooses the number of tubes.
 - Tubes needn't be equally full, and an empty one isn't listed. The same input gives the same report.
 - Stretches overlap if they're on the same named target and have a base in common. Targets are linear.
 - A given `start` and `end` are trusted, and overlaps are judged by them.
