@@ -127,6 +127,81 @@ test "a plentiful target that soaks up a shared primer is its main competitor" w
   })
 }
 
+const gene_g = "CAGAGCAGACAACTAAGTGCTATCAACTAGGCGAAAGCCGCCTGAGGTGCTACTACAGTGTCGGGCTTCGAGGTTCCGAC"
+  + "AAATAACTACGTTTCCCTTAAAACGCACCGTGGGGATTTTCCAGAAAACAAAACATGACCCATTCCAACCTAATGAGAGT"
+  + "TGCCATGTCATTTTTGAGCAACCGTCTTTCAAAAGTTCGTAGTTTCATCTTCCTGAAATTATTGCGAATGGTCTTACCAG"
+  + "CCATCCGTCTGGGACAATACGGCGGTAGACTGGTTCGGGGCGCTGTTCGTTAACAAAGTTAGGATTATCCTTACGCACGA"
+
+// On gene_g, these two bound 11-150, and b's primers bound 149-300.
+const a_forward = "AACTAAGTGCTATCAACTAGGC"
+const a_reverse = "GGTTGGAATGGGTCATGTTTTG"
+const pair_b = "b,g,CCTAATGAGAGTTGCCATGTCA,AACTTTGTTAACGAACAGCGCC,200,200,0.01,,"
+
+const tail = "ACACTGACGACATGGTTCTACA"
+const pairs_header = "pair,target,forward,reverse,forward_nM,reverse_nM,target_nM,start,end"
+const one_tube = "{inputs} --temperature 60 --tubes 1"
+
+fn pair_a(forward: Str, backward: Str, ends: Str) -> Text {
+  "a,g,{forward},{backward},200,200,0.01,{ends}"
+}
+
+fn write_panel(target: Str, rows: [Text]) {
+  write_file("targets.fasta", ">g\n{target}\n")
+  write_file("pairs.csv", "{pairs_header}\n{rows.join("\n")}\n")
+}
+
+test "a start or an end that a primer contradicts is refused" with scenarios {
+  short_end = "a/R matches its target at 129-150, pointing left, but the stretch ends at 148"
+  early_start = "a/F matches its target at 11-32, pointing right, but the stretch starts at 10"
+  with_example(() => {
+    write_panel(gene_g, [pair_a(a_forward, a_reverse, "11,148"), pair_b])
+    expect run_command(one_tube) == refused(2, "pairs.csv: line 2: {short_end}")
+
+    write_panel(gene_g, [pair_a(a_forward, a_reverse, "10,150")])
+    expect run_command(one_tube) == refused(2, "pairs.csv: line 2: {early_start}")
+
+    // The forward primer is checked first.
+    write_panel(gene_g, [pair_b, pair_a(a_forward, a_reverse, "10,148")])
+    expect run_command(one_tube) == refused(2, "pairs.csv: line 3: {early_start}")
+
+    // A primer with a tail is trusted, but its partner is still checked.
+    write_panel(gene_g, [pair_a(tail + a_forward, a_reverse, "11,148")])
+    expect run_command(one_tube) == refused(2, "pairs.csv: line 2: {short_end}")
+
+    // With the right ends, the overlap shows.
+    write_panel(gene_g, [pair_a(a_forward, a_reverse, "11,150"), pair_b])
+    expect run_command(one_tube).exit_code == 1
+  })
+}
+
+test "of a primer's several matches, one has to fit, or else the nearest is named" with scenarios {
+  target = gene_g[..100] + a_forward + gene_g[122..]
+  with_example(() => {
+    write_panel(target, [pair_a(a_forward, "GTATTGTCCCAGACGGATGGCT", "103,260")])
+    expect run_command(one_tube) == refused(
+      2,
+      "pairs.csv: line 2: a/F matches its target at 101-122, pointing right, but the stretch starts at 103",
+    )
+
+    write_panel(target, [
+      pair_a("ACGAACTTTTGAAAGACGGTTG", a_forward, "101,200"),
+      "b,g,{tail}AGTTTCATCTTCCTGAAATTAT,GGATAATCCTAACTTTGTTAAC,200,200,0.01,201,310",
+    ])
+    expect run_command(one_tube) == CommandResult {
+      stdout: """
+        tube  primer  stretch       ΔG   bound  stuck  main competitor    ΔG  takes
+           1  a/F     g:101-200  -15.7  100.0%   0.0%  b/F              -0.9   0.0%
+           1  a/R     g:101-200  -14.5   99.8%   0.0%  b/F              -0.7   0.0%
+           1  b/F     g:201-310  -12.3   95.8%   0.0%  itself           -0.9   0.0%
+           1  b/R     g:201-310  -11.8   91.5%   0.0%  itself           -0.9   0.0%
+
+        The weakest primer is b/R, with 91.5% bound.
+
+        """,
+    }
+  })
+}
+
 type File = pairs | targets | energies
 
 // Changes one byte of a file, or cuts it short there.
