@@ -38,6 +38,17 @@ pub spec fn is_only_at(primer: [Base], target: [Base], place: Place) -> Bool {
   }
 }
 
+// The primer's 5' end is at an end of the stretch, and it points inward from there.
+spec fn fits(place: Place, start: Int, end: Int) -> Bool {
+  if place.points_right { place.start == start } else { place.end == end }
+}
+
+// If the primer matches the target anywhere, one of its matches fits the stretch.
+pub spec fn allows(primer: [Base], target: [Base], start: Int, end: Int) -> Bool {
+  (every place: Place { not is_at(primer, target, place) })
+    or any place: Place { is_at(primer, target, place) and fits(place, start, end) }
+}
+
 spec fn starts_at(primer: [Base], target: [Base], start: Int) -> Bool {
   any place: Place { is_at(primer, target, place) and place.start == start }
 }

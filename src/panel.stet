@@ -36,6 +36,8 @@ spec fn is_read_from(pair: Pair, row: Row, targets: [Target]) -> Bool {
     and dna.spells(row.cell("forward"), forward.bases)
     and dna.spells(row.cell("reverse"), backward.bases)
     and (has_sites(forward, backward, copied) or has_sites(backward, forward, copied))
+    and locate.allows(forward.bases, targets[target].bases, start, end)
+    and locate.allows(backward.bases, targets[target].bases, start, end)
     and if row.cell("start").is_empty() and row.cell("end").is_empty() {
       (bounds(forward.bases, backward.bases, copied)
           or bounds(backward.bases, forward.bases, copied))

@@ -1,6 +1,6 @@
 import random
 import ./energies { Celsius }
-import ./samples { energies_at, match_count, other_strand, random_strand }
+import ./samples { contradiction, energies_at, match_count, other_strand, random_strand }
 
 const fasta = ">other\nACGT\n>gene\nTTACCAGTCGATGCAAAAAAGGCTATCCGTAGTT"
 
@@ -104,4 +104,27 @@ test "a stretch is found to the base, and each primer's site is its complement" 
   pair = read_one(primers.join(","), target, temperature)
   expect pair.stretch == Stretch { target: 0, start: before + 1, end: before + size }
   expect pair.sites() == primers.map(primer => other_strand(primer)).join(" ")
+}
+
+// The primers are so short that they match anywhere from never to many times, often with a tie.
+test "given ends are refused exactly when a primer contradicts them" (seed: u32) {
+  var rng = random.new(seed)
+  target = dna.text(random_strand(edit rng, rng.between(1, 14)))
+  forward = dna.text(random_strand(edit rng, rng.between(1, 3)))
+  backward = dna.text(random_strand(edit rng, rng.between(1, 3)))
+  (target_list, energy_table) = (targets.read(">t\n{target}"), energies_at(37.0))
+  header = "pair,target,forward,reverse,forward_nM,reverse_nM,target_nM,start,end"
+  for start in 1..=target.size {
+    for end in start..=target.size {
+      text = "{header}\na,t,{forward},{backward},1,1,1,{start},{end}"
+      reason = contradiction("a/F", forward, target, start, end)
+        else contradiction("a/R", backward, target, start, end)
+      if reason is some(message) {
+        expect read(text, target_list, energy_table) fails Mistake(mistake)
+          and mistake == Mistake { line: 2, message }
+      } else {
+        expect read(text, target_list, energy_table)[0].stretch == Stretch { target: 0, start, end }
+      }
+    }
+  }
 }

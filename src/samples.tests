@@ -41,6 +41,26 @@ pub fn match_count(primer: Str, target: Str) -> Int {
     .sum()
 }
 
+// Why a primer rules out these ends, if it does. It tries every position on both strands.
+pub fn contradiction(name: Str, primer: Str, target: Str, start: Int, end: Int) -> Text? {
+  turned = other_strand(primer)
+  var matches = List<(Int, Text)>()  // how far an end would have to move, and the message
+  for first in 1..=target.size {
+    last = first + primer.size - 1
+    opening = "{name} matches its target at {first}-{last}, pointing"
+    if target[first - 1..].starts_with(primer) {
+      matches.push(((first - start).abs(), "{opening} right, but the stretch starts at {start}"))
+    }
+
+    if target[first - 1..].starts_with(turned) {
+      matches.push(((last - end).abs(), "{opening} left, but the stretch ends at {end}"))
+    }
+  }
+
+  (change, message) = try matches.min_by(each => each.0)
+  if change == 0 { none } else { message }
+}
+
 pub fn random_strand(edit rng: random.Rng, length: Size) -> List<Base> {
   var bases = List<Base>()
   for _ in 0..length { bases.push(dna.bases[rng.below(4)]) }
