@@ -1,10 +1,10 @@
 # Notes
 
 ## Open questions about the spec
-- **Should a given `start` and `end` be checked against the primers?** They aren't. If they leave out
-  a primer's first few bases, those pass for a tail and it can still show as 100% bound. So two pairs
-  that really overlap by a few bases may share a tube. The alternative is to refuse ends that
-  disagree with a primer that matches letter for letter.
+- **Should two primers that fit only at the same end be refused?** They aren't, since ends that fit
+  are never refused. It happens when a pair lists one primer twice, as for an inverted repeat. The
+  other end is then unchecked, and a wrong one can hide an overlap. The alternative is to require
+  that one primer fits at each end.
 
 ## Rules that must always hold
 1. Every primer goes in exactly one tube, always with its partner.
@@ -14,6 +14,9 @@
 5. The energy used for two strands is that of their strongest alignment.
 6. The shares that I'm shown are those of the whole tube at equilibrium: no strand is lost or made up.
 7. Swapping never lowers the weakest bound share that the report would show.
+8. If all my primers match their targets letter for letter, each one's 5' end is at an end of its
+   pair's reported stretch, whether or not I give `start` and `end`.
+9. A `start` and an `end` that fit the primers are never refused for contradicting them.
 
 ## Other rules
 - A primer's bound share is its duplex with its site, as a share of the scarcer of the two. So it can
@@ -28,7 +31,10 @@
 - The user chooses the number of tubes.
 - Tubes needn't be equally full, and an empty one isn't listed. The same input gives the same report.
 - Stretches overlap if they're on the same named target and have a base in common. Targets are linear.
-- A given `start` and `end` are trusted, and overlaps are judged by them.
+- Overlaps are judged by a given `start` and `end`, once they've been checked as README.md says.
+- The forward primer is checked first. If none of a primer's matches fits, the refusal names the one
+  that the smallest change of `start` or `end` would fit. A tie goes to the match that begins lowest
+  on the target as it's written, and then to pointing right.
 - Either primer of a pair may be the one that reads as the target is written. A primer that's found
   binds the end where it's found. With a given `start` and `end`, the two go whichever way round binds
   more strongly, and on a tie the forward one goes at the start.

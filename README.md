@@ -44,6 +44,15 @@ and `target_nM`. Primers are written 5' to 3', in A, C, G and T of either case. 
 found from its primers, and includes them. If a primer has a tail or a mismatch, or matches in more
 than one place, give the stretch in the columns `start` and `end`, counting from 1 with both included.
 
+A given `start` and `end` are checked against each primer that matches its own target letter for
+letter, anywhere and on either strand. One of its matches has to fit: it reads as the target is
+written and begins at `start`, or it's on the other strand and ends at `end`. If none does, the pair
+is refused, and the message gives the nearest match.
+
+**A primer that matches nowhere, as with a tail or a mismatch, is trusted, and a wrong end there can
+hide an overlap.** Its partner is still checked. If both primers fit at the same end, the other end
+is trusted too.
+
 **Targets** is a FASTA file. A target's name is the first word of its header.
 
 **Energies** is a CSV with the columns `step`, `dH` (kcal/mol) and `dS` (cal/(mol·K)). No correction
@@ -80,6 +89,9 @@ entries. The proofs rely on the standard library's claims.
   found, the reason and the positions that are worked out for the message are true.
 - A stretch that's found begins with one primer and ends with the other's complement, and each site
   is its primer's complement. One that's given is the row's `start` to `end`, with a site at each end.
+- A primer that matches its target letter for letter has a match whose 5' end is at an end of its
+  stretch, pointing inward, whether the stretch was found or given. The check of a given `start` and
+  `end` refuses no others. The match that it picks for the message is real, and the nearest to fitting.
 - A primer or a target that's accepted has only A, C, G and T, and is read letter for letter. When one
   is rejected for a letter, the mistake has its line and the position of the first such letter,
   counted across all of a target's lines.
@@ -96,7 +108,7 @@ give. Apart from the first division, they're about runs that finish, and don't s
 - That the command hands the right files and options to the proved parts, and passes their mistakes on.
 - That the solver is given all of a tube's concentrations and energies, and that its results come back
   in the primers' order.
-- Which way round a pair goes when its ends are given.
+- Which way round a pair goes when its ends are given, and which primer is checked against them first.
 - That the alignment is the strongest, against trying them all.
 - That the equilibrium settles, and that every printed energy, share and main competitor is right.
   src/drawn.tests runs the command on drawn panels of up to five pairs, with unequal concentrations,

@@ -1,6 +1,6 @@
 // Runs the real main on drawn panels, and compares all that it prints with model.tests.
 import random
-import server/scenarios { run_command }
+import server/scenarios { CommandResult, run_command }
 import ./main
 import ./model { Listed, Table, number }
 import ./samples { other_strand }
@@ -8,7 +8,7 @@ import ./samples { other_strand }
 data Drawn { name: Text, start: Int, end: Int, primers: [Listed; 2] }
 
 // The two files, and what they should be taken to mean.
-data Panel { csv: Text, fasta: Text, pairs: List<Drawn> }
+data Panel { csv: Text, fasta: Text, pairs: List<Drawn>, mistakes: List<Text> }
 
 fn letters(edit rng: random.Rng, length: Int) -> Text {
   var written = ""
@@ -54,7 +54,7 @@ fn draw_panel(edit rng: random.Rng, count: Int, table: Table) -> Panel {
 
   genome = target.utf8_lossy()
   var csv = "pair,target,forward,reverse,forward_nM,reverse_nM,target_nM,start,end\n"
-  var pairs = List<Drawn>()
+  var pairs = List<Drawn>(), mistakes = List<Text>()
   for at, end in ends {
     (name, start) = ("p{at}", 60 * at + 1)
     copied = genome[start - 1..end]
@@ -62,6 +62,13 @@ fn draw_panel(edit rng: random.Rng, count: Int, table: Table) -> Panel {
     (forward, backward) = (planted[2 * at + Int(is_turned)], planted[2 * at + 1 - Int(is_turned)])
     can_be_found = copied.starts_with(planted[2 * at])
       and [forward, backward].all(primer => samples.match_count(primer, genome) == 1)
+
+    // A primer with a mismatch at its own site may still match at another pair's.
+    for (side, primer) in [("F", forward), ("R", backward)] {
+      if samples.contradiction("{name}/{side}", primer, genome, start, end) is some(message) {
+        mistakes.push("line {at + 2}: {message}")
+      }
+    }
 
     as_listed = [other_strand(copied[..forward.size]), copy copied[copied.size - backward.size..]]
     turned = [copy copied[copied.size - forward.size..], other_strand(copied[..backward.size])]
@@ -103,7 +110,7 @@ fn draw_panel(edit rng: random.Rng, count: Int, table: Table) -> Panel {
     })
   }
 
-  Panel { csv, fasta: ">spare\nACGT\n>t\n{genome}\n", pairs }
+  Panel { csv, fasta: ">spare\nACGT\n>t\n{genome}\n", pairs, mistakes }
 }
 
 // Whether a number is printed right to its one decimal place.
@@ -178,7 +185,9 @@ fn expect_agreement(seed: u32) {
     result = run_command(
       "p.csv --targets t.fasta --energies e.csv --temperature {celsius} --tubes {tubes}"
     )
-    if tubes == 1 and has_overlap(panel.pairs) {
+    if panel.mistakes.first() is some(mistake) {
+      expect result == CommandResult { exit_code: 2, stderr: "primers: p.csv: {mistake}\n" }
+    } else if tubes == 1 and has_overlap(panel.pairs) {
       expect result.exit_code == 1 and result.stderr.contains("needs at least 2 tubes")
     } else {
       expect (result.exit_code, result.stderr) == (0, "")

@@ -1,4 +1,4 @@
-// Finds the stretch of a target that lies between two primers.
+// Finds the stretch of a target that lies between two primers, or checks one that's given.
 import ./dna { Base }
 
 pub type Unplaced =
@@ -36,17 +36,6 @@ pub spec fn is_only_at(primer: [Base], target: [Base], place: Place) -> Bool {
   is_at(primer, target, place) and every other: Place {
     if is_at(primer, target, other) { other == place }
   }
-}
-
-// The primer's 5' end is at an end of the stretch, and it points inward from there.
-spec fn fits(place: Place, start: Int, end: Int) -> Bool {
-  if place.points_right { place.start == start } else { place.end == end }
-}
-
-// If the primer matches the target anywhere, one of its matches fits the stretch.
-pub spec fn allows(primer: [Base], target: [Base], start: Int, end: Int) -> Bool {
-  (every place: Place { not is_at(primer, target, place) })
-    or any place: Place { is_at(primer, target, place) and fits(place, start, end) }
 }
 
 spec fn starts_at(primer: [Base], target: [Base], start: Int) -> Bool {
@@ -154,4 +143,100 @@ pub fn between(one: Place, other: Place) -> (Size, Size) {
   }
 
   (left.start, right.end)
+}
+
+// The primer's 5' end is at an end of the stretch, and it points inward from there.
+spec fn fits(place: Place, start: Int, end: Int) -> Bool {
+  if place.points_right { place.start == start } else { place.end == end }
+}
+
+// If the primer matches the target anywhere, one of its matches fits the stretch.
+pub spec fn allows(primer: [Base], target: [Base], start: Int, end: Int) -> Bool {
+  (every place: Place { not is_at(primer, target, place) })
+    or any place: Place { is_at(primer, target, place) and fits(place, start, end) }
+}
+
+// How far the stretch's start or end would have to move for this match to fit.
+fn Place.distance(self, start: Size, end: Size) -> Int {
+  claim result >= 0
+  claim fits(self, start + result, end + result) or fits(self, start - result, end - result)
+
+  if @points_right { (@start - start).abs() } else { (@end - end).abs() }
+}
+
+// A tie goes to the lowest position, and then to pointing right.
+spec fn is_named_before(one: Place, other: Place, start: Size, end: Size) -> Bool {
+  if one.distance(start, end) != other.distance(start, end) {
+    one.distance(start, end) < other.distance(start, end)
+  } else {
+    one.start < other.start or (one.start == other.start and one.points_right)
+  }
+}
+
+// If the primer matches the target but no match fits the stretch, returns the nearest to fitting.
+pub fn misfit(primer: [Base], target: [Base], start: Size, end: Size) -> Place? {
+  require not primer.is_empty(), 1 <= start <= end <= target.size
+  claim (result is none) == allows(primer, target, start, end)
+  claim if result is some(named) {
+    is_at(primer, target, named) and every other: Place {
+      if is_at(primer, target, other) and other != named {
+        is_named_before(named, other, start, end)
+      }
+    }
+  }
+
+  // Ends that fit need no search of the target, which may be a whole genome.
+  other_strand = dna.reverse_complement(primer)
+  if target[start - 1..].starts_with(primer) {
+    prove is_at(primer, target, Place { start, end: start + primer.size - 1, points_right: true })
+    return none
+  }
+
+  if target[..end].ends_with(other_strand) {
+    prove is_at(primer, target, Place { start: end - primer.size + 1, end, points_right: false })
+    return none
+  }
+
+  right = nearest(primer, target, start, end, points_right: true)
+  left = nearest(other_strand, target, start, end, points_right: false)
+  (some(one), some(other)) = (right, left) else return right else left
+  [one, other].min_by(each => (each.distance(start, end), each.start))
+}
+
+spec fn is_no_worse(best: Place?, other: Place, start: Size, end: Size) -> Bool {
+  best is some(chosen) and (chosen == other or is_named_before(chosen, other, start, end))
+}
+
+// Of the places where the target has these letters, the first that's nearest to fitting.
+fn nearest(letters: [Base], target: [Base], start: Size, end: Size, points_right: Bool) -> Place? {
+  require not letters.is_empty()
+  claim if result is some(chosen) { reads_at(letters, target, points_right, chosen) }
+  claim every place: Place {
+    if reads_at(letters, target, points_right, place) { is_no_worse(result, place, start, end) }
+  }
+
+  var best: Place? = none, from = 0
+  while find(target[from..], letters) is some(offset) {
+    invariant 0 <= from <= target.size
+    invariant if best is some(chosen) {
+      chosen.start <= from and reads_at(letters, target, points_right, chosen)
+    }
+
+    invariant every place: Place {
+      if place.start <= from and reads_at(letters, target, points_right, place) {
+        is_no_worse(best, place, start, end)
+      }
+    }
+
+    at = from + offset
+    found = Place { start: at + 1, end: at + letters.size, points_right }
+    if best is some(earlier) and earlier.distance(start, end) <= found.distance(start, end) {
+      break
+    }
+
+    best = found
+    from = at + 1
+  }
+
+  best
 }

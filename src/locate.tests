@@ -25,3 +25,21 @@ test found {
   "TAC", "TAGCC"   => "one is in its target at both 2 and 7"
   "ACCAG", "CG"    => "other is its own reverse complement, so it matches both strands at 13"
 }
+
+fn named(primer: Str, start: Size, end: Size) -> Text {
+  nearest = misfit(strand(primer), strand("TTACCAGTAAAACGGCTATT"), start, end) else return "none"
+  "{nearest.start}-{nearest.end} {if nearest.points_right { "right" } else { "left" }}"
+}
+
+test named {
+  "TAC", 2, 20   => "none"
+  "TAC", 1, 9    => "none"
+  "TAC", 7, 20   => "2-4 right"
+  "TAC", 4, 10   => "7-9 left"
+  "TAC", 3, 10   => "2-4 right"
+  "AAA", 11, 20  => "10-12 right"
+  "AA", 4, 7     => "1-2 left"
+  "CG", 12, 15   => "13-14 right"
+  "CG", 11, 15   => "13-14 left"
+  "TAGGC", 1, 20 => "none"
+}

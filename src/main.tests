@@ -41,11 +41,12 @@ test "too few tubes are refused" with scenarios {
 test "one base in common takes a third tube, and the refusal says so" with scenarios {
   with_example(() => {
     header = "pair,target,forward,reverse,forward_nM,reverse_nM,target_nM,start,end\n"
-    two = header + "a,geneA,ACGT,ACGT,1,1,1,1,90\nb,geneA,ACGT,ACGT,1,1,1,20,50\n"
-    write_file("pairs.csv", two + "c,geneA,ACGT,ACGT,1,1,1,51,99\n")
+    unmatched = "geneA,ACGTACGT,ACGTACGT,1,1,1"  // so any ends are trusted
+    two = header + "a,{unmatched},1,90\nb,{unmatched},20,50\n"
+    write_file("pairs.csv", two + "c,{unmatched},51,99\n")
     expect run_command(example).exit_code == 0
 
-    write_file("pairs.csv", two + "c,geneA,ACGT,ACGT,1,1,1,50,99\n")
+    write_file("pairs.csv", two + "c,{unmatched},50,99\n")
     expect run_command(example) == refused(
       1,
       "this needs at least 3 tubes, since these pairs all cover position 50 of geneA: a, b, c",

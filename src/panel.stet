@@ -144,11 +144,24 @@ fn given_span(row: Row, primers: [Primer; 2], target: [Base], energies: Energies
     }
   }
 
+  // Ends on the target are accepted exactly when neither primer contradicts them.
+  claim if row.cell("start").to_int() is some(start)
+      and row.cell("end").to_int() is some(end)
+      and 1 <= start <= end <= target.size {
+    succeeds == every primer in primers { locate.allows(primer.bases, target, start, end) }
+  }
+
   if row.cell("start").is_empty() and row.cell("end").is_empty() { return none }
 
   if row.cell("start").to_int() is some(start)
       and row.cell("end").to_int() is some(end)
       and 1 <= start <= end <= target.size {
+    for primer in primers {
+      if locate.misfit(primer.bases, target, start, end) is some(place) {
+        fail row.mistake(misfit_message(primer.name, place, start, end))
+      }
+    }
+
     copied = target[start - 1..end]
     is_forward_first = total_energy(primers[0], primers[1], copied, energies)
       <= total_energy(primers[1], primers[0], copied, energies) + energy_tie
@@ -156,6 +169,15 @@ fn given_span(row: Row, primers: [Primer; 2], target: [Base], energies: Energies
   }
 
   fail row.mistake("start and end have to be whole numbers from 1 to {target.size}, in order")
+}
+
+fn misfit_message(primer: Str, place: locate.Place, start: Int, end: Int) -> Text {
+  opening = "{primer} matches its target at {place.start}-{place.end}"
+  if place.points_right {
+    "{opening}, pointing right, but the stretch starts at {start}"
+  } else {
+    "{opening}, pointing left, but the stretch ends at {end}"
+  }
 }
 
 fn found_span(row: Row, primers: [Primer; 2], target: [Base]) -> Span {
