@@ -203,6 +203,15 @@ test "of a primer's several matches, one has to fit, or else the nearest is name
   })
 }
 
+test "a FASTA file with bare CR line ends is refused for that" with scenarios {
+  with_example(() => {
+    write_panel(gene_g, [pair_a(a_forward, a_reverse, ",")])
+    write_file("targets.fasta", ">g gene\r{gene_g[..160]}\r{gene_g[160..]}\r")
+    expect run_command(one_tube)
+      == refused(2, "targets.fasta: line 1: a CR isn't followed by an LF")
+  })
+}
+
 type File = pairs | targets | energies
 
 // Changes one byte of a file, or cuts it short there.
