@@ -37,3 +37,35 @@ test "an unknown letter's line and position are right however the file is wrappe
   expect mistake_in(text)
     == "line {line}: the target second has the unknown letter {shown} at position {position}"
 }
+
+test "however its lines end, a file is read whole or refused at its first bare CR" (seed: u32) {
+  var rng = random.new(seed)
+
+  // each with the mistake for a CR after it
+  var written = List<Target>(), lines = List<(Text, Text)>()
+  for name in ["a", "b", "c"] {
+    lines.push((">{name}{["", " a gene"][rng.below(2)]}", "a CR isn't followed by an LF"))
+    var bases = List<Base>()
+    for _ in 0..rng.below(3) {
+      piece = random_strand(edit rng, 4)
+      bases += piece
+      unknown = "the target {name} has the unknown letter U+000D at position {bases.size + 1}"
+      lines.push((dna.text(piece), unknown))
+    }
+
+    written.push(Target { name, bases })
+  }
+
+  var text = "", mistakes = List<Text>()
+  for at, (line, mistake) in lines {
+    ending = ["\n", "\n", "\r\n", "\r\r\n", "\r \n", "\r"][rng.below(6)]
+    text.add(line + ending)
+    if ending == "\r" and at + 1 < lines.size { mistakes.push("line {at + 1}: {mistake}") }
+  }
+
+  if mistakes.first() is some(first) {
+    expect mistake_in(text) == first
+  } else {
+    expect read(text) == written
+  }
+}
