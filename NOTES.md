@@ -46,6 +46,8 @@
   named after the first that's listed.
 - A single mismatch costs its two steps or a loop of two bases, whichever is less.
 - N and the other ambiguity codes, U, and spaces inside a sequence are unknown letters, in targets too.
+- A FASTA header line is refused if it has a CR with more than white space after it, even before the
+  `>`. A CR amid a sequence's letters is an unknown letter.
 - Only the first mistake in the files is reported.
 - A CSV may be separated by commas, semicolons, tabs or bars. Its columns may come in any order and
   case, and others are ignored.

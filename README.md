@@ -53,7 +53,8 @@ is refused, and the message gives the nearest match.
 hide an overlap.** Its partner is still checked. If both primers fit at the same end, the other end
 is trusted too.
 
-**Targets** is a FASTA file. A target's name is the first word of its header.
+**Targets** is a FASTA file. A target's name is the first word of its header. Lines end in LF or
+CR LF, and a file with bare CR line ends is refused.
 
 **Energies** is a CSV with the columns `step`, `dH` (kcal/mol) and `dS` (cal/(mol·K)). No correction
 is made for salt, so use values for your buffer. The example's are for illustration.

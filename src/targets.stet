@@ -50,6 +50,11 @@ fn read_lines(lines: [Str]) -> List<Target> {
     if written.is_empty() { continue }
 
     if written.strip_prefix(">") is some(header) {
+      // Whatever follows a bare CR would be lost as part of the header.
+      if untrimmed.trim_end().has('\r') {
+        fail Mistake { line, message: "a CR isn't followed by an LF" }
+      }
+
       name = header.words().first() else fail Mistake { line, message: "the target has no name" }
       if names.has(name) {
         fail Mistake { line, message: "two targets are called {name}" }

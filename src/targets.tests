@@ -20,6 +20,11 @@ test mistake_in {
   "ACGT"                   => "line 1: expected a header such as >name"
   "> \nACGT"               => "line 1: the target has no name"
   ">a\nAC\n>a\nGT"         => "line 3: two targets are called a"
+  ">a\nAC\n>b\rGT\nAC"     => "line 3: a CR isn't followed by an LF"
+  ">\rACGT"                => "line 1: a CR isn't followed by an LF"
+  "\r>a\nACGT"             => "line 1: a CR isn't followed by an LF"
+  ">a\nAC\rGT"             => "line 2: the target a has the unknown letter U+000D at position 3"
+  ">a\r\r\nAC\n>b\r"       => "nothing"
 }
 
 test "an unknown letter's line and position are right however the file is wrapped" (seed: u32) {
