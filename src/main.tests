@@ -212,6 +212,28 @@ test "a FASTA file with bare CR line ends is refused for that" with scenarios {
   })
 }
 
+test "lines of only spaces and tabs are skipped in both CSV files" with scenarios {
+  with_example(() => {
+    write_file("targets.fasta", ">g\n{gene_g}\n")
+    write_file("energies.csv", samples.energies_text() + " \n")
+    first = pair_a(a_forward, a_reverse, ",")
+    write_file("pairs.csv", "  \n{pairs_header}\n{first}\n \t\n{pair_b}\n   \n")
+    expect run_command("{inputs} --temperature 60 --tubes 2") == CommandResult {
+      stdout: """
+        tube  primer  stretch       ΔG   bound  stuck  main competitor    ΔG  takes
+           1  a/F     g:11-150   -14.5   99.8%   0.0%  a/R              -0.3   0.0%
+           1  a/R     g:11-150   -15.9  100.0%   0.0%  a/F              -0.3   0.0%
+
+           2  b/F     g:149-300  -15.8  100.0%   0.0%  b/R              -0.4   0.0%
+           2  b/R     g:149-300  -17.0  100.0%   0.0%  itself           -2.8   0.0%
+
+        The weakest primer is a/F, with 99.8% bound.
+
+        """,
+    }
+  })
+}
+
 type File = pairs | targets | energies
 
 // Changes one byte of a file, or cuts it short there.
