@@ -51,6 +51,8 @@
 - Only the first mistake in the files is reported.
 - A CSV may be separated by commas, semicolons, tabs or bars. Its columns may come in any order and
   case, and others are ignored.
+- A CSV line of only spaces and tabs is skipped as an empty one is, before the header too, and still
+  counts in line numbers. Inside a quoted cell, it's part of the cell.
 - A step may be written from either strand, and may be repeated if its energy is the same.
 - Temperatures are from 0 to 100 °C, concentrations from 1e-12 to 1e9 nM, and dH and dS within ±1000.
 - A duplex with a binding constant above 1e217 L/mol is refused, since floats can't hold its

@@ -43,9 +43,25 @@ pub type Row { pub readonly line: Int, cells: Map<Text, Text> }
 
 // Reads a CSV file whose header has at least these columns, in any order and in either case.
 pub fn rows(text: Str, columns: [Str]) -> List<Row> {
-  read_rows(text, columns) catch csv.ParseError(e) {
+  read_rows(with_blank_lines_emptied(text), columns) catch csv.ParseError(e) {
     fail Mistake { line: e.line, message: "{e.kind.message()}" }
   }
+}
+
+const spaces_and_tabs = ascii_set(" \t")
+
+// The CSV reader skips a line only if it's empty. Each line keeps its ending, so that it's still
+// counted, and one inside a quoted cell is left alone.
+fn with_blank_lines_emptied(text: Str) -> Text {
+  body = text.trim_prefix("\u{feff}")
+  var kept = copy text[..text.size - body.size], quotes = 0
+  for line in body.split_inclusive('\n') {
+    rest = line.trim_start_chars(spaces_and_tabs)
+    kept.add(if quotes % 2 == 0 and rest is "" | "\n" | "\r\n" { rest } else { line })
+    quotes += line.count("\"")
+  }
+
+  kept
 }
 
 fn read_rows(text: Str, columns: [Str]) -> List<Row> {

@@ -11,6 +11,14 @@ test "a missing column or cell is a mistake" {
   expect rows("a,size\n1,2\n3\n", ["size"]) fails Mistake { line: some(3), .. }
 }
 
+test "a mistake's line counts the blank ones, and a bare CR isn't blank" {
+  expect rows(" \na,size\n\t\n3\n", ["size"]) fails Mistake { line: some(4), .. }
+  expect rows("a,size\n \n \r \n1,2\n", ["size"]) fails Mistake {
+    line: some(3),
+    message: "a CR isn't followed by an LF",
+  }
+}
+
 test "a number has to be in its range" {
   cell = each("", "ten", "-1", "10.5", "nan", "inf")
   row = rows("name,size\nx,{cell}\n", ["size"])[0]
