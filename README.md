@@ -116,6 +116,7 @@ give. Apart from the first division, they're about runs that finish, and don't s
   plentiful targets and repeated primers. It compares the report with src/model.tests, which shares no
   code with the program. Another test checks that a primer loses no more than its main competitor can
   explain. No result has been compared with another tool or with an experiment.
+- That a duplex is refused as too tight only above 1e217 L/mol, to one part in 10⁹ on either side.
 - That the search ends, and leaves no move that would help, nor a swap of the weakest primer's pair.
   In a small panel it leaves no helpful swap at all.
 - Rounding a share, laying out the table and the messages, the line about the weakest, and exit codes.

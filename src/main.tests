@@ -1,5 +1,6 @@
 // These tests run the real main on a simulated machine.
 import server/scenarios { CommandResult, run_command, start_command, write_file }
+import ./model
 import ./samples
 
 const pairs_file: [u8] = embed "../example/pairs.csv"
@@ -231,6 +232,55 @@ test "lines of only spaces and tabs are skipped in both CSV files" with scenario
 
         """,
     }
+  })
+}
+
+test "two primers of 60 bases aren't too tight at 37 °C" with scenarios {
+  forward = "AACTAAGTGCTATCAACTAGGCGAAAGCCGCCTGAGGTGCTACTACAGTGTCGGGCTTCG"
+  backward = "AGACGGATGGCTGGTAAGACCATTCGCAATAATTTCAGGAAGATGAAACTACGAACTTTT"
+  with_example(() => {
+    write_panel(gene_g, [pair_a(forward, backward, ",")])
+    expect run_command("{inputs} --temperature 37 --tubes 1") == CommandResult {
+      stdout: """
+        tube  primer  stretch      ΔG   bound  stuck  main competitor    ΔG  takes
+           1  a/F     g:11-250  -83.3  100.0%  14.3%  itself           -8.5  14.3%
+           1  a/R     g:11-250  -75.7  100.0%   0.1%  a/F              -5.0   0.1%
+
+        The weakest primer is a/F, with 100.0% bound.
+
+        """,
+    }
+  })
+}
+
+// The example's table, with an initiation that gives a strand's duplex with its complement this
+// binding constant at 60 °C.
+fn energies_giving(constant: F64, strand: Str) -> Text {
+  with_free_initiation = samples.energies_text().replace("initiation,0.2,-5.6", "initiation,0,0")
+  table = model.Table(with_free_initiation, 60.0)
+  wanted = -0.001987204 * table.kelvin * constant.ln()
+  initiation = wanted - table.strongest(strand, samples.other_strand(strand))
+  with_free_initiation.replace("initiation,0,0", "initiation,{initiation},0")
+}
+
+// The limit is written out as NOTES.md gives it, so that it can't move with the code's.
+test "a duplex is too tight just above 1e217 L/mol, and not just below" with scenarios {
+  palindrome = "GCGGCCGCGGCGCGCCGCGGCCGC"
+  (forward, backward, tightest, names) = each(
+    (a_forward, a_reverse, a_reverse, "a/R and the site of a/R"),
+    (tail + tail, samples.other_strand(tail + tail), tail + tail, "a/F and a/R"),
+    (palindrome, a_reverse, palindrome, "a/F and a/F"),
+  )
+  with_example(() => {
+    write_panel(gene_g, [pair_a(forward, backward, "11,150")])
+    write_file("energies.csv", energies_giving(0.999999999e217, tightest))
+    result = run_command(one_tube)
+    expect (result.exit_code, result.stderr) == (0, "")
+    expect result.stdout.contains("-330.8")  // the ΔG of that constant
+
+    write_file("energies.csv", energies_giving(1.000000001e217, tightest))
+    expect run_command(one_tube)
+      == refused(2, "{names} bind too tightly to calculate. Are they short strands?")
   })
 }
 
