@@ -91,8 +91,9 @@ entries. The proofs rely on the standard library's claims.
 - A stretch that's found begins with one primer and ends with the other's complement, and each site
   is its primer's complement. One that's given is the row's `start` to `end`, with a site at each end.
 - A primer that matches its target letter for letter has a match whose 5' end is at an end of its
-  stretch, pointing inward, whether the stretch was found or given. The check of a given `start` and
-  `end` refuses no others. The match that it picks for the message is real, and the nearest to fitting.
+  stretch, pointing inward, whether the stretch was found or given.
+- A given `start` and `end` that lie on the target, in order, pass their check exactly when neither
+  primer contradicts them. The match that's picked for a refusal is real, and the nearest to fitting.
 - A primer or a target that's accepted has only A, C, G and T, and is read letter for letter. When one
   is rejected for a letter, the mistake has its line and the position of the first such letter,
   counted across all of a target's lines.
