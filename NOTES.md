@@ -1,22 +1,22 @@
 # Notes
 
 ## Open questions about the spec
-- **Should two primers that fit only at the same end be refused?** They aren't, since ends that fit
-  are never refused. It happens when a pair lists one primer twice, as for an inverted repeat. The
-  other end is then unchecked, and a wrong one can hide an overlap. The alternative is to require
-  that one primer fits at each end.
+None.
 
 ## Rules that must always hold
 1. Every primer goes in exactly one tube, always with its partner.
 2. Pairs whose target stretches overlap never share a tube.
 3. A request is refused for lack of tubes exactly when no division could keep rule 2.
 4. A sequence with an unknown letter is rejected, with the position of the first one.
-5. The energy used for two strands is that of their strongest alignment.
+5. The energy used for two strands in the equilibrium is that of their strongest alignment.
 6. The shares that I'm shown are those of the whole tube at equilibrium: no strand is lost or made up.
-7. Swapping never lowers the weakest bound share that the report would show.
+7. Without `--dimers`, swapping never lowers the weakest bound share that the report would show.
 8. If all my primers match their targets letter for letter, each one's 5' end is at an end of its
    pair's reported stretch, whether or not I give `start` and `end`.
 9. A `start` and an `end` that fit the primers are never refused for contradicting them.
+10. With `--dimers`, every dimer in a reported tube is listed once, and nothing else is.
+11. `--dimers` never leaves more dimers than I'd have without it, nor costs any primer more than the
+    slack, in its bound share or its stuck share.
 
 ## Other rules
 - A primer's bound share is its duplex with its site, as a share of the scarcer of the two. So it can
@@ -32,6 +32,7 @@
 - Tubes needn't be equally full, and an empty one isn't listed. The same input gives the same report.
 - Stretches overlap if they're on the same named target and have a base in common. Targets are linear.
 - Overlaps are judged by a given `start` and `end`, once they've been checked as README.md says.
+- Two primers that fit only at the same end are accepted.
 - The forward primer is checked first. If none of a primer's matches fits, the refusal names the one
   that the smallest change of `start` or `end` would fit. A tie goes to the match that begins lowest
   on the target as it's written, and then to pointing right.
@@ -57,3 +58,17 @@
 - Temperatures are from 0 to 100 °C, concentrations from 1e-12 to 1e9 nM, and dH and dS within ±1000.
 - A duplex with a binding constant above 1e217 L/mol is refused, since floats can't hold its
   equilibrium. With real energies that takes some 90 bases of G and C at 0 °C, or 200 at 60 °C.
+- A dimer's ΔG is that of the strongest alignment in which the primer extends, even if another kind is
+  stronger. If each primer extends on the other, the stronger is shown, and on a tie the earlier
+  primer extends. "Earlier" goes by the pairs file, forward before reverse.
+- For dimers, energies and shares are compared as they're shown, to 0.1. KCAL and POINTS aren't
+  rounded, so `--dimers -3.95` acts as -4, and `--slack 0.19` as 0.1.
+- Primers with the same sequence in a tube make their dimers once, under the name of the first there.
+  If they're in two tubes, a dimer that's in both counts twice.
+- Dimers are listed by tube, then strongest first, then earliest extending primer, then earliest other.
+- In a drawing, the shorter side of a loop is filled out with `-` after its bases. Of equally strong
+  alignments, any may be drawn, but always the same one.
+- With `--dimers`, no move of a pair nor swap of two is left that would lower the count within the
+  slack, in a panel of any size. The pairs that overlaps force along change places between the same
+  two tubes, and never go to a third.
+- 400 pairs in four tubes, at `--dimers -4`, take at most three times as long as without it.

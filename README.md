@@ -50,8 +50,8 @@ written and begins at `start`, or it's on the other strand and ends at `end`. If
 is refused, and the message gives the nearest match.
 
 **A primer that matches nowhere, as with a tail or a mismatch, is trusted, and a wrong end there can
-hide an overlap.** Its partner is still checked. If both primers fit at the same end, the other end
-is trusted too.
+hide an overlap.** Its partner is still checked. Two primers that fit only at the same end, as when a
+pair lists one primer twice, are accepted. The other end is then trusted too, and can hide an overlap.
 
 **Targets** is a FASTA file. A target's name is the first word of its header. Lines end in LF or
 CR LF, and a file with bare CR line ends is refused.
