@@ -1,4 +1,5 @@
 import random
+import ./model
 import ./samples { energies_at, random_strand, strand }
 
 fn energy(first: Str, second: Str) -> F64 {
@@ -81,13 +82,17 @@ fn best_of_all(first: [Base], second: [Base], energies: Energies) -> F64 {
 }
 
 // A table with any signs, so that loops and mismatches often win even in short strands.
-fn odd_energies(edit rng: random.Rng) -> Energies {
+fn odd_table(edit rng: random.Rng) -> Text {
   var text = "step,dh,ds\n"
   for line in samples.energies_text().lines()[1..] {
     text.add("{line.cut(',').0},{rng.between(-30, 15)},0\n")
   }
 
-  energies.read(text, 37.0) catch e { panic("{e}") }
+  text
+}
+
+fn odd_energies(edit rng: random.Rng) -> Energies {
+  energies.read(odd_table(edit rng), 37.0) catch e { panic("{e}") }
 }
 
 test "it's the best of all alignments, whichever strand comes first" (seed: u32, is_odd: Bool) {
@@ -100,6 +105,55 @@ test "it's the best of all alignments, whichever strand comes first" (seed: u32,
     expected = best_of_all(first, second, energies)
     for found in [strongest(first, second, energies), strongest(second, first, energies)] {
       expect found == expected or found.is_near(expected, 1e-9)
+    }
+  }
+}
+
+fn extension_energy(primer: Str, template: Str) -> F64? {
+  extension(strand(primer), strand(template), energies_at(37.0))?.energy
+}
+
+test "a primer extends if its last three bases pair side by side, and leave a base to copy" {
+  expect extension_energy("AAGCC", "AGGC") == energy("GCC", "GGC")
+  expect extension_energy("GCC", "AGGC") == energy("GCC", "GGC")
+  expect extension_energy("AAGCC", "GGCA") is none
+  expect extension_energy("AAGCC", "AGGAC") is none
+  expect extension_energy("AGCCA", "AGGCT") is none
+  expect extension_energy("CC", "AGGG") is none
+  expect extension_energy("GCC", "G") is none
+}
+
+test "an extension is found even where another kind of alignment is stronger" {
+  (primer, template) = ("GCGGCCGCAAAACAC", "AGTGAAAAGCGGCCGCC")
+  found = extension_energy(primer, template) else panic("its tip pairs")
+  expect found > energy(primer, template)
+}
+
+test "an extension is the strongest of its kind, and its pairs add up to its energy" (
+  seed: u32,
+  is_odd: Bool,
+) {
+  var rng = random.new(seed)
+  text = if is_odd { odd_table(edit rng) } else { samples.energies_text() }
+  celsius = F64(rng.below(70))
+  (plain, energies) = (model.Table(text, celsius), energies.read(text, celsius))
+  for _ in 0..5 {
+    sizes = [rng.below(14), rng.below(4), rng.below(8), rng.below(8)]
+    top = random_strand(edit rng, sizes[0])
+
+    // Most templates have the complement of the primer's tip somewhere.
+    bottom = random_strand(edit rng, sizes[1])
+      + dna.reverse_complement(top.last_items(sizes[2]))
+      + random_strand(edit rng, sizes[3])
+    (primer, template) = (dna.text(top), dna.text(bottom))
+    expected = plain.extension(primer, template)
+    if extension(top, bottom, energies) is some(found) {
+      pairs = found.base_pairs(energies).map(pair => (pair.top, pair.bottom))
+      expect found.energy.is_near(expected, 1e-9)
+      expect plain.extension_with(primer, template, pairs) is some(sum)
+        and sum.is_near(expected, 1e-9)
+    } else {
+      expect expected == F64.infinity()
     }
   }
 }

@@ -28,34 +28,76 @@ fn Table.step(self, top: [u8], bottom: [u8], i: Int, j: Int) -> F64 {
     else F64.infinity()
 }
 
-// For each base pair, from the last back, tries every base pair that could come next.
-pub fn Table.strongest(self, first: Str, second: Str) -> F64 {
-  (top, bottom) = (first.lower_ascii().into_bytes(), second.lower_ascii().into_bytes().reversed())
-  (loop_start, unpaired) = (@energies["loop_start"], @energies["unpaired"])
+fn is_pair(a: u8, b: u8) -> Bool { (a, b) is ('a', 't') | ('t', 'a') | ('c', 'g') | ('g', 'c') }
+
+fn Table.end(self, letter: u8) -> F64 {
+  if letter is 'a' | 't' { @energies["terminal_at"] } else { 0.0 }
+}
+
+// What it costs to go from one base pair to the next. Two steps around a pair would be two links.
+fn Table.link(self, top: [u8], bottom: [u8], from: (Int, Int), to: (Int, Int)) -> F64 {
+  (i, j) = from
+  as_loop = @energies["loop_start"] + F64(to.0 - i - 1 + to.1 - j - 1) * @energies["unpaired"]
+  match (to.0 - i, to.1 - j) {
+    (1, 1) => @step(top, bottom, i, j)
+    (2, 2) if not is_pair(top[i + 1], bottom[j + 1]) =>
+      min(as_loop, @step(top, bottom, i, j) + @step(top, bottom, i + 1, j + 1))
+    else => as_loop
+  }
+}
+
+fn facing(first: Str, second: Str) -> (List<u8>, List<u8>) {
+  (first.lower_ascii().into_bytes(), second.lower_ascii().into_bytes().reversed())
+}
+
+// For each base pair, from the last back, tries every base pair that could come next. If it has to
+// extend, only the first strand's last base may end it, and its last three have to be side by side.
+fn Table.best(self, first: Str, second: Str, must_extend: Bool) -> F64 {
+  (top, bottom) = facing(first, second)
   var best = F64.infinity(), later = List<(Int, Int, F64)>()
   for i in reverse 0..top.size {
     for j in 0..bottom.size {
-      if (top[i], bottom[j]) is not ('a', 't') | ('t', 'a') | ('c', 'g') | ('g', 'c') { continue }
-      end = if top[i] is 'a' | 't' { @energies["terminal_at"] } else { 0.0 }
-      var onward = end
+      if not is_pair(top[i], bottom[j]) { continue }
+      may_end = not must_extend or (i == top.size - 1 and j < bottom.size - 1)
+      var onward = if may_end { @end(top[i]) } else { F64.infinity() }
       for (next_i, next_j, rest) in later {
         if next_i <= i or next_j <= j { continue }
-        as_loop = loop_start + F64(next_i - i - 1 + next_j - j - 1) * unpaired
-        link = match (next_i - i, next_j - j) {
-          (1, 1) => @step(top, bottom, i, j)
-          (2, 2) => min(as_loop, @step(top, bottom, i, j) + @step(top, bottom, i + 1, j + 1))
-          else => as_loop
-        }
-
-        onward = min(onward, link + rest)
+        if must_extend and next_i > top.size - 3 and (next_i, next_j) != (i + 1, j + 1) { continue }
+        onward = min(onward, @link(top, bottom, (i, j), (next_i, next_j)) + rest)
       }
 
-      later.push((i, j, onward))
-      best = min(best, @energies["initiation"] + end + onward)
+      if onward.is_finite() { later.push((i, j, onward)) }
+      if not must_extend or i <= top.size - 3 {
+        best = min(best, @energies["initiation"] + @end(top[i]) + onward)
+      }
     }
   }
 
   best
+}
+
+pub fn Table.strongest(self, first: Str, second: Str) -> F64 { @best(first, second, false) }
+
+// It's infinite if the primer can't extend on the template.
+pub fn Table.extension(self, primer: Str, template: Str) -> F64 { @best(primer, template, true) }
+
+// The energy of the alignment with just these base pairs, or none if the primer doesn't extend in
+// it. The template's bases are counted from its 3' end.
+pub fn Table.extension_with(self, primer: Str, template: Str, pairs: [(Int, Int)]) -> F64? {
+  (top, bottom) = facing(primer, template)
+  (i, j) = try pairs.last()
+  if i != top.size - 1 or j >= bottom.size - 1 { return none }
+  if pairs.last_items(3) != [(i - 2, j - 2), (i - 1, j - 1), (i, j)] { return none }
+
+  var energy = @energies["initiation"] + @end(top[pairs[0].0]) + @end(top[i])
+  for at, pair in pairs {
+    if not is_pair(top[pair.0], bottom[pair.1]) { return none }
+    if at == 0 { continue }
+    if pair.0 <= pairs[at - 1].0 or pair.1 <= pairs[at - 1].1 { return none }
+    energy += @link(top, bottom, pairs[at - 1], pair)
+  }
+
+  energy
 }
 
 // A kind of molecule. All the primers with one sequence are one kind, and each site is its own.
