@@ -100,6 +100,30 @@ pub fn Table.extension_with(self, primer: Str, template: Str, pairs: [(Int, Int)
   energy
 }
 
+// `extending` and `template` are places in the tube's list of primers. `energy` is as it's shown.
+pub data Dimer { extending: Int, template: Int, energy: F64 }
+
+// A tube's dimers, in the order that they're listed. Its primers are in the order of the pairs
+// file.
+pub fn Table.dimers(self, primers: [Text], limit: F64) -> List<Dimer> {
+  var found = List<Dimer>()
+  for a, first in primers {
+    for b, second in primers {
+      if primers[..a].has(first) or primers[..b].has(second) { continue }
+      (energy, back) = (shown(@extension(first, second)), shown(@extension(second, first)))
+      if energy <= limit and (energy < back or (energy == back and a <= b)) {
+        found.push(Dimer { extending: a, template: b, energy })
+      }
+    }
+  }
+
+  found.sorted_by(dimer => dimer.energy)
+}
+
+fn shown(energy: F64) -> F64 {
+  if energy.is_finite() { number(energy.to_fixed(1)) } else { energy }
+}
+
 // A kind of molecule. All the primers with one sequence are one kind, and each site is its own.
 type Kind { name: Text, letters: Text, is_site: Bool, total: F64, free: F64 = 0.0 }
 

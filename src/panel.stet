@@ -24,6 +24,11 @@ pub data Pair {
   primers: [Primer; 2],  // forward, and then reverse
 }
 
+// A pair's primers are numbered 2 × pair and 2 × pair + 1.
+pub fn numbered_primer(pairs: [Pair], number: Int) -> read Primer {
+  pairs[number / 2].primers[number % 2]
+}
+
 // The pair is the one that this row describes.
 spec fn is_read_from(pair: Pair, row: Row, targets: [Target]) -> Bool {
   Stretch { target, start, end } = pair.stretch

@@ -120,6 +120,24 @@ pub fn tangled_pairs(edit rng: random.Rng, count: Size) -> List<Pair> {
   along_one_target(edit rng, sequences)
 }
 
+// The same, but many primers have a 3' end that fits inside an earlier one, and some are repeated.
+pub fn extending_pairs(edit rng: random.Rng, count: Size) -> List<Pair> {
+  var sequences = List<List<Base>>()
+  for _ in 0..2 * count {
+    var bases = random_strand(edit rng, 18)
+    if rng.choice(sequences) is some(earlier) and rng.chance(0.8) {
+      (from, shared) = (rng.below(6), rng.between(5, 12))
+      tip = dna.reverse_complement(earlier[from..from + shared])
+      bases = if rng.chance(0.2) { earlier } else { bases[shared..] + tip }
+    }
+
+    sequences.push(bases)
+  }
+
+  rng.shuffle(edit sequences)
+  along_one_target(edit rng, sequences)
+}
+
 // Makes a pair of each two primers. A pair can only overlap the next one.
 fn along_one_target(edit rng: random.Rng, sequences: [List<Base>]) -> List<Pair> {
   var made = List<Pair>()
