@@ -1,7 +1,8 @@
 // The whole job, from the user's pairs to the entries of the report. Its claims are the spec's
 // rules.
+import ./dimers { Dimers }
 import ./energies { Energies }
-import ./listing { Entry, lists_each_once }
+import ./listing { DimerEntry, Entry, lists_each_once }
 import ./panel { Pair }
 import ./plan { Crowd, Plan, is_division }
 import ./search { reaches }
@@ -54,4 +55,24 @@ pub fn of(pairs: [Pair], energies: Energies, tubes: Int) -> List<Entry> {
   plan = Plan(pairs.map(pair => pair.stretch), tubes)
   strands = Strands(pairs, energies)
   listing.of(search.improve(plan, strands), strands)
+}
+
+// `usual_count` is how many dimers there are in the division that `of` gives.
+pub data Parted { entries: List<Entry>, dimers: List<DimerEntry>, usual_count: Size }
+
+// Also lists the dimers at or below `limit`, which is in kcal/mol.
+pub fn parting_dimers(pairs: [Pair], energies: Energies, tubes: Int, limit: F64) -> Parted {
+  require tubes >= 0
+
+  first = Plan(pairs.map(pair => pair.stretch), tubes)
+  strands = Strands(pairs, energies)
+  usual = search.improve(first, strands)
+  dimers = Dimers(pairs, energies, limit)
+  plan = usual.renumbered()
+  entries = listing.of(plan, strands)
+  Parted {
+    entries,
+    dimers: listing.of_dimers(dimers.under(plan.tube_of), entries, pairs, energies),
+    usual_count: dimers.under(usual.tube_of).size,
+  }
 }

@@ -1,4 +1,8 @@
-// What the user is told about each primer, before it's laid out as a table.
+// What the user is told about each primer and each dimer, before it's laid out.
+import ./alignment { BasePair }
+import ./dimers { Dimer }
+import ./energies { Energies }
+import ./panel { Pair, numbered_primer }
 import ./plan { Plan, members }
 import ./strands { Strands, per_pair, site_of }
 import ./stretch { Stretch }
@@ -137,4 +141,38 @@ fn rival(tube: Tube, primer: Int, strands: Strands) -> Rival? {
 
   energy = strands.energy(strand, tube.members[competitor.taken])
   Rival { name, energy, share: competitor.share }
+}
+
+// A dimer is within a pair if one pair in its tube lists both sequences.
+pub data DimerEntry { tube: Int, dimer: Dimer, is_within_pair: Bool, base_pairs: List<BasePair> }
+
+// `entries` are the primers', for the same division.
+pub fn of_dimers(
+  found: [Dimer],
+  entries: [Entry],
+  pairs: [Pair],
+  energies: Energies,
+) -> List<DimerEntry> {
+  found
+    .map(dimer => dimer_entry(dimer, entries, pairs, energies))
+    .sorted_by(each => (each.tube, each.dimer.energy, each.dimer.extending, each.dimer.template))
+}
+
+fn dimer_entry(dimer: Dimer, entries: [Entry], pairs: [Pair], energies: Energies) -> DimerEntry {
+  own = entries.first_where(entry => entry.pair == dimer.extending / 2)
+    else panic("every pair is listed")
+  top = numbered_primer(pairs, dimer.extending).bases
+  bottom = numbered_primer(pairs, dimer.template).bases
+  extension = alignment.extension(top, bottom, energies) else panic("a dimer's primer extends")
+  DimerEntry {
+    tube: own.tube,
+    dimer,
+    is_within_pair: entries.any(entry => {
+      primers = pairs[entry.pair].primers
+      entry.tube == own.tube
+        and primers.any(primer => primer.bases == top)
+        and primers.any(primer => primer.bases == bottom)
+    }),
+    base_pairs: extension.base_pairs(energies),
+  }
 }

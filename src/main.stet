@@ -3,16 +3,17 @@ import cli
 import io
 import system
 import ./division
-import ./energies { Celsius }
+import ./energies { Celsius, Energies }
 import ./equilibrium { NotSettled }
 import ./input
-import ./panel
+import ./panel { Pair }
 import ./plan { Crowd }
 import ./report
 import ./strands { TooTight }
-import ./targets
+import ./targets { Target }
 
 type TubeCount = Int where it >= 1
+type DimerLimit = F64 where it < 0.0 and it.is_finite(), "has to be a number below 0"
 
 // Divides pairs of primers among tubes so that they interfere least, and reports how well each
 // primer binds its target.
@@ -22,9 +23,12 @@ data Options {
   energies: cli.File,    // CSV of step, dH in kcal/mol, dS in cal/(mol K)
   temperature: Celsius,  // the annealing temperature
   tubes: TubeCount,      // how many tubes may be used
+  dimers: DimerLimit?,   // list the dimers that can be extended, at or below this ΔG in kcal/mol
 }
 
-Options is cli.Cli { pairs as "PAIRS", temperature as "--temperature CELSIUS" }
+Options is cli.Cli {
+  pairs as "PAIRS", temperature as "--temperature CELSIUS", dimers as "--dimers KCAL"
+}
 
 // Each holds the message for the user.
 type Failure = too_few_tubes(Text) | bad_input(Text) | unfinished(Text)
@@ -36,12 +40,22 @@ fn load<T: Owned>(file: cli.File, parse: fn(Str) -> T fails input.Mistake) -> T 
   parse(bytes.utf8_lossy()) catch mistake { fail Failure.bad_input("{file.text()}: {mistake}") }
 }
 
+// Returns the report.
+fn divide(pairs: [Pair], target_list: [Target], energy_table: Energies, options: Options) -> Text {
+  limit = options.dimers
+    else return report.division(division.of(pairs, energy_table, options.tubes), target_list)
+
+  parted = division.parting_dimers(pairs, energy_table, options.tubes, limit)
+  report.division(parted.entries, target_list)
+    + report.dimers(parted.dimers, parted.usual_count, pairs)
+}
+
 fn run(options: Options) {
   energy_table = load(options.energies, text => energies.read(text, options.temperature))
   target_list = load(options.targets, text => targets.read(text))
   pairs = load(options.pairs, text => panel.read(text, target_list, energy_table))
 
-  entries = division.of(pairs, energy_table, options.tubes) catch e {
+  output = divide(pairs, target_list, energy_table, options) catch e {
     fail match e {
       Crowd(crowd) => Failure.too_few_tubes(report.refusal(crowd, pairs, target_list))
       TooTight(strands) => Failure.bad_input("{strands}")
@@ -49,7 +63,7 @@ fn run(options: Options) {
     }
   }
 
-  io.with_stdout(add => add(report.division(entries, target_list))) catch e {
+  io.with_stdout(add => add(output)) catch e {
     fail Failure.unfinished("the output is incomplete: {e.text()}")
   }
 }

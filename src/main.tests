@@ -80,6 +80,17 @@ test "a wrong option or a missing file" with scenarios {
   })
 }
 
+test "the limit for dimers has to be a number below 0" with scenarios {
+  with_example(() => {
+    for limit in ["0", "-0", "4", "nan", "-inf", "-1e999", "x", ""] {
+      result = run_command("{example} --dimers={limit}")
+      expect (result.exit_code, result.stdout) == (2, "") and result.stderr.contains("--dimers")
+    }
+
+    expect run_command("{example} --dimers -0.01").exit_code == 0
+  })
+}
+
 test "the report shows competition for a site, and a primer that can't bind" with scenarios {
   with_example(() => {
     write_file("targets.fasta", ">a\nAAAAAAAAAATTTTTTTTTT\n")

@@ -365,3 +365,14 @@ fn Plan.tubes_after(self, swap: Swap) -> List<Size> {
 pub fn Plan.pairs_after(self, swap: Swap, tube: Size) -> List<Size> {
   list_members(@tubes_after(swap), tube)
 }
+
+// The same division, with its tubes in the order of their earliest pairs, and the empty ones last.
+pub fn Plan.renumbered(self) -> Plan {
+  order = List
+    .filled_by(@tube_count, tube => Size(tube))
+    .sorted_by(tube => @tube_of.find(tube) else @tube_of.size)
+  Plan {
+    ..self,
+    tube_of: @tube_of.map(tube => order.find(tube) else panic("every tube is in the order")),
+  }
+}

@@ -122,3 +122,9 @@ test "a group is just one chain of overlaps, and each pair is in one group" (dra
     }
   }
 }
+
+test "tubes are renumbered in the order of their earliest pairs" {
+  stretches = on_one_target([(1, 2), (3, 4), (5, 6), (7, 8), (9, 10)])
+  plan = Plan { stretches, tube_count: 4, tube_of: [3, 1, 3, 2, 1] }
+  expect plan.renumbered().tube_of == [0, 1, 0, 2, 1]
+}

@@ -1,8 +1,10 @@
 // What the command prints.
 import printf
 import unicode
-import ./listing { Entry }
-import ./panel { Pair }
+import ./alignment { BasePair }
+import ./dna
+import ./listing { DimerEntry, Entry }
+import ./panel { Pair, numbered_primer }
 import ./plan { Crowd }
 import ./stretch { Stretch }
 import ./targets { Target }
@@ -74,6 +76,44 @@ fn energy_text(energy: F64) -> Text {
 }
 
 fn percent(share: F64) -> Text { "{per_mille(share) / 10}.{per_mille(share) % 10}%" }
+
+// What follows the table: the counts, and then each dimer.
+pub fn dimers(entries: [DimerEntry], usual_count: Int, pairs: [Pair]) -> Text {
+  var text = "\nDimers: {entries.size} ({usual_count} without --dimers).\n"
+  for entry in entries { text.add("\n{dimer_text(entry, pairs)}") }
+  text
+}
+
+fn dimer_text(entry: DimerEntry, pairs: [Pair]) -> Text {
+  dimer = entry.dimer
+  top = numbered_primer(pairs, dimer.extending)
+  bottom = numbered_primer(pairs, dimer.template)
+  other = if dimer.template == dimer.extending { "itself" } else { bottom.name }
+  names = printf.replace_control_chars("{top.name} extends on {other}")
+  note = if entry.is_within_pair { ", within a pair" } else { "" }
+  "tube {entry.tube}: {names}, ΔG {energy_text(F64(dimer.energy) / 10.0)}{note}\n"
+    + drawing(dna.text(top.bases), dna.text(bottom.bases.reversed()), entry.base_pairs)
+}
+
+// Both strands whole, with a bar for each base pair. `bottom` is written from its 3' end.
+fn drawing(top: Str, bottom: Str, base_pairs: [BasePair]) -> Text {
+  var upper = "", bars = "", lower = "", next = BasePair { top: 0, bottom: 0 }
+  for at, pair in base_pairs {
+    (above, below) = (top[next.top..pair.top], bottom[next.bottom..pair.bottom])
+    width = max(above.size, below.size)
+    upper.add(unpaired_text(above, width, is_loop: at > 0) + top[pair.top..=pair.top])
+    bars.add(" ".repeat(width) + "|")
+    lower.add(unpaired_text(below, width, is_loop: at > 0) + bottom[pair.bottom..=pair.bottom])
+    next = BasePair { top: pair.top + 1, bottom: pair.bottom + 1 }
+  }
+
+  "5' {upper}{top[next.top..]}\n   {bars}\n3' {lower}{bottom[next.bottom..]}\n"
+}
+
+// The bases before the first pair are indented, and those in a loop are filled out.
+fn unpaired_text(letters: Str, width: Int, is_loop: Bool) -> Text {
+  if is_loop { letters.pad_end(width, '-') } else { letters.pad_start(width) }
+}
 
 pub fn refusal(crowd: Crowd, pairs: [Pair], targets: [Target]) -> Text {
   names = crowd.pairs.map(pair => pairs[pair].name).join(", ")
