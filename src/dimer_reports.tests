@@ -26,6 +26,8 @@ test "a dimer is listed and drawn, and a duplex with loose 3' ends isn't" with s
     CTTTAAGCACTACTAACGTAATCCCTTGAGTCGCAGATGAAGTCTATCTACGCTAAACGCACAAAGCTCACC
     """
   with_panel(rows, fasta, () => {
+    expect run_at_60("--tubes 1 --slack 2")
+      == CommandResult { exit_code: 2, stderr: "primers: --slack needs --dimers (see --help)\n" }
     expect run_at_60("--tubes 1 --dimers -4") == CommandResult {
       stdout: """
         tube  primer  stretch     ΔG   bound  stuck  main competitor    ΔG  takes
@@ -154,6 +156,97 @@ test "a dimer just at the limit stays if overlaps keep its pairs together" with 
         5' TTAATGGCGGGACTTCGTGCA
                         ||||||||
         3'              AAGCACGTGTTAGTGACAAGG
+
+        """,
+    }
+  })
+}
+
+test "a pair is moved to part a dimer" with scenarios {
+  rows = """
+    a,g,AAGCCACCCTAGGTCATCTAA,CACAAGATCCGGACACATTGC,200,200,0.01
+    b,g,TTTTCAAGCCTTCGGTCCAAC,TATGCCAATCGCAGGATGGAG,200,200,0.01
+    c,gc,TTATGACCGGAGGCCGGATCT,ATCCCTTGCCGTACTGTACGT,200,200,0.01
+    """
+  fasta = """
+    >g
+    AATACAAGCCACCCTAGGTCATCTAATTTGCGTTTTCAAGCCTTCGGTCCAACACACGCGCAATGTGTCCGGATCTTGTG
+    AGGGATCTCCATCCTGCGATTGGCATAGTCAAG
+    >gc
+    AAATCTTATGACCGGAGGCCGGATCTAACCTAGAACGCGTCCTGATACGTACAGTACGGCAAGGGATACTAG
+    """
+  with_panel(rows, fasta, () => {
+    expect run_at_60("--tubes 2 --dimers -4") == CommandResult {
+      stdout: """
+        tube  primer  stretch      ΔG   bound  stuck  main competitor    ΔG  takes
+           1  a/F     g:6-80    -15.5  100.0%   0.0%  itself           -2.4   0.0%
+           1  a/R     g:6-80    -16.4  100.0%   0.0%  itself           -4.0   0.0%
+
+           2  b/F     g:33-107  -16.1  100.0%   0.2%  c/F              -6.1   0.2%
+           2  b/R     g:33-107  -16.6  100.0%   0.0%  b/F              -1.2   0.0%
+           2  c/F     gc:6-67   -17.8  100.0%   0.2%  b/F              -6.1   0.2%
+           2  c/R     gc:6-67   -17.1  100.0%   0.0%  itself           -1.6   0.0%
+
+        The weakest primer is a/F, with 100.0% bound.
+
+        Dimers: 0 (1 without --dimers).
+
+        """,
+    }
+  })
+}
+
+test "a dimer is parted only if the slack allows it" with scenarios {
+  rows = """
+    a,g,CTATGGTCGAAACAATCTGGG,GGTTAGGGACATTGCTGTTGC,200,200,0.01
+    b,g,GCTTCGAAGCTGACTGATTA,GAGTCGTGAGCTGCTGCTTTT,200,200,0.01
+    c,gc,ACAGCCGCGTAAAATGTCCCT,GTCAGCTTCGAGCTCACTAAG,200,200,0.01
+    """
+  fasta = """
+    >g
+    GGGGTCTATGGTCGAAACAATCTGGGCAGCGGGCTTCGAAGCTGACTGATTAAAATTGGCAACAGCAATGTCCCTAACCA
+    TTGATAAAAGCAGCAGCTCACGACTCGGAGAC
+    >gc
+    ACTGTACAGCCGCGTAAAATGTCCCTCCGACTTTCGTGCAATTCTCCTTAGTGAGCTCGAAGCTGACGTCGC
+    """
+  with_panel(rows, fasta, () => {
+    expect run_at_60("--tubes 2 --dimers -4") == CommandResult {
+      stdout: """
+        tube  primer  stretch      ΔG   bound  stuck  main competitor    ΔG  takes
+           1  a/F     g:6-79    -14.7   99.9%   0.0%  c/R              -1.8   0.0%
+           1  a/R     g:6-79    -16.4  100.0%   0.1%  c/F              -5.3   0.1%
+           1  c/F     gc:6-67   -17.8  100.0%   0.1%  a/R              -5.3   0.1%
+           1  c/R     gc:6-67   -15.7  100.0%   0.0%  itself           -2.8   0.0%
+
+           2  b/F     g:33-106  -14.2   99.7%   0.8%  itself           -7.0   0.8%
+           2  b/R     g:33-106  -17.2  100.0%   0.0%  itself           -1.4   0.0%
+
+        The weakest primer is b/F, with 99.7% bound.
+
+        Dimers: 1 (1 without --dimers).
+
+        tube 1: c/F extends on a/R, ΔG -5.3
+        5' ACAGCCGCGTAAAATGTCCCT
+                       |||||||||
+        3'     CGTTGTCGTTACAGGGATTGG
+
+        """,
+    }
+
+    expect run_at_60("--tubes 2 --dimers -4 --slack 2.0") == CommandResult {
+      stdout: """
+        tube  primer  stretch      ΔG   bound  stuck  main competitor    ΔG  takes
+           1  a/F     g:6-79    -14.7   99.9%   0.0%  itself           -1.3   0.0%
+           1  a/R     g:6-79    -16.4  100.0%   0.0%  a/F              -0.5   0.0%
+
+           2  b/F     g:33-106  -14.2   99.7%   2.7%  c/R              -7.6   2.0%
+           2  b/R     g:33-106  -17.2  100.0%   0.0%  c/R              -4.0   0.0%
+           2  c/F     gc:6-67   -17.8  100.0%   0.0%  itself           -2.7   0.0%
+           2  c/R     gc:6-67   -15.7  100.0%   2.0%  b/F              -7.6   2.0%
+
+        The weakest primer is b/F, with 99.7% bound.
+
+        Dimers: 0 (1 without --dimers).
 
         """,
     }

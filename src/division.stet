@@ -4,6 +4,7 @@ import ./dimers { Dimers }
 import ./energies { Energies }
 import ./listing { DimerEntry, Entry, lists_each_once }
 import ./panel { Pair }
+import ./parting { Slack }
 import ./plan { Crowd, Plan, is_division }
 import ./search { reaches }
 import ./strands { Strands }
@@ -60,15 +61,21 @@ pub fn of(pairs: [Pair], energies: Energies, tubes: Int) -> List<Entry> {
 // `usual_count` is how many dimers there are in the division that `of` gives.
 pub data Parted { entries: List<Entry>, dimers: List<DimerEntry>, usual_count: Size }
 
-// Also lists the dimers at or below `limit`, which is in kcal/mol.
-pub fn parting_dimers(pairs: [Pair], energies: Energies, tubes: Int, limit: F64) -> Parted {
+// Parts the dimers at or below `limit`, which is in kcal/mol, and lists those that remain.
+pub fn parting_dimers(
+  pairs: [Pair],
+  energies: Energies,
+  tubes: Int,
+  limit: F64,
+  slack: Slack,
+) -> Parted {
   require tubes >= 0
 
   first = Plan(pairs.map(pair => pair.stretch), tubes)
   strands = Strands(pairs, energies)
   usual = search.improve(first, strands)
   dimers = Dimers(pairs, energies, limit)
-  plan = usual.renumbered()
+  plan = search.part_dimers(usual, strands, dimers, slack).renumbered()
   entries = listing.of(plan, strands)
   Parted {
     entries,

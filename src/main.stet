@@ -7,6 +7,7 @@ import ./energies { Celsius, Energies }
 import ./equilibrium { NotSettled }
 import ./input
 import ./panel { Pair }
+import ./parting
 import ./plan { Crowd }
 import ./report
 import ./strands { TooTight }
@@ -14,6 +15,9 @@ import ./targets { Target }
 
 type TubeCount = Int where it >= 1
 type DimerLimit = F64 where it < 0.0 and it.is_finite(), "has to be a number below 0"
+type Points = F64 where 0.0 <= it <= 100.0, "has to be from 0 to 100"
+
+const default_slack = 1.0
 
 // Divides pairs of primers among tubes so that they interfere least, and reports how well each
 // primer binds its target.
@@ -23,11 +27,15 @@ data Options {
   energies: cli.File,    // CSV of step, dH in kcal/mol, dS in cal/(mol K)
   temperature: Celsius,  // the annealing temperature
   tubes: TubeCount,      // how many tubes may be used
-  dimers: DimerLimit?,   // list the dimers that can be extended, at or below this ΔG in kcal/mol
-}
+  dimers: DimerLimit?,   // part and list the dimers that can be extended, at or below this ΔG
+  slack: Points?,        // the percentage points that this may cost a primer (default: 1)
+} where slack is none or dimers is not none, "--slack needs --dimers"
 
 Options is cli.Cli {
-  pairs as "PAIRS", temperature as "--temperature CELSIUS", dimers as "--dimers KCAL"
+  pairs as "PAIRS",
+  temperature as "--temperature CELSIUS",
+  dimers as "--dimers KCAL",
+  slack as "--slack POINTS"
 }
 
 // Each holds the message for the user.
@@ -45,7 +53,8 @@ fn divide(pairs: [Pair], target_list: [Target], energy_table: Energies, options:
   limit = options.dimers
     else return report.division(division.of(pairs, energy_table, options.tubes), target_list)
 
-  parted = division.parting_dimers(pairs, energy_table, options.tubes, limit)
+  slack = parting.slack_of(options.slack else default_slack)
+  parted = division.parting_dimers(pairs, energy_table, options.tubes, limit, slack)
   report.division(parted.entries, target_list)
     + report.dimers(parted.dimers, parted.usual_count, pairs)
 }

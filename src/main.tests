@@ -91,6 +91,25 @@ test "the limit for dimers has to be a number below 0" with scenarios {
   })
 }
 
+test "the slack has to be from 0 to 100" with scenarios {
+  with_example(() => {
+    for points in ["-0.1", "100.1", "nan", "inf", "x", ""] {
+      result = run_command("{example} --dimers -4 --slack={points}")
+      expect (result.exit_code, result.stdout) == (2, "") and result.stderr.contains("--slack")
+    }
+
+    expect run_command("{example} --dimers -4 --slack {each(0, 100)}").exit_code == 0
+  })
+}
+
+test "a refusal is the same with --dimers" with scenarios {
+  with_example(() => {
+    expect run_command("{one_tube} --dimers -4") == run_command(one_tube)
+    write_file("pairs.csv", concat([pairs_file, "new,virus,ACGT,GGNA,1,1,1\n"]))
+    expect run_command("{example} --dimers -4") == run_command(example)
+  })
+}
+
 test "the report shows competition for a site, and a primer that can't bind" with scenarios {
   with_example(() => {
     write_file("targets.fasta", ">a\nAAAAAAAAAATTTTTTTTTT\n")

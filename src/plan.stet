@@ -355,7 +355,7 @@ pub fn Plan.apply(edit self, swap: Swap) {
   @tube_of = @tubes_after(swap)
 }
 
-fn Plan.tubes_after(self, swap: Swap) -> List<Size> {
+pub fn Plan.tubes_after(self, swap: Swap) -> List<Size> {
   List.filled_by(@tube_of.size, pair => {
     if swap.movers.has(Size(pair)) { swap.opposite(@tube_of[pair]) } else { @tube_of[pair] }
   })

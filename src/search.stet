@@ -2,7 +2,9 @@
 part proofs/search
 
 import parallel
+import ./dimers { Dimers }
 import ./forecast { Forecast }
+import ./parting { Parting, Slack }
 import ./plan { Plan, Swap, members, same_members }
 import ./score
 import ./strands { Strands }
@@ -17,6 +19,7 @@ type Search {
   plan: Plan,
   shares: List<Shares>,  // of each pair's two primers, under that plan
   forecast: Forecast?,
+  parting: Parting?,
 }
 
 // Under this plan, every primer would be reported with at least this many tenths of a percent
@@ -40,11 +43,52 @@ pub fn improve(plan: Plan, strands: Strands, forecast_above: Int = small_panel) 
     }
   }
 
+  var search = Search(plan, strands, forecast_above)
+  proof remembers_the_weakest(search, strands)
+  _ = search.settle(:trade, strands)
+
+  // Going back to trades after this would gain little, and take several times as long.
+  if search.forecast is not none { _ = search.settle(:recheck, strands) }
+
+  proof remembers_the_weakest(search, strands)
+  search.plan
+}
+
+// Goes on from a plan to one with fewer dimers, or else as many and a better score. No primer's
+// shares end up more than `slack` worse than they are under the given plan.
+pub fn part_dimers(
+  plan: Plan,
+  strands: Strands,
+  dimers: Dimers,
+  slack: Slack,
+  forecast_above: Int = small_panel,
+) -> Plan {
+  var search = Search(plan, strands, forecast_above)
+  search.parting = Parting { dimers, usual: search.shares, slack }
+
+  // Dimers come first, so that ties don't use up the slack that they need.
+  _ = search.settle(:part, strands)
+  _ = search.settle(:trade, strands)
+
+  // A recheck may open the way to fewer dimers, so it can't be the last to change anything.
+  while search.forecast is not none and search.settle(:recheck, strands) {
+    _ = search.settle(:part, strands)
+  }
+
+  search.plan
+}
+
+fn Search.new(plan: Plan, strands: Strands, forecast_above: Int) -> Search {
+  claim if succeeds {
+    identical(result.plan, plan) and result.parting is none and result.is_current(strands)
+  }
+
   pair_count = plan.tube_of.size
   var search = Search {
     plan,
     shares: List.filled(2 * pair_count, Shares { bound: 0.0, stuck: 0.0 }),
     forecast: if pair_count > forecast_above { Forecast(strands, pair_count) } else { none },
+    parting: none,
   }
 
   for tube in 0..plan.tube_count {
@@ -54,30 +98,26 @@ pub fn improve(plan: Plan, strands: Strands, forecast_above: Int = small_panel) 
     search.record(pairs, Tube(strands, pairs).shares())
   }
 
-  proof remembers_the_weakest(search, strands)
-  search.settle(:trade, strands)
-
-  // Going back to trades after this would gain little, and take several times as long.
-  if search.forecast is not none { search.settle(:recheck, strands) }
-
-  proof remembers_the_weakest(search, strands)
-  search.plan
+  search
 }
 
-type Sweep = trade | recheck
+// To `part` is to trade only where that leaves fewer dimers.
+type Sweep = trade | part | recheck
 
-// Sweeps through every two tubes, again and again, until none are improved.
-fn Search.settle(edit self, sweep: Sweep, strands: Strands) {
+// Sweeps through every two tubes, again and again, until none are improved. Returns whether any
+// were.
+fn Search.settle(edit self, sweep: Sweep, strands: Strands) -> Bool {
   proved require @is_current(strands)
   claim @plan.stretches == old @plan.stretches and @plan.tube_count == old @plan.tube_count
   claim @is_current(strands) and is_no_weaker(@shares, old @shares)
 
+  var has_ever_improved = false
   loop {
     var has_improved = false
     for one in 0..@plan.tube_count {
       for other in 0..one {
         has_helped = match sweep {
-          :trade => @trade_between(one, other, strands)
+          :trade | :part => @trade_between(one, other, sweep, strands)
           :recheck => @recheck_between(one, other, strands)
         }
 
@@ -85,13 +125,14 @@ fn Search.settle(edit self, sweep: Sweep, strands: Strands) {
       }
     }
 
-    if not has_improved { return }
+    if not has_improved { return has_ever_improved }
+    has_ever_improved = true
   }
 }
 
 // Tries moving each group of these two tubes, and then each two groups at once. Returns whether any
 // of that helped. The groups stay the same however they're moved.
-fn Search.trade_between(edit self, one: Size, other: Size, strands: Strands) -> Bool {
+fn Search.trade_between(edit self, one: Size, other: Size, sweep: Sweep, strands: Strands) -> Bool {
   proved require one < @plan.tube_count and other < @plan.tube_count
   proved require one != other and @is_current(strands)
   claim @plan.stretches == old @plan.stretches and @plan.tube_count == old @plan.tube_count
@@ -101,7 +142,7 @@ fn Search.trade_between(edit self, one: Size, other: Size, strands: Strands) -> 
   var has_improved = false
   for movers in groups {
     swap = Swap { one, other, movers }
-    if @is_promising(swap) and @try_swap(swap, strands) { has_improved = true }
+    if @is_promising(swap, sweep) and @try_swap(swap, strands) { has_improved = true }
   }
 
   for at, first in groups {
@@ -111,16 +152,35 @@ fn Search.trade_between(edit self, one: Size, other: Size, strands: Strands) -> 
       invariant @is_current(strands) and is_no_weaker(@shares, old @shares)
 
       swap = Swap { one, other, movers: copy first + second }
-      if @is_promising(swap) and @try_swap(swap, strands) { has_improved = true }
+      if @is_promising(swap, sweep) and @try_swap(swap, strands) { has_improved = true }
     }
   }
 
   has_improved
 }
 
-fn Search.is_promising(self, swap: Swap) -> Bool {
-  forecast = @forecast else return true
-  forecast.expects_gain(@plan, swap, @shares)
+// Whether a swap is worth solving. The forecast may be wrong, so it only has a say among ties.
+fn Search.is_promising(self, swap: Swap, sweep: Sweep) -> Bool {
+  added = @dimers_added(swap)
+  if added != 0 { return added < 0 }
+  match sweep {
+    :trade => @forecast?.expects_gain(@plan, swap, @shares) else true
+    :part => false
+    :recheck => true
+  }
+}
+
+fn Search.dimers_added(self, swap: Swap) -> Int {
+  parting = @parting else return 0
+  parting.dimers.under(@plan.tubes_after(swap)).size - parting.dimers.under(@plan.tube_of).size
+}
+
+// `after` are the shares that the swap would give these pairs, which are all those of its two
+// tubes.
+fn Search.is_gain(self, swap: Swap, pairs: [Size], after: [Shares]) -> Bool {
+  if @parting is some(parting) and not parting.allows(pairs, after) { return false }
+  added = @dimers_added(swap)
+  if added != 0 { added < 0 } else { score.is_gain(@recall(pairs), after) }
 }
 
 // The forecast misses gains where three pairs or more interfere. So this does without it, and tries
@@ -156,8 +216,9 @@ fn Search.recheck_between(edit self, one: Size, other: Size, strands: Strands) -
 }
 
 fn Search.would_help(self, swap: Swap, strands: Strands) -> Bool {
+  if not @is_promising(swap, :recheck) { return false }
   (one, other) = (@plan.pairs_after(swap, swap.one), @plan.pairs_after(swap, swap.other))
-  score.is_gain(@recall(one + other), Tube(strands, one).shares() + Tube(strands, other).shares())
+  @is_gain(swap, one + other, Tube(strands, one).shares() + Tube(strands, other).shares())
 }
 
 // Solves both tubes as they would be, and makes the swap if they'd be better.
@@ -171,12 +232,11 @@ fn Search.try_swap(edit self, swap: Swap, strands: Strands) -> Bool {
 
   (one, other) = (@plan.pairs_after(swap, swap.one), @plan.pairs_after(swap, swap.other))
   pairs = one + other
-  before = @recall(pairs)
   after = Tube(strands, one).shares() + Tube(strands, other).shares()
   spec (in_one, in_other) = (after[..2 * one.size], after[2 * one.size..])
   prove solved(strands, one) is some(shares) and identical(shares, in_one)
   prove solved(strands, other) is some(shares) and identical(shares, in_other)
-  if not score.is_gain(before, after) { return false }
+  if not @is_gain(swap, pairs, after) { return false }
 
   @plan.apply(swap)
   prove members(@plan.tube_of, swap.one) == one

@@ -146,3 +146,91 @@ test "a large panel's weakest primer is helped where three pairs interfere" {
   plan = improve(Plan(pairs.map(pair => pair.stretch), 2), strands)
   expect merit(strands, plan.tube_of, 2)[0] == 854
 }
+
+// Each primer's bound and stuck shares as they'd be shown, in the order of the pairs.
+fn shown_shares(strands: Strands, tube_of: [Size]) -> List<(Int, Int)> {
+  var shown = List.filled(2 * tube_of.size, (0, 0))
+  for number in Set.of(tube_of) {
+    pairs = List.filled_by(tube_of.size, pair => Size(pair)).filter(pair => tube_of[pair] == number)
+    for at, shares in Tube(strands, pairs).shares() {
+      shown[2 * pairs[at / 2] + at % 2] = (per_mille(shares.bound), per_mille(shares.stuck))
+    }
+  }
+
+  shown
+}
+
+// The most that any primer loses, from one division to another.
+fn worst_loss(strands: Strands, before: [Size], after: [Size]) -> Int {
+  (was, now) = (shown_shares(strands, before), shown_shares(strands, after))
+  List.filled_by(was.size, at => max(was[at].0 - now[at].0, now[at].1 - was[at].1)).max()
+    else panic("there are primers")
+}
+
+// Sends these pairs across between two tubes, and then any pair that one of them lands on.
+fn forced_across(first: [Size], one: Size, other: Size, plan: Plan) -> List<Size> {
+  var tube_of = copy plan.tube_of, moved = Set<Size>(), waiting = copy first
+  while waiting.pop() is some(pair) {
+    if moved.has(pair) { continue }
+    moved.add(pair)
+    tube_of[pair] = if tube_of[pair] == one { other } else { one }
+    for each, stretch in plan.stretches {
+      if tube_of[each] == tube_of[pair] and stretch.overlaps(plan.stretches[pair]) {
+        waiting.push(each)
+      }
+    }
+  }
+
+  tube_of
+}
+
+fn forced_moves(plan: Plan) -> List<List<Size>> {
+  var divisions = List<List<Size>>()
+  for pair, own in plan.tube_of {
+    for tube in 0..plan.tube_count { divisions.push(forced_across([pair], own, tube, plan)) }
+  }
+
+  divisions
+}
+
+fn forced_swaps(plan: Plan) -> List<List<Size>> {
+  var divisions = List<List<Size>>()
+  for pair, own in plan.tube_of {
+    for other, tube in plan.tube_of[..pair] {
+      divisions.push(forced_across([pair, other], own, tube, plan))
+    }
+  }
+
+  divisions
+}
+
+test "dimers are parted within the slack, until no move or swap would part more" (
+  seed: u32,
+  count: PairCount,
+  tubes: TubeCount,
+  is_large: Bool,
+) {
+  var rng = random.new(seed)
+  pairs = samples.extending_pairs(edit rng, count)
+  energies = energies_at(F64(rng.between(50, 62)))
+  slack = [0, 1, 10, 50, 1000][rng.below(5)]
+  (strands, dimers) = (Strands(pairs, energies), Dimers(pairs, energies, -2.0))
+  forecast_above = if is_large { 0 } else { small_panel }
+  usual = improve(Plan(pairs.map(pair => pair.stretch), tubes), strands, forecast_above)
+  plan = part_dimers(usual, strands, dimers, slack, forecast_above)
+  (left, reached) = (dimers.under(plan.tube_of).size, merit(strands, plan.tube_of, tubes))
+  expect not has_overlap(plan, plan.tube_of)
+  expect worst_loss(strands, usual.tube_of, plan.tube_of) <= slack
+  expect left <= dimers.under(usual.tube_of).size
+  expect left < dimers.under(usual.tube_of).size or reached >= merit(strands, usual.tube_of, tubes)
+
+  // Among ties, a large panel is only sure to have tried the moves.
+  moves = forced_moves(plan)
+  for tube_of in moves + forced_swaps(plan) {
+    if worst_loss(strands, usual.tube_of, tube_of) > slack { continue }
+    expect dimers.under(tube_of).size >= left
+    if dimers.under(tube_of).size == left and (not is_large or moves.has(tube_of)) {
+      expect merit(strands, tube_of, tubes) <= reached
+    }
+  }
+}
