@@ -7,6 +7,7 @@ import ./forecast { Forecast }
 import ./parting { Parting, Slack }
 import ./plan { Plan, Swap, members, same_members }
 import ./score
+import ./screen { Screen }
 import ./strands { Strands }
 import ./tube { Shares, Tube, all_reach, solved }
 
@@ -20,6 +21,7 @@ type Search {
   shares: List<Shares>,  // of each pair's two primers, under that plan
   forecast: Forecast?,
   parting: Parting?,
+  screen: Screen?,
 }
 
 // Under this plan, every primer would be reported with at least this many tenths of a percent
@@ -64,7 +66,9 @@ pub fn part_dimers(
   forecast_above: Int = small_panel,
 ) -> Plan {
   var search = Search(plan, strands, forecast_above)
-  search.parting = Parting { dimers, usual: search.shares, slack }
+  parting = Parting { dimers, usual: search.shares, slack }
+  search.screen = Screen(parting, plan, strands)
+  search.parting = parting
 
   // Dimers come first, so that ties don't use up the slack that they need.
   _ = search.settle(:part, strands)
@@ -89,6 +93,7 @@ fn Search.new(plan: Plan, strands: Strands, forecast_above: Int) -> Search {
     shares: List.filled(2 * pair_count, Shares { bound: 0.0, stuck: 0.0 }),
     forecast: if pair_count > forecast_above { Forecast(strands, pair_count) } else { none },
     parting: none,
+    screen: none,
   }
 
   for tube in 0..plan.tube_count {
@@ -162,12 +167,11 @@ fn Search.trade_between(edit self, one: Size, other: Size, sweep: Sweep, strands
 // Whether a swap is worth solving. The forecast may be wrong, so it only has a say among ties.
 fn Search.is_promising(self, swap: Swap, sweep: Sweep) -> Bool {
   added = @dimers_added(swap)
-  if added != 0 { return added < 0 }
-  match sweep {
-    :trade => @forecast?.expects_gain(@plan, swap, @shares) else true
-    :part => false
-    :recheck => true
-  }
+  if added > 0 or (added == 0 and sweep is :part) { return false }
+  if @screen is some(screen) and screen.rules_out(@plan, swap) { return false }
+  if added < 0 or sweep is :recheck { return true }
+  forecast = @forecast else return true
+  forecast.expects_gain(@plan, swap, @shares)
 }
 
 fn Search.dimers_added(self, swap: Swap) -> Int {
@@ -249,6 +253,10 @@ fn Search.try_swap(edit self, swap: Swap, strands: Strands) -> Bool {
     if tube != swap.one and tube != swap.other {
       same_members(@plan.tube_of, old @plan.tube_of, tube)
     }
+  }
+
+  if edit @screen is some(screen) {
+    for tube in [swap.one, swap.other] { screen.follow(@plan, tube) }
   }
 
   @record(pairs, after)
