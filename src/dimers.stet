@@ -73,3 +73,6 @@ pub fn Dimers.under(self, tube_of: [Size]) -> List<Dimer> {
 fn Dimers.is_first(self, primer: Size, tube_of: [Size]) -> Bool {
   @earlier_copies[primer].all(each => tube_of[each / 2] != tube_of[primer / 2])
 }
+
+// The first primer in the panel that has the same sequence as this one.
+pub fn Dimers.first_copy(self, primer: Size) -> Size { @earlier_copies[primer].first() else primer }

@@ -9,6 +9,7 @@ import ./plan { Plan, Swap, members, same_members }
 import ./score
 import ./screen { Screen }
 import ./strands { Strands }
+import ./tally { Tally }
 import ./tube { Shares, Tube, all_reach, solved }
 
 // A panel of up to this many pairs has every swap solved. In a larger one that would be slow, so a
@@ -21,7 +22,17 @@ type Search {
   shares: List<Shares>,  // of each pair's two primers, under that plan
   forecast: Forecast?,
   parting: Parting?,
-  screen: Screen?,
+  shortcuts: Shortcuts?,
+}
+
+// These save solving most swaps while dimers are parted. A swap is never made on their word.
+type Shortcuts { tally: Tally, screen: Screen }
+
+fn Shortcuts.follow(edit self, plan: Plan, swap: Swap) {
+  for tube in [swap.one, swap.other] {
+    @tally.follow(plan, tube)
+    @screen.follow(plan, tube)
+  }
 }
 
 // Under this plan, every primer would be reported with at least this many tenths of a percent
@@ -67,7 +78,11 @@ pub fn part_dimers(
 ) -> Plan {
   var search = Search(plan, strands, forecast_above)
   parting = Parting { dimers, usual: search.shares, slack }
-  search.screen = Screen(parting, plan, strands)
+  search.shortcuts = Shortcuts {
+    tally: Tally(dimers, plan),
+    screen: Screen(parting, plan, strands),
+  }
+
   search.parting = parting
 
   // Dimers come first, so that ties don't use up the slack that they need.
@@ -93,7 +108,7 @@ fn Search.new(plan: Plan, strands: Strands, forecast_above: Int) -> Search {
     shares: List.filled(2 * pair_count, Shares { bound: 0.0, stuck: 0.0 }),
     forecast: if pair_count > forecast_above { Forecast(strands, pair_count) } else { none },
     parting: none,
-    screen: none,
+    shortcuts: none,
   }
 
   for tube in 0..plan.tube_count {
@@ -166,25 +181,29 @@ fn Search.trade_between(edit self, one: Size, other: Size, sweep: Sweep, strands
 
 // Whether a swap is worth solving. The forecast may be wrong, so it only has a say among ties.
 fn Search.is_promising(self, swap: Swap, sweep: Sweep) -> Bool {
-  added = @dimers_added(swap)
-  if added > 0 or (added == 0 and sweep is :part) { return false }
-  if @screen is some(screen) and screen.rules_out(@plan, swap) { return false }
-  if added < 0 or sweep is :recheck { return true }
+  if @shortcuts is some(shortcuts) {
+    added = shortcuts.tally.added_by(@plan, swap)
+    if added > 0 or (added == 0 and sweep is :part) { return false }
+    if shortcuts.screen.rules_out(@plan, swap) { return false }
+    if added < 0 { return true }
+  }
+
+  if sweep is :recheck { return true }
   forecast = @forecast else return true
   forecast.expects_gain(@plan, swap, @shares)
-}
-
-fn Search.dimers_added(self, swap: Swap) -> Int {
-  parting = @parting else return 0
-  parting.dimers.under(@plan.tubes_after(swap)).size - parting.dimers.under(@plan.tube_of).size
 }
 
 // `after` are the shares that the swap would give these pairs, which are all those of its two
 // tubes.
 fn Search.is_gain(self, swap: Swap, pairs: [Size], after: [Shares]) -> Bool {
-  if @parting is some(parting) and not parting.allows(pairs, after) { return false }
-  added = @dimers_added(swap)
-  if added != 0 { added < 0 } else { score.is_gain(@recall(pairs), after) }
+  if @parting is some(parting) {
+    if not parting.allows(pairs, after) { return false }
+    count = parting.dimers.under(@plan.tube_of).size
+    count_after = parting.dimers.under(@plan.tubes_after(swap)).size
+    if count_after != count { return count_after < count }
+  }
+
+  score.is_gain(@recall(pairs), after)
 }
 
 // The forecast misses gains where three pairs or more interfere. So this does without it, and tries
@@ -255,10 +274,7 @@ fn Search.try_swap(edit self, swap: Swap, strands: Strands) -> Bool {
     }
   }
 
-  if edit @screen is some(screen) {
-    for tube in [swap.one, swap.other] { screen.follow(@plan, tube) }
-  }
-
+  if edit @shortcuts is some(shortcuts) { shortcuts.follow(@plan, swap) }
   @record(pairs, after)
   prove remembers(@shares, one, in_one)
   prove remembers(@shares, other, in_other)

@@ -1,0 +1,59 @@
+// How a swap would change the number of dimers, worked out from just the primers that move.
+//
+// Primers with the same sequence are of one kind, which has the number of the first in the panel.
+import ./dimers { Dimers }
+import ./plan { Plan, Swap }
+
+pub type Tally {
+  kinds: List<Size>,           // of each primer
+  partners: List<List<Size>>,  // for each kind, those that it makes a dimer with
+  listings: List<List<Int>>,   // for each tube, how many primers it has of each kind
+}
+
+pub fn Tally.new(dimers: Dimers, plan: Plan) -> Tally {
+  kinds = List.filled_by(2 * plan.tube_of.size, primer => dimers.first_copy(primer))
+  var partners = List.filled(kinds.size, List<Size>())
+
+  // With all the pairs in one tube, any two kinds' dimer is there once.
+  for dimer in dimers.under(List.filled(plan.tube_of.size, 0)) {
+    partners[dimer.extending].push(dimer.template)
+    partners[dimer.template].push_unique(dimer.extending)
+  }
+
+  var tally = Tally { kinds, partners, listings: List.filled(plan.tube_count, []) }
+  for tube in 0..plan.tube_count { tally.follow(plan, tube) }
+  tally
+}
+
+// Catches up with a change to a tube's pairs.
+pub fn Tally.follow(edit self, plan: Plan, tube: Size) {
+  var listings = List.filled(@kinds.size, 0)
+  for primer, kind in @kinds {
+    if plan.tube_of[primer / 2] == tube { listings[kind] += 1 }
+  }
+
+  @listings[tube] = listings
+}
+
+// It's negative if the swap would leave fewer dimers.
+pub fn Tally.added_by(self, plan: Plan, swap: Swap) -> Int {
+  @added_to(swap.one, plan, swap) + @added_to(swap.other, plan, swap)
+}
+
+// A kind's dimers come with the first of its primers to arrive, and go with the last to leave.
+fn Tally.added_to(self, tube: Size, plan: Plan, swap: Swap) -> Int {
+  var listings = copy @listings[tube], added = 0
+  for pair in swap.movers {
+    for kind in @kinds[2 * pair..2 * pair + 2] {
+      if plan.tube_of[pair] == tube {
+        if listings[kind] == 1 { added -= @partners[kind].count(each => listings[each] > 0) }
+        listings[kind] -= 1
+      } else {
+        listings[kind] += 1
+        if listings[kind] == 1 { added += @partners[kind].count(each => listings[each] > 0) }
+      }
+    }
+  }
+
+  added
+}
