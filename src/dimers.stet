@@ -1,29 +1,40 @@
 // The dimers that a polymerase can extend. A pair's primers are numbered 2 × pair and 2 × pair + 1.
+part proofs/dimers
+
 import parallel
 import ./alignment
 import ./dna { Base }
 import ./energies { Energies }
 import ./panel { Pair, numbered_primer }
+import ./plan { are_alike }
 
 // The two primers may be the same one. `energy` is in tenths of a kcal/mol, as it's reported.
 pub data Dimer { extending: Size, template: Size, energy: Int }
 
 pub type Dimers {
   pub readonly possible: List<Dimer>,  // that any two primers would make, if they shared a tube
-  earlier_copies: List<List<Size>>,    // for each primer, those before it with the same sequence
+  pub readonly sequences: List<List<Base>>,
+  earlier_copies: List<List<Size>>,  // for each primer, those before it with the same sequence
 }
+  claim @earlier_copies.size == @sequences.size and every primer, copies in @earlier_copies {
+    every each: Size {
+      copies.has(each) == (each < primer and @sequences[each] == @sequences[primer])
+    }
+  }
 
 // Finds the dimers at or below `limit`, which is in kcal/mol.
 pub fn Dimers.new(pairs: [Pair], energies: Energies, limit: F64) -> Dimers {
+  claim are_sequences_of(result.sequences, pairs)
+  claim are_all(result.possible, result.sequences, energies, limit)
+
   sequences = List.filled_by(2 * pairs.size, primer => numbered_primer(pairs, primer).bases)
-  found = parallel.filled_by(sequences.size, later => {
-    List
-      .filled_by(later + 1, earlier => between(earlier, later, sequences, energies, limit))
-      .filter_map(dimer => dimer)
+  table = parallel.filled_by(sequences.size, primer => {
+    sequences.map(template => extension_energy(sequences[primer], template, energies, limit))
   })
 
   Dimers {
-    possible: found.flat_map(row => row),
+    possible: dimers_in(table),
+    sequences,
     earlier_copies: List.filled_by(sequences.size, primer => {
       List
         .filled_by(primer, each => Size(each))
@@ -32,21 +43,48 @@ pub fn Dimers.new(pairs: [Pair], energies: Energies, limit: F64) -> Dimers {
   }
 }
 
-// If each extends on the other, it's the stronger that counts, and on a tie the earlier primer.
-fn between(
-  earlier: Size,
-  later: Size,
-  sequences: [List<Base>],
-  energies: Energies,
-  limit: F64,
-) -> Dimer? {
-  one_way = extension_energy(sequences[earlier], sequences[later], energies, limit)
-  if extension_energy(sequences[later], sequences[earlier], energies, limit) is some(energy)
-      and energy < (one_way else Int.max_value()) {
-    return Dimer { extending: later, template: earlier, energy }
+// `table` has a row for each primer, with its energy on each template that it extends on.
+fn dimers_in(table: [List<Int?>]) -> List<Dimer> {
+  proved require every row in table { row.size == table.size }
+  claim result.all_distinct(dimer => (dimer.extending, dimer.template))
+  claim every dimer in result { is_shown(dimer, table) }
+  claim every extending, row in table {
+    every template in 0..row.size { is_listed_if_shown(extending, template, table, result) }
   }
 
-  Dimer { extending: earlier, template: later, energy: try one_way }
+  var found = List<Dimer>()
+  for extending, row in table {
+    invariant every dimer in found { dimer.extending < extending and is_shown(dimer, table) }
+    invariant every a in 0..extending {
+      every b in 0..table.size { is_listed_if_shown(a, b, table, found) }
+    }
+
+    for template, cell in row {
+      invariant every dimer in found {
+        (dimer.extending < extending
+            or (dimer.extending == extending and dimer.template < template))
+          and is_shown(dimer, table)
+      }
+
+      invariant every a in 0..extending {
+        every b in 0..table.size { is_listed_if_shown(a, b, table, found) }
+      }
+
+      invariant every b in 0..template { is_listed_if_shown(extending, b, table, found) }
+
+      energy = cell else continue
+      dimer = Dimer { extending, template, energy }
+      if dimer.outranks(table[template][extending]) { found.push(dimer) }
+    }
+  }
+
+  found
+}
+
+// If each extends on the other, it's the stronger that counts, and on a tie the earlier primer.
+fn Dimer.outranks(self, other_way: Int?) -> Bool {
+  other = other_way else return true
+  @energy < other or (@energy == other and @extending <= @template)
 }
 
 // Returns none unless the primer extends, with an energy that's shown at or below the limit.
@@ -62,6 +100,10 @@ fn tenths(energy: F64) -> Int {
 
 // The dimers that are in the tubes of a division.
 pub fn Dimers.under(self, tube_of: [Size]) -> List<Dimer> {
+  claim result
+    == @possible.filter(dimer => meet(dimer.extending, dimer.template, @sequences, tube_of))
+  claim result.size == @count(tube_of)
+
   @possible.filter(dimer => {
     tube_of[dimer.extending / 2] == tube_of[dimer.template / 2]
       and @is_first(dimer.extending, tube_of)
@@ -71,6 +113,9 @@ pub fn Dimers.under(self, tube_of: [Size]) -> List<Dimer> {
 
 // Primers with the same sequence in a tube count as one, which is the first of them.
 fn Dimers.is_first(self, primer: Size, tube_of: [Size]) -> Bool {
+  require primer / 2 < tube_of.size
+  claim result == stands_for_its_kind(primer, @sequences, tube_of)
+
   @earlier_copies[primer].all(each => tube_of[each / 2] != tube_of[primer / 2])
 }
 

@@ -24,7 +24,7 @@ test "two primers make a dimer only in the same tube, at or below the limit as i
 test "a repeated primer counts once in each tube, as the first there" {
   sequences = [(clinging, plain), (plain, clinging), (clung_to, clung_to), (clinging, clung_to)]
   expect found(sequences, [0, 0, 0, 0], -4.0) == [(0, 4, -67)]
-  expect found(sequences, [1, 0, 0, 1], -4.0) == [(3, 4, -67), (0, 7, -67)]
+  expect found(sequences, [1, 0, 0, 1], -4.0) == [(0, 7, -67), (3, 4, -67)]
 }
 
 test "if each extends on the other as strongly, it's the earlier that's shown extending" {

@@ -1,38 +1,44 @@
 // The whole job, from the user's pairs to the entries of the report. Its claims are the spec's
 // rules.
-import ./dimers { Dimers }
+import ./dimers { Dimer, Dimers, counts_alike, lists_all }
 import ./energies { Energies }
-import ./listing { DimerEntry, Entry, lists_each_once }
+import ./listing {
+  DimerEntry, Entry, are_dimers_among, has_its_shares, has_tubes_of, lists_each_once,
+}
 import ./panel { Pair }
-import ./parting { Slack }
+import ./parting { Slack, shares_alike, shares_under }
 import ./plan { Crowd, Plan, is_division }
 import ./search { reaches }
 import ./strands { Strands }
-import ./tube { all_reach }
+import ./tube { all_reach, costs_at_most }
+
+// Every primer is listed once, under its own name and stretch, in a tube that was allowed.
+spec fn lists_every_primer(entries: [Entry], pairs: [Pair], tubes: Int) -> Bool {
+  lists_each_once(entries, pairs.size) and every entry in entries {
+    entry.name == pairs[entry.pair].primers[entry.side].name
+      and entry.stretch == pairs[entry.pair].stretch
+      and 1 <= entry.tube <= tubes
+  }
+}
+
+// Partners are together, and no base of a target is copied by two pairs in one tube.
+spec fn respects_overlaps(entries: [Entry]) -> Bool {
+  every a in entries {
+    every b in entries {
+      if a.pair == b.pair {
+        a.tube == b.tube
+      } else if a.stretch.overlaps(b.stretch) {
+        a.tube != b.tube
+      }
+    }
+  }
+}
 
 pub fn of(pairs: [Pair], energies: Energies, tubes: Int) -> List<Entry> {
   require tubes >= 0
 
-  // Every primer is listed once, under its own name and stretch, in a tube that was allowed.
   claim if succeeds {
-    lists_each_once(result, pairs.size) and every entry in result {
-      entry.name == pairs[entry.pair].primers[entry.side].name
-        and entry.stretch == pairs[entry.pair].stretch
-        and 1 <= entry.tube <= tubes
-    }
-  }
-
-  // Partners are together, and no base of a target is copied by two pairs in one tube.
-  claim if succeeds {
-    every a in result {
-      every b in result {
-        if a.pair == b.pair {
-          a.tube == b.tube
-        } else if a.stretch.overlaps(b.stretch) {
-          a.tube != b.tube
-        }
-      }
-    }
+    lists_every_primer(result, pairs, tubes) and respects_overlaps(result)
   }
 
   // A request is refused for lack of tubes only if no division exists.
@@ -71,15 +77,71 @@ pub fn parting_dimers(
 ) -> Parted {
   require tubes >= 0
 
+  claim if succeeds {
+    lists_every_primer(result.entries, pairs, tubes) and respects_overlaps(result.entries)
+  }
+
+  claim if fails Crowd(_) {
+    every tube_of: List<Size> {
+      not is_division(pairs.map(pair => pair.stretch), tubes, tube_of)
+    }
+  }
+
+  // Every dimer in a reported tube is listed once, under that tube, and nothing else is.
+  claim if succeeds {
+    are_dimers_among(result.dimers.map(each => each.dimer), result.entries, pairs, energies, limit)
+      and every each in result.dimers { each.is_in_its_tube(result.entries) }
+  }
+
+  // There are no more than in the usual report's tubes, and that's the count that's given for them.
+  claim if succeeds { result.dimers.size <= result.usual_count }
+  claim if succeeds and of(pairs, energies, tubes) returns usual {
+    any listed: List<Dimer> {
+      are_dimers_among(listed, usual, pairs, energies, limit) and listed.size == result.usual_count
+    }
+  }
+
+  // No primer is worse off than in the usual report by more than the slack.
+  claim if succeeds and of(pairs, energies, tubes) returns usual {
+    every was in usual {
+      every now in result.entries {
+        if now.pair == was.pair and now.side == was.side {
+          costs_at_most(was.shares, now.shares, slack)
+        }
+      }
+    }
+  }
+
   first = Plan(pairs.map(pair => pair.stretch), tubes)
   strands = Strands(pairs, energies)
-  usual = search.improve(first, strands)
+  usual_plan = search.improve(first, strands)
   dimers = Dimers(pairs, energies, limit)
-  plan = search.part_dimers(usual, strands, dimers, slack).renumbered()
+  parted_plan = search.part_dimers(usual_plan, strands, dimers, slack)
+  plan = parted_plan.renumbered()
   entries = listing.of(plan, strands)
-  Parted {
-    entries,
-    dimers: listing.of_dimers(dimers.under(plan.tube_of), entries, pairs, energies),
-    usual_count: dimers.under(usual.tube_of).size,
+  (before, left) = (dimers.under(usual_plan.tube_of), dimers.under(plan.tube_of))
+  listed = listing.of_dimers(left, entries, pairs, energies)
+
+  proof counts_alike(dimers, plan.tube_of, parted_plan.tube_of)
+  proof lists_all(dimers, before, usual_plan.tube_of, energies, limit)
+  proof lists_all(dimers, listed.map(each => each.dimer), plan.tube_of, energies, limit)
+  proof shares_alike(plan.tube_of, parted_plan.tube_of, strands)
+  proof has_its_shares(entries, plan, strands)
+  prove if of(pairs, energies, tubes) returns usual {
+    has_tubes_of(usual, usual_plan.tube_of)
+      and every entry in usual { entry.is_true_to(usual_plan, strands) }
   }
+
+  prove if of(pairs, energies, tubes) returns usual {
+    every entry in usual {
+      identical(
+        shares_under(usual_plan.tube_of, strands, 2 * entry.pair + entry.side),
+        some(entry.shares),
+      )
+    }
+  } by {
+    if of(pairs, energies, tubes) returns usual { has_its_shares(usual, usual_plan, strands) }
+  }
+
+  Parted { entries, dimers: listed, usual_count: before.size }
 }

@@ -1,8 +1,10 @@
 // What the user is told about each primer and each dimer, before it's laid out.
 import ./alignment { BasePair }
-import ./dimers { Dimer }
+import ./dimers { Dimer, are_dimers_of, are_sequences_of }
+import ./dna { Base }
 import ./energies { Energies }
 import ./panel { Pair, numbered_primer }
+import ./parting { shares_under }
 import ./plan { Plan, members }
 import ./strands { Strands, per_pair, site_of }
 import ./stretch { Stretch }
@@ -49,18 +51,18 @@ pub spec fn Entry.is_true_to(self, plan: Plan, strands: Strands) -> Bool {
     }
 }
 
-// Two entries have the same tube exactly when the plan puts their pairs together.
-spec fn has_tubes_of(entries: [Entry], plan: Plan) -> Bool {
+// Two entries have the same tube exactly when the division puts their pairs together.
+pub spec fn has_tubes_of(entries: [Entry], tube_of: [Size]) -> Bool {
   every a in entries {
     every b in entries {
-      (a.tube == b.tube) == (plan.tube_of.get(a.pair) == plan.tube_of.get(b.pair))
+      (a.tube == b.tube) == (tube_of.get(a.pair) == tube_of.get(b.pair))
     }
   }
 }
 
 pub fn of(plan: Plan, strands: Strands) -> List<Entry> {
   claim if succeeds { lists_each_once(result, plan.tube_of.size) }
-  claim if succeeds { has_tubes_of(result, plan) }
+  claim if succeeds { has_tubes_of(result, plan.tube_of) }
   claim if succeeds {
     every entry in result {
       1 <= entry.tube <= plan.tube_count and entry.is_true_to(plan, strands)
@@ -153,12 +155,17 @@ pub fn of_dimers(
   pairs: [Pair],
   energies: Energies,
 ) -> List<DimerEntry> {
+  claim is_permutation(result.map(each => each.dimer), found)
+  claim every each in result { each.is_in_its_tube(entries) }
+
   found
     .map(dimer => dimer_entry(dimer, entries, pairs, energies))
     .sorted_by(each => (each.tube, each.dimer.energy, each.dimer.extending, each.dimer.template))
 }
 
 fn dimer_entry(dimer: Dimer, entries: [Entry], pairs: [Pair], energies: Energies) -> DimerEntry {
+  claim result.dimer == dimer and result.is_in_its_tube(entries)
+
   own = entries.first_where(entry => entry.pair == dimer.extending / 2)
     else panic("every pair is listed")
   top = numbered_primer(pairs, dimer.extending).bases
@@ -174,5 +181,34 @@ fn dimer_entry(dimer: Dimer, entries: [Entry], pairs: [Pair], energies: Energies
         and primers.any(primer => primer.bases == bottom)
     }),
     base_pairs: extension.base_pairs(energies),
+  }
+}
+
+pub spec fn DimerEntry.is_in_its_tube(self, entries: [Entry]) -> Bool {
+  any entry in entries { entry.pair == @dimer.extending / 2 and entry.tube == @tube }
+}
+
+// The list has each dimer in the entries' tubes once, and nothing else.
+pub spec fn are_dimers_among(
+  listed: [Dimer],
+  entries: [Entry],
+  pairs: [Pair],
+  energies: Energies,
+  limit: F64,
+) -> Bool {
+  any tube_of: List<Size> {
+    tube_of.size == pairs.size
+      and has_tubes_of(entries, tube_of)
+      and any sequences: List<List<Base>> {
+        are_sequences_of(sequences, pairs)
+          and are_dimers_of(listed, tube_of, sequences, energies, limit)
+      }
+  }
+}
+
+pub proof fn has_its_shares(entries: [Entry], plan: Plan, strands: Strands) {
+  require every entry in entries { entry.is_true_to(plan, strands) }
+  claim every entry in entries {
+    identical(shares_under(plan.tube_of, strands, 2 * entry.pair + entry.side), some(entry.shares))
   }
 }

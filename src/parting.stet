@@ -1,6 +1,8 @@
 // What the search is after when it parts dimers, and what it may give up for that.
 import ./dimers { Dimers }
-import ./tube { Shares, per_mille }
+import ./plan { are_alike, members, same_members }
+import ./strands { Strands }
+import ./tube { Shares, costs_at_most, per_mille, solved }
 
 // In tenths of a percent, as shares are reported.
 pub type Slack = Int where 0 <= it <= 1000
@@ -20,6 +22,8 @@ pub data Parting {
 
 // Whether these pairs' primers may have these shares.
 pub fn Parting.allows(self, pairs: [Size], shares: [Shares]) -> Bool {
+  claim result == @covers_these(pairs, shares)
+
   for at, now in shares {
     usual = @usual[2 * pairs[at / 2] + at % 2]
     if per_mille(usual.bound) - per_mille(now.bound) > @slack { return false }
@@ -27,6 +31,45 @@ pub fn Parting.allows(self, pairs: [Size], shares: [Shares]) -> Bool {
   }
 
   true
+}
+
+pub spec fn Parting.covers_one(self, primer: Int, now: Shares) -> Bool {
+  @usual.get(primer) is some(usual) and costs_at_most(usual, now, @slack)
+}
+
+pub spec fn Parting.covers_these(self, pairs: [Size], shares: [Shares]) -> Bool {
+  every at, now in shares {
+    pairs.get(at / 2) is some(pair) and @covers_one(2 * pair + at % 2, now)
+  }
+}
+
+pub spec fn Parting.covers(self, shares: [Shares]) -> Bool {
+  every primer, now in shares { @covers_one(primer, now) }
+}
+
+// The shares that solving its whole tube gives a primer.
+pub spec fn shares_under(tube_of: [Size], strands: Strands, primer: Int) -> Shares? {
+  pairs = members(tube_of, try tube_of.get(primer / 2))
+  at = try pairs.find_where(pair => pair == primer / 2)
+  (try solved(strands, pairs)).get(2 * at + primer % 2)
+}
+
+// Going from one division to the other costs no primer more than the slack.
+pub spec fn stays_within(before: [Size], after: [Size], strands: Strands, slack: Int) -> Bool {
+  every primer in 0..2 * before.size {
+    shares_under(before, strands, primer) is some(was)
+      and shares_under(after, strands, primer) is some(now)
+      and costs_at_most(was, now, slack)
+  }
+}
+
+pub proof fn shares_alike(a: [Size], b: [Size], strands: Strands) {
+  require are_alike(a, b)
+  claim every primer in 0..2 * a.size {
+    identical(shares_under(a, strands, primer), shares_under(b, strands, primer))
+  } by {
+    same_members(a, a[primer / 2], b, b[primer / 2])
+  }
 }
 
 test "a slack holds the tenths that fit in it" {

@@ -227,11 +227,11 @@ pub spec fn members(tube_of: [Size], tube: Int) -> [Size] {
   }
 }
 
-pub proof fn same_members(a: [Size], b: [Size], tube: Int) {
-  require a.size == b.size, every pair in 0..a.size { (a[pair] == tube) == (b[pair] == tube) }
-  claim members(a, tube) == members(b, tube)
+pub proof fn same_members(a: [Size], in_a: Int, b: [Size], in_b: Int) {
+  require a.size == b.size, every pair in 0..a.size { (a[pair] == in_a) == (b[pair] == in_b) }
+  claim members(a, in_a) == members(b, in_b)
 
-  if a.size > 0 { same_members(a[..a.size - 1], b[..b.size - 1], tube) }
+  if a.size > 0 { same_members(a[..a.size - 1], in_a, b[..b.size - 1], in_b) }
 }
 
 pub fn Plan.pairs_in(self, tube: Int) -> List<Size> {
@@ -366,8 +366,18 @@ pub fn Plan.pairs_after(self, swap: Swap, tube: Size) -> List<Size> {
   list_members(@tubes_after(swap), tube)
 }
 
+// The same pairs share tubes in both, whatever the tubes' numbers.
+pub spec fn are_alike(a: [Size], b: [Size]) -> Bool {
+  a.size == b.size and every p in 0..a.size {
+    every q in 0..a.size { (a[p] == a[q]) == (b[p] == b[q]) }
+  }
+}
+
 // The same division, with its tubes in the order of their earliest pairs, and the empty ones last.
 pub fn Plan.renumbered(self) -> Plan {
+  claim result.stretches == @stretches and result.tube_count == @tube_count
+  claim are_alike(result.tube_of, @tube_of)
+
   order = List
     .filled_by(@tube_count, tube => Size(tube))
     .sorted_by(tube => @tube_of.find(tube) else @tube_of.size)

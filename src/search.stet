@@ -4,7 +4,7 @@ part proofs/search
 import parallel
 import ./dimers { Dimers }
 import ./forecast { Forecast }
-import ./parting { Parting, Slack }
+import ./parting { Parting, Slack, stays_within }
 import ./plan { Plan, Swap, members, same_members }
 import ./score
 import ./screen { Screen }
@@ -76,14 +76,24 @@ pub fn part_dimers(
   slack: Slack,
   forecast_above: Int = small_panel,
 ) -> Plan {
+  claim if succeeds {
+    result.stretches == plan.stretches and result.tube_count == plan.tube_count
+  }
+
+  claim if succeeds { dimers.count(result.tube_of) <= dimers.count(plan.tube_of) }
+  claim if succeeds { stays_within(plan.tube_of, result.tube_of, strands, slack) }
+
   var search = Search(plan, strands, forecast_above)
+  proof remembers_each(search, strands)
   parting = Parting { dimers, usual: search.shares, slack }
   search.shortcuts = Shortcuts {
     tally: Tally(dimers, plan),
     screen: Screen(parting, plan, strands),
   }
 
+  prove parting.covers(search.shares)
   search.parting = parting
+  spec start = search
 
   // Dimers come first, so that ties don't use up the slack that they need.
   _ = search.settle(:part, strands)
@@ -91,9 +101,12 @@ pub fn part_dimers(
 
   // A recheck may open the way to fewer dimers, so it can't be the last to change anything.
   while search.forecast is not none and search.settle(:recheck, strands) {
+    invariant search.is_current(strands) and search.is_no_worse(start)
+
     _ = search.settle(:part, strands)
   }
 
+  proof remembers_each(search, strands)
   search.plan
 }
 
@@ -129,7 +142,7 @@ type Sweep = trade | part | recheck
 fn Search.settle(edit self, sweep: Sweep, strands: Strands) -> Bool {
   proved require @is_current(strands)
   claim @plan.stretches == old @plan.stretches and @plan.tube_count == old @plan.tube_count
-  claim @is_current(strands) and is_no_weaker(@shares, old @shares)
+  claim @is_current(strands) and @is_no_worse(old self)
 
   var has_ever_improved = false
   loop {
@@ -156,7 +169,7 @@ fn Search.trade_between(edit self, one: Size, other: Size, sweep: Sweep, strands
   proved require one < @plan.tube_count and other < @plan.tube_count
   proved require one != other and @is_current(strands)
   claim @plan.stretches == old @plan.stretches and @plan.tube_count == old @plan.tube_count
-  claim @is_current(strands) and is_no_weaker(@shares, old @shares)
+  claim @is_current(strands) and @is_no_worse(old self)
 
   groups = @plan.groups(one, other)
   var has_improved = false
@@ -169,7 +182,7 @@ fn Search.trade_between(edit self, one: Size, other: Size, sweep: Sweep, strands
     for second in groups[..at] {
       // The two tubes keep the same pairs between them, so the groups stay whole.
       invariant @plan.trades_only(old @plan, one, other)
-      invariant @is_current(strands) and is_no_weaker(@shares, old @shares)
+      invariant @is_current(strands) and @is_no_worse(old self)
 
       swap = Swap { one, other, movers: copy first + second }
       if @is_promising(swap, sweep) and @try_swap(swap, strands) { has_improved = true }
@@ -196,6 +209,15 @@ fn Search.is_promising(self, swap: Swap, sweep: Sweep) -> Bool {
 // `after` are the shares that the swap would give these pairs, which are all those of its two
 // tubes.
 fn Search.is_gain(self, swap: Swap, pairs: [Size], after: [Shares]) -> Bool {
+  claim if result {
+    if @parting is some(parting) {
+      parting.covers_these(pairs, after)
+        and parting.dimers.count(@plan.tubes_after(swap)) <= parting.dimers.count(@plan.tube_of)
+    } else {
+      is_no_weaker(after, @shares)
+    }
+  }
+
   if @parting is some(parting) {
     if not parting.allows(pairs, after) { return false }
     count = parting.dimers.under(@plan.tube_of).size
@@ -212,7 +234,7 @@ fn Search.recheck_between(edit self, one: Size, other: Size, strands: Strands) -
   proved require one < @plan.tube_count and other < @plan.tube_count
   proved require one != other and @is_current(strands)
   claim @plan.stretches == old @plan.stretches and @plan.tube_count == old @plan.tube_count
-  claim @is_current(strands) and is_no_weaker(@shares, old @shares)
+  claim @is_current(strands) and @is_no_worse(old self)
 
   groups = @plan.groups(one, other)
   weakest = @shares.find_min_by(each => each.bound) else panic("a tube is only made for a pair")
@@ -230,7 +252,7 @@ fn Search.recheck_between(edit self, one: Size, other: Size, strands: Strands) -
   var has_improved = false
   for at, movers in choices {
     invariant @plan.trades_only(old @plan, one, other)
-    invariant @is_current(strands) and is_no_weaker(@shares, old @shares)
+    invariant @is_current(strands) and @is_no_worse(old self)
 
     if helps[at] and @try_swap(Swap { one, other, movers }, strands) { has_improved = true }
   }
@@ -251,7 +273,7 @@ fn Search.try_swap(edit self, swap: Swap, strands: Strands) -> Bool {
   proved require swap.one != swap.other and @is_current(strands)
   claim @plan.trades_only(old @plan, swap.one, swap.other)
   claim @is_current(strands)
-  claim is_no_weaker(@shares, old @shares)
+  claim @is_no_worse(old self)
 
   (one, other) = (@plan.pairs_after(swap, swap.one), @plan.pairs_after(swap, swap.other))
   pairs = one + other
@@ -270,12 +292,13 @@ fn Search.try_swap(edit self, swap: Swap, strands: Strands) -> Bool {
     }
   } by {
     if tube != swap.one and tube != swap.other {
-      same_members(@plan.tube_of, old @plan.tube_of, tube)
+      same_members(@plan.tube_of, tube, old @plan.tube_of, tube)
     }
   }
 
   if edit @shortcuts is some(shortcuts) { shortcuts.follow(@plan, swap) }
   @record(pairs, after)
+  prove if @parting is some(parting) and parting.covers(old @shares) { parting.covers(@shares) }
   prove remembers(@shares, one, in_one)
   prove remembers(@shares, other, in_other)
   prove @knows(swap.one, strands)
@@ -296,10 +319,17 @@ fn Search.recall(self, pairs: [Size]) -> List<Shares> {
 
 fn Search.record(edit self, pairs: [Size], shares: [Shares]) {
   proved require pairs.all_distinct(pair => pair) and shares.size == 2 * pairs.size
+  claim identical(@parting, old @parting)
   claim identical(@plan, old @plan) and @shares.size == old @shares.size
   claim remembers(@shares, pairs, shares)
   claim every primer, each in @shares {
     pairs.has(primer / 2) or identical(each, (old @shares)[primer])
+  }
+
+  claim if @parting is some(parting)
+      and parting.covers(old @shares)
+      and parting.covers_these(pairs, shares) {
+    parting.covers(@shares)
   }
 
   claim every least: Int {
@@ -307,6 +337,17 @@ fn Search.record(edit self, pairs: [Size], shares: [Shares]) {
   }
 
   for at, pair in pairs {
+    invariant if @parting is some(parting)
+        and parting.covers(old @shares)
+        and parting.covers_these(pairs, shares) {
+      parting.covers(@shares)
+    }
+
+    prove if @parting is some(parting) and parting.covers_these(pairs, shares) {
+      parting.covers_one(2 * pair, shares[2 * at])
+        and parting.covers_one(2 * pair + 1, shares[2 * at + 1])
+    }
+
     @shares[2 * pair] = shares[2 * at]
     @shares[2 * pair + 1] = shares[2 * at + 1]
   }

@@ -123,3 +123,14 @@ pub spec fn all_reach(primers: [Shares], least: Int) -> Bool {
     checked_per_mille(each.bound) is some(bound) and bound >= least
   }
 }
+
+// As they'd be reported, the bound share falls and the stuck share rises by at most this many
+// tenths of a percent.
+pub spec fn costs_at_most(before: Shares, after: Shares, slack: Int) -> Bool {
+  (if checked_per_mille(before.bound) is some(was) {
+    checked_per_mille(after.bound) is some(now) and now >= was - slack
+  })
+    and if checked_per_mille(before.stuck) is some(was) {
+      checked_per_mille(after.stuck) is some(now) and now <= was + slack
+    }
+}

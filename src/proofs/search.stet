@@ -49,3 +49,25 @@ proof fn remembers_the_weakest(search: Search, strands: Strands) {
     }
   }
 }
+
+// What every swap keeps. Parting dimers trades the rule about the weakest for the slack.
+spec fn Search.is_no_worse(self, before: Search) -> Bool {
+  identical(@parting, before.parting)
+    and if @parting is some(parting) {
+      parting.dimers.count(@plan.tube_of) <= parting.dimers.count(before.plan.tube_of)
+        and if parting.covers(before.shares) { parting.covers(@shares) }
+    } else {
+      is_no_weaker(@shares, before.shares)
+    }
+}
+
+proof fn remembers_each(search: Search, strands: Strands) {
+  require search.is_current(strands)
+  claim every primer, each in search.shares {
+    identical(parting.shares_under(search.plan.tube_of, strands, primer), some(each))
+  } by {
+    spec tube = search.plan.tube_of[primer / 2]
+    prove search.knows(tube, strands)
+    prove members(search.plan.tube_of, tube).has(primer / 2)
+  }
+}
