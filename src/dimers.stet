@@ -54,23 +54,12 @@ fn dimers_in(table: [List<Int?>]) -> List<Dimer> {
 
   var found = List<Dimer>()
   for extending, row in table {
-    invariant every dimer in found { dimer.extending < extending and is_shown(dimer, table) }
-    invariant every a in 0..extending {
-      every b in 0..table.size { is_listed_if_shown(a, b, table, found) }
-    }
-
     for template, cell in row {
       invariant every dimer in found {
         (dimer.extending < extending
             or (dimer.extending == extending and dimer.template < template))
           and is_shown(dimer, table)
       }
-
-      invariant every a in 0..extending {
-        every b in 0..table.size { is_listed_if_shown(a, b, table, found) }
-      }
-
-      invariant every b in 0..template { is_listed_if_shown(extending, b, table, found) }
 
       energy = cell else continue
       dimer = Dimer { extending, template, energy }

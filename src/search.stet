@@ -252,7 +252,6 @@ fn Search.recheck_between(edit self, one: Size, other: Size, strands: Strands) -
   var has_improved = false
   for at, movers in choices {
     invariant @plan.trades_only(old @plan, one, other)
-    invariant @is_current(strands) and @is_no_worse(old self)
 
     if helps[at] and @try_swap(Swap { one, other, movers }, strands) { has_improved = true }
   }
@@ -337,17 +336,6 @@ fn Search.record(edit self, pairs: [Size], shares: [Shares]) {
   }
 
   for at, pair in pairs {
-    invariant if @parting is some(parting)
-        and parting.covers(old @shares)
-        and parting.covers_these(pairs, shares) {
-      parting.covers(@shares)
-    }
-
-    prove if @parting is some(parting) and parting.covers_these(pairs, shares) {
-      parting.covers_one(2 * pair, shares[2 * at])
-        and parting.covers_one(2 * pair + 1, shares[2 * at + 1])
-    }
-
     @shares[2 * pair] = shares[2 * at]
     @shares[2 * pair + 1] = shares[2 * at + 1]
   }

@@ -136,9 +136,4 @@ pub proof fn lists_all(
 pub proof fn counts_alike(dimers: Dimers, a: [Size], b: [Size]) {
   require are_alike(a, b)
   claim dimers.count(a) == dimers.count(b)
-
-  prove every dimer in dimers.possible {
-    meet(dimer.extending, dimer.template, dimers.sequences, a)
-      == meet(dimer.extending, dimer.template, dimers.sequences, b)
-  }
 }

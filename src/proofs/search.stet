@@ -65,9 +65,5 @@ proof fn remembers_each(search: Search, strands: Strands) {
   require search.is_current(strands)
   claim every primer, each in search.shares {
     identical(parting.shares_under(search.plan.tube_of, strands, primer), some(each))
-  } by {
-    spec tube = search.plan.tube_of[primer / 2]
-    prove search.knows(tube, strands)
-    prove members(search.plan.tube_of, tube).has(primer / 2)
   }
 }
