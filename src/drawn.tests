@@ -174,17 +174,21 @@ fn expect_report(report: Str, pairs: [Drawn], tubes: Int, table: Table) {
   expect bound[weakest.trim_suffix(",")].is_near(least, 1e-7) and shows(share, least)
 }
 
+const inputs = "p.csv --targets t.fasta --energies e.csv"
+
+fn with_files(panel: Panel, scene: fn()) {
+  energies = samples.energies_text()
+  files = [("p.csv", panel.csv.bytes), ("t.fasta", panel.fasta.bytes), ("e.csv", energies.bytes)]
+  scenarios.run(main.main, autostart: false, files: files, scene)
+}
+
 fn expect_agreement(seed: u32) {
   var rng = random.new(seed)
   (count, tubes, celsius) = (rng.between(1, 5), rng.between(1, 3), rng.between(35, 60))
   table = Table(samples.energies_text(), F64(celsius))
   panel = draw_panel(edit rng, count, table)
-  energies = samples.energies_text()
-  files = [("p.csv", panel.csv.bytes), ("t.fasta", panel.fasta.bytes), ("e.csv", energies.bytes)]
-  scenarios.run(main.main, autostart: false, files: files, () => {
-    result = run_command(
-      "p.csv --targets t.fasta --energies e.csv --temperature {celsius} --tubes {tubes}"
-    )
+  with_files(panel, () => {
+    result = run_command("{inputs} --temperature {celsius} --tubes {tubes}")
     if panel.mistakes.first() is some(mistake) {
       expect result == CommandResult { exit_code: 2, stderr: "primers: p.csv: {mistake}\n" }
     } else if tubes == 1 and has_overlap(panel.pairs) {
@@ -200,4 +204,113 @@ test "the report agrees with a plain model" (seed: u32) with scenarios { expect_
 
 test "it agrees on a primer that's listed twice, and on one with no competitor" with scenarios {
   expect_agreement(each(0, 300))
+}
+
+// The words of the row that a report's table has for this primer.
+fn row_of(name: Str, report: Str) -> List<Text> {
+  line = report.lines().first_where(line => line.words().get(1) == name) else panic("it's listed")
+  line.words().map(word => "{word}")
+}
+
+data Expected { heading: Text, primer: Text, template: Text }
+
+// The dimers that the model finds in a report's tubes, in order.
+fn dimers_of(report: Str, pairs: [Drawn], limit: F64, table: Table) -> List<Expected> {
+  var expected = List<Expected>()
+  for tube in 1..=pairs.size {
+    here = pairs.filter(pair => row_of("{pair.name}/F", report)[0] == "{tube}")
+    primers = here.flat_map(pair => copy pair.primers[..])
+    for dimer in table.dimers(primers.map(primer => primer.letters), limit) {
+      (a, b) = (primers[dimer.extending], primers[dimer.template])
+      var heading = "tube {tube}: {a.name} extends on "
+      heading += if a.name == b.name { "itself" } else { b.name }
+      heading += ", ΔG {dimer.energy.to_fixed(1)}"
+      listings = here.map(pair => (pair.primers[0].letters, pair.primers[1].letters))
+      if a.name == b.name
+          or listings.has((a.letters, b.letters))
+          or listings.has((b.letters, a.letters)) {
+        heading += ", within a pair"
+      }
+
+      expected.push(Expected { heading, primer: a.letters, template: b.letters })
+    }
+  }
+
+  expected
+}
+
+fn without_filling(drawn: Str) -> Text { drawn.trim_start().replace("-", "") }
+
+// Reads the base pairs back from a drawing, and checks that they're a strongest extension.
+fn expect_drawing(lines: [Str], dimer: Expected, table: Table) {
+  expect lines.map(line => line[..3]) == ["5' ", "   ", "3' "]
+  expect lines.all(line => not line.ends_with(" ") and not line.ends_with("-"))
+  (top, bars, bottom) = (lines[0][3..], lines[1][3..], lines[2][3..])
+  expect without_filling(top) == dimer.primer
+  expect without_filling(bottom).bytes.reversed() == dimer.template.bytes
+  expect top[0] != ' ' or bottom[0] != ' '
+
+  var base_pairs = List<(Int, Int)>()
+  for at, mark in bars.bytes {
+    if mark == '|' {
+      expect top[at].is_letter() and bottom[at].is_letter()
+      base_pairs.push((without_filling(top[..at]).size, without_filling(bottom[..at]).size))
+    } else {
+      // Only a loop is filled out, on one side, and after that side's bases.
+      expect mark == ' ' and (top[at].is_letter() or bottom[at].is_letter())
+      for side in [top, bottom] {
+        if side[at] == '-' {
+          expect base_pairs.size > 0 and (side[at + 1] == '-' or bars[at + 1] == '|')
+        }
+      }
+    }
+  }
+
+  expect table.extension_with(dimer.primer, dimer.template, base_pairs) is some(energy)
+    and energy.is_near(table.extension(dimer.primer, dimer.template), 1e-9)
+}
+
+fn expect_parted(report: Str, usual: Str, pairs: [Drawn], limit: F64, slack: F64, table: Table) {
+  (shares, some(listing)) = report.cut_text("\nDimers: ") else panic("it counts the dimers")
+  expect_report(shares, pairs, pairs.size, table)
+
+  var tubes_seen = 0.0
+  for primer in pairs.flat_map(pair => copy pair.primers[..]) {
+    (was, now) = (row_of(primer.name, usual), row_of(primer.name, shares))
+    expect number(now[0]) <= tubes_seen + 1.0
+    tubes_seen = max(tubes_seen, number(now[0]))
+    expect percent(was[4]) - percent(now[4]) < slack + 0.05
+    expect percent(now[5]) - percent(was[5]) < slack + 0.05
+  }
+
+  (left, before) = (dimers_of(shares, pairs, limit, table), dimers_of(usual, pairs, limit, table))
+  lines = listing.lines()
+  expect left.size <= before.size
+  expect lines[0] == "{left.size} ({before.size} without --dimers)."
+  expect lines.size == 1 + 5 * left.size
+  for at, dimer in left {
+    expect (lines[5 * at + 1], lines[5 * at + 2]) == ("", dimer.heading)
+    expect_drawing(lines[5 * at + 3..5 * at + 6], dimer, table)
+  }
+}
+
+fn percent(printed: Str) -> F64 { number(printed.trim_suffix("%")) }
+
+test "with --dimers, the report and its drawings agree with a plain model" (seed: u32)
+    with scenarios {
+  var rng = random.new(seed)
+  (count, tubes, celsius) = (rng.between(1, 5), rng.between(1, 3), rng.between(35, 50))
+  (limit, slack) = (F64(-rng.between(1, 30)) / 10.0, [0.0, 0.3, 1.0, 20.0, 100.0][rng.below(5)])
+  table = Table(samples.energies_text(), F64(celsius))
+  panel = draw_panel(edit rng, count, table)
+  with_files(panel, () => {
+    command = "{inputs} --temperature {celsius} --tubes {tubes}"
+    slack_option = if slack == 1.0 { "" } else { " --slack {slack}" }
+    (usual, result) =
+      (run_command(command), run_command("{command} --dimers {limit}{slack_option}"))
+    expect (result.exit_code, result.stderr) == (usual.exit_code, usual.stderr)
+    if usual.exit_code == 0 {
+      expect_parted(result.stdout, usual.stdout, panel.pairs, limit, slack, table)
+    }
+  })
 }

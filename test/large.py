@@ -5,8 +5,10 @@ To try another size by hand, pass the numbers of pairs and tubes, and the temper
 """
 import os
 import random
+import re
 import subprocess
 import sys
+import time
 from pathlib import Path
 
 pair_count, tubes, temperature = map(int, sys.argv[1:] or [300, 4, 62])
@@ -53,13 +55,18 @@ Path("pairs.csv").write_text("\n".join(rows) + "\n")
 Path("targets.fasta").write_text(">genome\n" + "".join(genome) + "\n")
 
 
-def run(tube_count):
-    """Returns the words of each primer's row in the report."""
+def run(tube_count, *options):
+    """Returns the words of each primer's row in the report, and the lines about dimers."""
     energies = Path(__file__).resolve().parent.parent / "example" / "energies.csv"
     command = [os.environ["PROGRAM"], "pairs.csv", "--targets", "targets.fasta"]
     command += ["--energies", energies, "--temperature", temperature, "--tubes", tube_count]
-    report = subprocess.check_output(list(map(str, command)), encoding="utf-8")
-    return [line.split() for line in report.splitlines()[1:-1] if line]
+    report = subprocess.check_output([*map(str, command), *options], encoding="utf-8")
+    shares, _, dimers = report.partition("\nDimers: ")
+    return [line.split() for line in shares.splitlines()[1:-1] if line], dimers.splitlines()
+
+
+def tenths(percent):
+    return round(10 * float(percent.rstrip("%")))
 
 
 def weakest(table):
@@ -70,21 +77,45 @@ def badly_stuck(table):
     return sum(float(row[5].rstrip("%")) > 10 for row in table)
 
 
-table = run(tubes)
-assert sorted(row[1] for row in table) == sorted(f"{p}/{side}" for p in stretches for side in "FR")
-tube_of = {row[1]: int(row[0]) for row in table}
-assert all(1 <= tube <= tubes for tube in tube_of.values())
-for row in table:
-    assert row[2] == "genome:%d-%d" % stretches[row[1][:-2]], row
-for pair, (start, end) in stretches.items():
-    assert tube_of[f"{pair}/F"] == tube_of[f"{pair}/R"], pair
-    for other, (other_start, other_end) in stretches.items():
-        if other != pair and start <= other_end and other_start <= end:
-            assert tube_of[f"{pair}/F"] != tube_of[f"{other}/F"], (pair, other)
+def check_division(table):
+    assert sorted(row[1] for row in table) == sorted(f"{p}/{side}" for p in stretches for side in "FR")
+    tube_of = {row[1]: int(row[0]) for row in table}
+    assert all(1 <= tube <= tubes for tube in tube_of.values())
+    for row in table:
+        assert row[2] == "genome:%d-%d" % stretches[row[1][:-2]], row
+    for pair, (start, end) in stretches.items():
+        assert tube_of[f"{pair}/F"] == tube_of[f"{pair}/R"], pair
+        for other, (other_start, other_end) in stretches.items():
+            if other != pair and start <= other_end and other_start <= end:
+                assert tube_of[f"{pair}/F"] != tube_of[f"{other}/F"], (pair, other)
+
+
+started = time.monotonic()
+table, _ = run(tubes)
+usual_seconds = time.monotonic() - started
+check_division(table)
 
 # The division should be nearly as good as giving each pair a tube of its own.
-apart = run(pair_count)
+apart, _ = run(pair_count)
 print(f"weakest: {weakest(table)}%, against {weakest(apart)}% apart")
 print(f"over 10% stuck: {badly_stuck(table)} primers, against {badly_stuck(apart)} apart")
 assert weakest(table) >= weakest(apart) - 0.5
 assert badly_stuck(table) <= badly_stuck(apart) + 4
+
+# Parting dimers keeps the rules and the slack. With no slack, nearly every swap is turned down.
+usual = {row[1]: row for row in table}
+for slack in [1, 0]:
+    started = time.monotonic()
+    parted, dimers = run(tubes, "--dimers", "-4", "--slack", str(slack))
+    seconds = time.monotonic() - started
+    print(f"slack {slack}: {dimers[0]} It took {seconds:.1f} s, against {usual_seconds:.1f}")
+    check_division(parted)
+    for row in parted:
+        assert tenths(usual[row[1]][4]) - tenths(row[4]) <= 10 * slack, row
+        assert tenths(row[5]) - tenths(usual[row[1]][5]) <= 10 * slack, row
+
+    left, before = map(int, re.findall(r"\d+", dimers[0]))
+    assert left == sum(line.startswith("tube ") for line in dimers)
+    assert left < before if slack else left <= before
+    if (pair_count, tubes) == (400, 4):  # the size that's promised, which slow/speed.sh runs
+        assert seconds <= 3 * usual_seconds
