@@ -38,6 +38,40 @@ prints
 It exits with 1 if the overlaps need more tubes, and says how many. It exits with 2 for a mistake in
 a file or an option, and with 3 if it couldn't finish.
 
+## Dimers that a polymerase can extend
+A primer whose 3' end sits on another gets extended, and the copy can swamp the run, even though the
+primer shows as 0.0% stuck. `--dimers KCAL` moves pairs to part such dimers, and lists any that remain.
+Adding `--dimers -2` to the command above prints the table, and then
+
+    Dimers: 2 (2 without --dimers).
+
+    tube 1: virus1/F extends on itself, ΔG -7.4, within a pair
+    5' TACCTTACTATCGCGCGA
+                 ||||||||
+    3'           AGCGCGCTATCATTCCAT
+
+    tube 1: geneB/F extends on itself, ΔG -2.9, within a pair
+    5' TTCGGTTCCGTTCTGCAG
+                   ||||||
+    3'             GACGTCTTGCCTTGGCTT
+
+The extending primer is on top, and `-` fills out the shorter side of a loop. **Within a pair** means
+that it's one primer, or that one pair in the tube lists both, so only new primers can cure it. The
+tubes are numbered in the order of their earliest pairs, so they may differ from those above even if
+nothing moved. It exits with 0 even if dimers remain.
+
+- A primer **extends** on another, or on itself, if its last three bases pair with three neighboring
+  bases, and leave at least one on the other's 5' side to copy. Two primers in a tube are one dimer if
+  either extends on the other with a ΔG at or below KCAL, which has to be below 0.
+- **Start from `--dimers -4`.** With the example's energies at 60 °C, that's some six to nine paired
+  bases. Try -3 if few are left, or -5 if there are too many to part. Every ΔG depends on your table
+  and temperature, and this limit hasn't been checked against an experiment.
+- `--slack POINTS` is what parting may cost, from 0 to 100, and 1 by default. Compared with the report
+  without `--dimers`, no primer's bound share falls, nor its stuck share rises, by more percentage
+  points than that. So the weakest may get weaker, by that much.
+- Within the slack, fewer dimers wins, and the usual comparison breaks ties. A division with fewer may
+  exist, but in a panel of any size, no move of a pair nor swap of two would lower the count.
+
 ## The files
 **Pairs** is a CSV with the columns `pair`, `target`, `forward`, `reverse`, `forward_nM`, `reverse_nM`
 and `target_nM`. Primers are written 5' to 3', in A, C, G and T of either case. A pair's stretch is
@@ -70,11 +104,13 @@ is made for salt, so use values for your buffer. The example's are for illustrat
 ## What it leaves out
 The search stops when no move or swap helps, so a better division may exist. Above 64 pairs it tries
 every move, and every swap of the weakest primer's pair, but of the other swaps only those that look
-promising. The model has no hairpins or dangling ends, and of the targets it has only the sites of
-the tube's own primers, which don't bind each other.
+promising. With `--dimers` it also tries every swap that would lower the count. The model has no
+hairpins or dangling ends, and of the targets it has only the sites of the tube's own primers, which
+don't bind each other.
 
 On four cores, 300 pairs in four tubes take about 2 seconds, and 1,000 pairs in eight take a minute.
 Fuller tubes are much slower: 600 pairs in two take 100 seconds, and 1,000 over a quarter of an hour.
+`--dimers` usually takes up to twice as long.
 
 ## What's proved, and what's tested
 **Proved, for every input.** src/division.stet claims the main rules, from the pairs to the report's
@@ -84,7 +120,13 @@ entries. The proofs rely on the standard library's claims.
 - No tube has two stretches with a base in common, however the search swaps them.
 - A request is refused for lack of tubes only if no division exists. Otherwise a first division is
   always found, and the number of tubes that a refusal works out is the least that will do.
-- No primer's bound share, to the 0.1% that's shown, is below the weakest of that first division.
+- Without `--dimers`, no primer's bound share, to the 0.1% that's shown, is below the weakest of that
+  first division.
+- With `--dimers`, each dimer in a reported tube is listed once, under that tube, and nothing else is.
+  Whether one primer extends on another at or below the limit, and with what ΔG, is only tested.
+- It lists no more dimers than the tubes without `--dimers` have, and the count for those is right.
+- It costs no primer more than the slack, in its bound or its stuck share as they're shown. Turning
+  POINTS into tenths of a percent is only tested.
 - A primer's bound and stuck shares come from the results for the tube that it's listed in.
 - A primer is found on its target exactly when it matches once, counting both strands. If it isn't
   found, the reason and the positions that are worked out for the message are true.
@@ -99,8 +141,9 @@ entries. The proofs rely on the standard library's claims.
   counted across all of a target's lines.
 
 The proofs begin at a CSV's cells and a FASTA file's lines, and end at the table's rows, of which they
-cover the tube and the name. They say nothing of the values that the solver and the formulas for shares
-give. Apart from the first division, they're about runs that finish, and don't say that a run will.
+cover the tube and the name, and at the list of dimers before it's written out. They say nothing of
+the values that the solver and the formulas for shares give. Apart from the first division, they're
+about runs that finish, and don't say that a run will.
 
 **Checked on every run:** each strand's free and bound amounts add up to its total, to one part in 10¹⁰.
 
@@ -120,4 +163,10 @@ give. Apart from the first division, they're about runs that finish, and don't s
 - That a duplex is refused as too tight only above 1e217 L/mol, to one part in 10⁹ on either side.
 - That the search ends, and leaves no move that would help, nor a swap of the weakest primer's pair.
   In a small panel it leaves no helpful swap at all.
+- That an extension is the strongest of its kind, and each dimer's order, names, drawing and "within a
+  pair". They're compared with src/model.tests on drawn panels, as is the tubes' numbering.
+- That `--dimers` leaves no move or swap that would lower the count within the slack, against trying
+  them all on panels of up to seven pairs, with and without the forecast that large panels use. That
+  rests on two shortcuts, src/tally.stet and src/screen.stet, each tested against doing without it.
+- That 400 pairs in four tubes take at most three times as long at -4. Run slow/speed.sh for that.
 - Rounding a share, laying out the table and the messages, the line about the weakest, and exit codes.

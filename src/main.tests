@@ -30,6 +30,25 @@ test "the example" with scenarios {
   })
 }
 
+test "the example's dimers, as README.md shows them" with scenarios {
+  with_example(() => {
+    expect run_command("{example} --dimers -2").stdout.cut_text("bound.\n\n").1 == """
+      Dimers: 2 (2 without --dimers).
+
+      tube 1: virus1/F extends on itself, ΔG -7.4, within a pair
+      5' TACCTTACTATCGCGCGA
+                   ||||||||
+      3'           AGCGCGCTATCATTCCAT
+
+      tube 1: geneB/F extends on itself, ΔG -2.9, within a pair
+      5' TTCGGTTCCGTTCTGCAG
+                     ||||||
+      3'             GACGTCTTGCCTTGGCTT
+
+      """
+  })
+}
+
 test "too few tubes are refused" with scenarios {
   with_example(() => {
     expect run_command("{inputs} --temperature 62 --tubes 1") == refused(

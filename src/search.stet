@@ -68,7 +68,8 @@ pub fn improve(plan: Plan, strands: Strands, forecast_above: Int = small_panel) 
 }
 
 // Goes on from a plan to one with fewer dimers, or else as many and a better score. No primer's
-// shares end up more than `slack` worse than they are under the given plan.
+// shares end up more than `slack` worse than they are under the given plan. Each swap lowers the
+// count, or keeps it and raises the score, so this ends.
 pub fn part_dimers(
   plan: Plan,
   strands: Strands,
