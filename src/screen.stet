@@ -25,6 +25,8 @@ type Limits {
   least_free: F64,
   site_constant: F64,
   site_total: F64,
+  // the most that a supply can be off by, once a far larger copy is taken from it
+  supply_error: F64,
 }
 
 // What some primers do to one. A pull is the amount of a strand that's held for each that's free.
@@ -68,9 +70,10 @@ fn limits_of(primer: Int, parting: Parting, strands: Strands) -> Limits {
   most_stuck = F64(per_mille(usual.stuck) + parting.slack) / 1000.0 + leeway
 
   // What isn't stuck is free, or else on the site of a pair that lists the same sequence.
-  var most_on_sites = 0.0
+  var most_on_sites = 0.0, all_copies = 0.0
   for each, kind in strands.kinds {
     if is_primer(each) and kind == strands.kinds[strand] {
+      all_copies += strands.concentrations[each]
       most_on_sites =
         max(most_on_sites, strands.concentrations[site_of(each)] / strands.concentrations[each])
     }
@@ -82,6 +85,7 @@ fn limits_of(primer: Int, parting: Parting, strands: Strands) -> Limits {
     least_free: max(1.0 - most_stuck - most_on_sites, 0.0),
     site_constant: strands.constant(strand, site_of(strand)),
     site_total: strands.concentrations[site_of(strand)],
+    supply_error: 1e-10 * all_copies,
   }
 }
 
@@ -140,8 +144,8 @@ fn Limits.are_broken_by(self, pulls: Pulls) -> Bool {
 
   // What's left beside the least duplex is all that could be free, and it has to sustain that
   // duplex.
-  duplex = @least_bound * min(pulls.supply, @site_total)
-  free_primer = (pulls.supply - duplex) / (1.0 + pulls.on_primer)
+  duplex = @least_bound * min(pulls.supply - @supply_error, @site_total)
+  free_primer = (pulls.supply + @supply_error - duplex) / (1.0 + pulls.on_primer)
   free_site = (@site_total - duplex) / (1.0 + pulls.on_site)
   @site_constant * free_primer * free_site < duplex
 }

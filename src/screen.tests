@@ -34,7 +34,7 @@ fn draw_concentration(edit rng: random.Rng, usual: F64) -> F64 {
   }
 }
 
-test "no swap that's within the slack is ruled out" (seed: u32) {
+fn expect_no_allowed_swap_ruled_out(seed: u32) {
   var rng = random.new(seed)
   count = rng.between(2, 7)
   var pairs = match rng.below(3) {
@@ -64,6 +64,14 @@ test "no swap that's within the slack is ruled out" (seed: u32) {
     plan.apply(swap)
     for tube in 0..2 { screen.follow(plan, tube) }
   }
+}
+
+test "no swap that's within the slack is ruled out" (seed: u32) {
+  expect_no_allowed_swap_ruled_out(seed)
+}
+
+test "nor is one that takes a plentiful copy of a primer away from a trace of it" {
+  expect_no_allowed_swap_ruled_out(3717930271)
 }
 
 test "a swap that's a little past the slack is ruled out, for being stuck or for losing a site" {
