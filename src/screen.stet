@@ -80,7 +80,7 @@ fn limits_of(primer: Int, parting: Parting, strands: Strands) -> Limits {
   }
 
   Limits {
-    least_bound: F64(per_mille(usual.bound) - parting.slack) / 1000.0 - leeway,
+    least_bound: max(F64(per_mille(usual.bound) - parting.slack) / 1000.0 - leeway, 0.0),
     most_stuck,
     least_free: max(1.0 - most_stuck - most_on_sites, 0.0),
     site_constant: strands.constant(strand, site_of(strand)),

@@ -71,7 +71,7 @@ test "no swap that's within the slack is ruled out" (seed: u32) {
 }
 
 test "nor is one that takes a plentiful copy of a primer away from a trace of it" {
-  expect_no_allowed_swap_ruled_out(3717930271)
+  expect_no_allowed_swap_ruled_out(each(3717930271, 3859))
 }
 
 test "a swap that's a little past the slack is ruled out, for being stuck or for losing a site" {
