@@ -63,7 +63,7 @@ nothing moved. It exits with 0 even if dimers remain.
 - A primer **extends** on another, or on itself, if its last three bases pair with three neighboring
   bases, and leave at least one on the other's 5' side to copy. Two primers in a tube are one dimer if
   either extends on the other with a ΔG at or below KCAL, which has to be below 0.
-- **Start from `--dimers -4`.** With the example's energies at 60 °C, that's some six to nine paired
+- **Start from `--dimers -4`.** With the example's energies at 60 °C, that's some six or seven paired
   bases. Try -3 if few are left, or -5 if there are too many to part. Every ΔG depends on your table
   and temperature, and this limit hasn't been checked against an experiment.
 - `--slack POINTS` is what parting may cost, from 0 to 100, and 1 by default. Compared with the report

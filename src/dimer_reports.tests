@@ -1,10 +1,12 @@
 // Runs the real main with --dimers, on panels whose reports are known.
-import server/scenarios { CommandResult, run_command }
+import server/scenarios { CommandResult, run_command, write_file }
 import ./main
 import ./samples
 
+const header = "pair,target,forward,reverse,forward_nM,reverse_nM,target_nM\n"
+
 fn with_panel(rows: Str, fasta: Str, scene: fn()) {
-  pairs = "pair,target,forward,reverse,forward_nM,reverse_nM,target_nM\n{rows}"
+  pairs = header + rows
   energies = samples.energies_text()
   files = [("p.csv", pairs.bytes), ("t.fasta", fasta.bytes), ("e.csv", energies.bytes)]
   scenarios.run(main.main, autostart: false, files: files, scene)
@@ -250,5 +252,34 @@ test "a dimer is parted only if the slack allows it" with scenarios {
 
         """,
     }
+
+    // Parting it costs exactly the default slack at 100 nM, and 0.1 more at 105.
+    for (nanomolar, left) in [(100, 0), (105, 1)] {
+      write_file("p.csv", header + rows.replace("200,200", "{nanomolar},{nanomolar}"))
+      expect run_at_60("--tubes 2 --dimers -4").stdout.contains("Dimers: {left} (1 without")
+    }
+  })
+}
+
+test "a dimer isn't within a pair if the pair that lists both is in another tube" with scenarios {
+  (clinging, clung_to) = ("ATCTAAGAGTGGCTAAACGCA", "GCTTTGTGCGTTTAGCGTAGA")
+  plain = "CACCAACACCCAACAC"
+  with_panel("", ">g\n{"A".repeat(300)}\n", () => {
+    write_file(
+      "p.csv",
+      """
+        pair,target,forward,reverse,forward_nM,reverse_nM,target_nM,start,end
+        a,g,{clinging},{plain},200,200,0.01,1,100
+        b,g,{plain},{clung_to},200,200,0.01,201,300
+        both,g,{clinging},{clung_to},200,200,0.01,1,300
+        """,
+    )
+    expect run_at_60("--tubes 2 --dimers -4").stdout
+        .lines()
+        .filter(line => line.contains("extends"))
+      == [
+        "tube 1: a/F extends on b/R, ΔG -6.7",
+        "tube 2: both/F extends on both/R, ΔG -6.7, within a pair",
+      ]
   })
 }

@@ -204,12 +204,7 @@ fn forced_swaps(plan: Plan) -> List<List<Size>> {
   divisions
 }
 
-test "dimers are parted within the slack, until no move or swap would part more" (
-  seed: u32,
-  count: PairCount,
-  tubes: TubeCount,
-  is_large: Bool,
-) {
+fn expect_parted(seed: u32, count: Size, tubes: Size, is_large: Bool) {
   var rng = random.new(seed)
   pairs = samples.extending_pairs(edit rng, count)
   energies = energies_at(F64(rng.between(50, 62)))
@@ -233,4 +228,17 @@ test "dimers are parted within the slack, until no move or swap would part more"
       expect merit(strands, tube_of, tubes) <= reached
     }
   }
+}
+
+test "dimers are parted within the slack, until no move or swap would part more" (
+  seed: u32,
+  count: PairCount,
+  tubes: TubeCount,
+  is_large: Bool,
+) {
+  expect_parted(seed, count, tubes, is_large)
+}
+
+test "nor is one left that a recheck opened the way to" {
+  expect_parted(1275614564, 16, 3, is_large: true)
 }
