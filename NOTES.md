@@ -1,11 +1,13 @@
 # Notes
 
 ## Open questions about the spec
-None.
+- Should `--keep` report on a tube that holds two overlapping pairs? Its ticket says that each pair
+  goes where it's written, and doesn't mention overlaps. SPEC.md says that such pairs never share a
+  tube. That rule is kept, so the request is refused, with exit code 1 and no report.
 
 ## Rules that must always hold
 1. Every primer goes in exactly one tube, always with its partner.
-2. Pairs whose target stretches overlap never share a tube.
+2. Pairs whose target stretches overlap never share a tube, even with `--keep`.
 3. A request is refused for lack of tubes exactly when no division could keep rule 2.
 4. A sequence with an unknown letter is rejected, with the position of the first one.
 5. The energy used for two strands in the equilibrium is that of their strongest alignment.
@@ -17,6 +19,9 @@ None.
 10. With `--dimers`, every dimer in a reported tube is listed once, and nothing else is.
 11. `--dimers` never leaves more dimers than I'd have without it, nor costs any primer more than the
     slack, in its bound share or its stuck share.
+12. A report under `--keep` shows each pair in the tube that I gave it.
+13. A tube's energies, shares, competitors and dimers are the same whether I gave that tube or the
+    command chose it.
 
 ## Other rules
 - A primer's bound share is its duplex with its site, as a share of the scarcer of the two. So it can
@@ -68,7 +73,13 @@ None.
 - Dimers are listed by tube, then strongest first, then earliest extending primer, then earliest other.
 - In a drawing, the shorter side of a loop is filled out with `-` after its bases. Of equally strong
   alignments, any may be drawn, but always the same one.
-- With `--dimers`, no move of a pair nor swap of two is left that would lower the count within the
-  slack, in a panel of any size. The pairs that overlaps force along change places between the same
-  two tubes, and never go to a third.
+- With `--dimers` and without `--keep`, no move of a pair nor swap of two is left that would lower the
+  count within the slack, in a panel of any size. The pairs that overlaps force along change places
+  between the same two tubes, and never go to a third.
 - 400 pairs in four tubes, at `--dimers -4`, take at most three times as long as without it.
+- With `--keep`, a row's tube is checked after the rest of that row, and before the next row. It's read
+  as `start` and `end` are, so `03` and `+3` are tube 3, and `3.0` is refused.
+- Overlaps in my own tubes are looked for once the files have no mistakes. If no division into `--tubes`
+  could part them, that's the usual refusal. Otherwise it names the first pair in the file that
+  overlaps an earlier one in its tube, and the earliest of those.
+- With `--keep`, a duplex that's too tight is refused even if its strands are in different tubes.
