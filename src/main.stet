@@ -62,7 +62,7 @@ fn divide(pairs: [Pair], target_list: [Target], energy_table: Energies, options:
 fn run(options: Options) {
   energy_table = load(options.energies, text => energies.read(text, options.temperature))
   target_list = load(options.targets, text => targets.read(text))
-  pairs = load(options.pairs, text => panel.read(text, target_list, energy_table))
+  pairs = load(options.pairs, text => panel.read(text, target_list, energy_table)).pairs
 
   output = divide(pairs, target_list, energy_table, options) catch e {
     fail match e {

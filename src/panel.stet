@@ -72,27 +72,42 @@ spec fn has_sites(first: Primer, last: Primer, copied: [Base]) -> Bool {
     and last.site == copied[max(copied.size - last.bases.size, 0)..]
 }
 
-pub fn read(text: Str, targets: [Target], energies: Energies) -> List<Pair> {
-  columns = ["pair", "target", "forward", "reverse", "forward_nm", "reverse_nm", "target_nm"]
-  read_pairs(input.rows(text, columns), targets, energies)
+// `given_tubes` has the user's own number for each pair's tube, or is empty if those weren't read.
+pub data Panel { pairs: List<Pair>, given_tubes: List<Int> }
+
+// With a `last_tube`, each row has to give its tube, from 1 to that. Otherwise the column is
+// ignored.
+pub fn read(text: Str, targets: [Target], energies: Energies, last_tube: Int? = none) -> Panel {
+  var columns: List<Str> = [
+    "pair", "target", "forward", "reverse", "forward_nm", "reverse_nm", "target_nm",
+  ]
+  if last_tube is not none { columns.push("tube") }
+  read_pairs(input.rows(text, columns), targets, energies, last_tube)
 }
 
-fn read_pairs(rows: [Row], targets: [Target], energies: Energies) -> List<Pair> {
+fn read_pairs(rows: [Row], targets: [Target], energies: Energies, last_tube: Int?) -> Panel {
   claim if succeeds {
-    result.size == rows.size and every at, pair in result { is_read_from(pair, rows[at], targets) }
+    result.pairs.size == rows.size
+      and every at, pair in result.pairs { is_read_from(pair, rows[at], targets) }
   }
 
-  var pairs = List<Pair>(), names = Set<Text>()
+  var pairs = List<Pair>(), given_tubes = List<Int>(), names = Set<Text>()
   for row in rows {
     name = row.cell("pair")
     if name.is_empty() { fail row.mistake("the pair has no name") }
     if names.has(name) { fail row.mistake("two pairs are called {name}") }
     names.add(name)
     pairs.push(read_pair(row, targets, energies))
+    if last_tube is some(last) { given_tubes.push(read_tube(row, last)) }
   }
 
   if pairs.is_empty() { fail Mistake { line: none, message: "there are no pairs" } }
-  pairs
+  Panel { pairs, given_tubes }
+}
+
+fn read_tube(row: Row, last: Int) -> Int {
+  if row.cell("tube").to_int() is some(tube) and 1 <= tube <= last { return tube }
+  fail row.mistake("tube has to be a whole number from 1 to {last}, not \"{row.cell("tube")}\"")
 }
 
 fn read_pair(row: Row, targets: [Target], energies: Energies) -> Pair {

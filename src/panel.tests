@@ -6,12 +6,16 @@ const fasta = ">other\nACGT\n>gene\nTTACCAGTCGATGCAAAAAAGGCTATCCGTAGTT"
 
 fn read_rows(rows: Str) -> List<Pair> {
   header = "pair,target,forward,reverse,forward_nM,reverse_nM,target_nM,start,end\n"
-  read(header + rows, targets.read(fasta), energies_at(37.0))
+  read(header + rows, targets.read(fasta), energies_at(37.0)).pairs
 }
 
 fn read_one(primers: Str, target: Str, temperature: Celsius) -> Pair {
   header = "pair,target,forward,reverse,forward_nM,reverse_nM,target_nM"
-  read("{header}\na,t,{primers},1,1,1", targets.read(">t\n{target}"), energies_at(temperature))[0]
+  read(
+    "{header}\na,t,{primers},1,1,1",
+    targets.read(">t\n{target}"),
+    energies_at(temperature),
+  ).pairs[0]
 }
 
 fn Pair.sites(self) -> Text { @primers.map(primer => dna.text(primer.site)).join(" ") }
@@ -44,7 +48,8 @@ test "if both ways round bind equally, the forward primer goes at the start" {
   // Both totals have the same terms, but they're added in different orders.
   header = "pair,target,forward,reverse,forward_nM,reverse_nM,target_nM,start,end"
   target = targets.read(">t\nGTACTTTCATATAAGTCCATATGATAGTAC")
-  pair = read("{header}\na,t,GTACTATCATAT,GTACTATCATA,1,1,1,1,30", target, energies_at(36.0))[0]
+  pair =
+    read("{header}\na,t,GTACTATCATAT,GTACTATCATA,1,1,1,1,30", target, energies_at(36.0)).pairs[0]
   expect pair.sites() == "ATATGAAAGTAC TATGATAGTAC"
 }
 
@@ -78,6 +83,35 @@ test "each mistake is reported with its line" {
 }
 
 expect mistake_in("") == "there are no pairs"
+
+const sound = "gene,ACCAGT,CTACGG,1,1,1"
+
+fn read_tubes(rows: Str, last_tube: Int?) -> List<Int> {
+  header = "pair,target,forward,reverse,forward_nM,reverse_nM,target_nM,Tube\n"
+  read(header + rows, targets.read(fasta), energies_at(37.0), last_tube).given_tubes
+}
+
+test "a tube is a whole number from 1 to the last" {
+  expect read_tubes("a,{sound},12\nb,{sound}, 1 \nc,{sound},03\nd,{sound},+3", 12) == [12, 1, 3, 3]
+}
+
+test "any other tube is a mistake, unless the column is ignored" {
+  cell = each("", "0", "-1", "13", "1.5", "3.0", "1e1", "1 2", "left", "99999999999999999999")
+  rows = "a,{sound},1\nb,{sound},{cell}"
+  expect read_tubes(rows, 12) fails Mistake(mistake)
+    and "{mistake}" == "line 3: tube has to be a whole number from 1 to 12, not \"{cell}\""
+  expect read_tubes(rows, none).is_empty()
+}
+
+test "a row's tube is checked after the rest of that row, and before the next row" {
+  (rows, opening) = each(
+    ("a,gene,ACCAGT,CTAYGG,1,1,1,0", "line 2: a/R has the unknown letter"),
+    ("a,gene,ACCAGT,CTACGG,1,1,0,0", "line 2: target_nm has to be"),
+    ("a,{sound},1\na,{sound},0", "line 3: two pairs are called a"),
+    ("a,{sound},0\n,{sound},1", "line 2: tube has to be"),
+  )
+  expect read_tubes(rows, 2) fails Mistake(mistake) and "{mistake}".starts_with(opening)
+}
 
 // Two primers cut from the ends of a stretch of a drawn target, which may be its very ends.
 test "a stretch is found to the base, and each primer's site is its complement" (
@@ -123,7 +157,8 @@ test "given ends are refused exactly when a primer contradicts them" (seed: u32)
         expect read(text, target_list, energy_table) fails Mistake(mistake)
           and mistake == Mistake { line: 2, message }
       } else {
-        expect read(text, target_list, energy_table)[0].stretch == Stretch { target: 0, start, end }
+        expect read(text, target_list, energy_table).pairs[0].stretch
+          == Stretch { target: 0, start, end }
       }
     }
   }
