@@ -209,6 +209,40 @@ fn emptiest_open_tube(stretches: [Stretch], dealt: [Size?], sizes: [Int], pair: 
   Size(try open.min_by(tube => sizes[tube]))
 }
 
+// Two pairs that overlap, and the user's number for the tube that both were given.
+pub data Clash { earlier: Size, later: Size, tube: Int }
+
+// The user's own division. `given` has their number for each pair's tube, and the plan's tubes are
+// in the order of those numbers.
+pub fn Plan.keeping(stretches: [Stretch], tubes: Int, given: [Int]) -> Plan {
+  require tubes >= 0, given.size == stretches.size
+
+  if first_clash(stretches, given) is some(clash) {
+    // If no other division would do either, this fails with the crowd, which says more.
+    _ = Plan(stretches, tubes)
+    fail clash
+  }
+
+  order = given.sorted()
+  Plan {
+    stretches,
+    tube_count: given.size,
+    tube_of: given.map(tube => order.find(tube) else panic("every tube is in the order")),
+  }
+}
+
+fn first_clash(stretches: [Stretch], given: [Int]) -> Clash? {
+  for later, tube in given {
+    for earlier in 0..later {
+      if given[earlier] == tube and stretches[earlier].overlaps(stretches[later]) {
+        return Clash { earlier, later, tube }
+      }
+    }
+  }
+
+  none
+}
+
 // The pairs that are in a tube, in order.
 pub spec fn members(tube_of: [Size], tube: Int) -> [Size] {
   claim result.size <= tube_of.size

@@ -128,3 +128,30 @@ test "tubes are renumbered in the order of their earliest pairs" {
   plan = Plan { stretches, tube_count: 4, tube_of: [3, 1, 3, 2, 1] }
   expect plan.renumbered().tube_of == [0, 1, 0, 2, 1]
 }
+
+test "given tubes are kept, in order, unless a base is copied twice in one" (
+  drawn: Few,
+  tubes: TubeCount,
+  seed: u32,
+) {
+  var rng = random.new(seed), given = List<Int>()
+  for _ in drawn { given.push(rng.between(1, tubes)) }
+  stretches = drawn.map(each => each.stretch())
+
+  if not can_be_divided(stretches, tubes) {
+    expect Plan.keeping(stretches, tubes, given) fails Crowd(_)
+  } else if not keeps_apart(stretches, given) {
+    expect Plan.keeping(stretches, tubes, given) fails Clash(_)
+  } else {
+    tube_of = Plan.keeping(stretches, tubes, given).tube_of
+    for p in 0..given.size {
+      for q in 0..given.size { expect (tube_of[p] < tube_of[q]) == (given[p] < given[q]) }
+    }
+  }
+}
+
+test "a clash names the first pair that overlaps an earlier one in its tube, and the earliest" {
+  stretches = on_one_target([(1, 10), (20, 30), (21, 45), (40, 50), (30, 40), (5, 15)])
+  expect Plan.keeping(stretches, 7, [7, 7, 2, 7, 7, 7]) fails Clash(clash)
+    and clash == Clash { earlier: 1, later: 4, tube: 7 }
+}
