@@ -64,7 +64,7 @@ pub fn of(pairs: [Pair], energies: Energies, tubes: Int) -> List<Entry> {
   listing.of(search.improve(plan, strands), strands)
 }
 
-// `usual_count` is how many dimers there are in the division that `of` gives.
+// `usual_count` is how many dimers there are before any are parted.
 pub data Parted { entries: List<Entry>, dimers: List<DimerEntry>, usual_count: Size }
 
 // Parts the dimers at or below `limit`, which is in kcal/mol, and lists those that remain.
@@ -144,4 +144,30 @@ pub fn parting_dimers(
   }
 
   Parted { entries, dimers: listed, usual_count: before.size }
+}
+
+// The user's own division, where `given` has their number for each pair's tube.
+pub fn keeping(pairs: [Pair], energies: Energies, tubes: Int, given: [Int]) -> List<Entry> {
+  require tubes >= 0, given.size == pairs.size
+
+  plan = Plan.keeping(pairs.map(pair => pair.stretch), tubes, given)
+  strands = Strands(pairs, energies)
+  listing.of(plan, strands).map(entry => Entry { ..entry, tube: given[entry.pair] })
+}
+
+// The same, with its dimers at or below `limit`, which is in kcal/mol. None of them are parted.
+pub fn keeping_dimers(
+  pairs: [Pair],
+  energies: Energies,
+  tubes: Int,
+  given: [Int],
+  limit: F64,
+) -> Parted {
+  require tubes >= 0, given.size == pairs.size
+
+  plan = Plan.keeping(pairs.map(pair => pair.stretch), tubes, given)
+  entries = keeping(pairs, energies, tubes, given)
+  dimers = Dimers(pairs, energies, limit)
+  listed = listing.of_dimers(dimers.under(plan.tube_of), entries, pairs, energies)
+  Parted { entries, dimers: listed, usual_count: listed.size }
 }

@@ -11,7 +11,7 @@ import ./stretch { Stretch }
 import ./tube { Shares, Tube, solved }
 
 pub data Entry {
-  tube: Int,  // counting from 1, and leaving out the empty ones
+  tube: Int,  // the user's own number, or else counting from 1 and leaving out the empty ones
   pair: Size,
   side: Side,
   name: Text,

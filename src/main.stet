@@ -6,9 +6,9 @@ import ./division
 import ./energies { Celsius, Energies }
 import ./equilibrium { NotSettled }
 import ./input
-import ./panel { Pair }
+import ./panel { Pair, Panel }
 import ./parting
-import ./plan { Crowd }
+import ./plan { Clash, Crowd }
 import ./report
 import ./strands { TooTight }
 import ./targets { Target }
@@ -27,6 +27,7 @@ data Options {
   energies: cli.File,    // CSV of step, dH in kcal/mol, dS in cal/(mol K)
   temperature: Celsius,  // the annealing temperature
   tubes: TubeCount,      // how many tubes may be used
+  keep: Bool,            // leave each pair in the tube that's in its column called tube
   dimers: DimerLimit?,   // part and list the dimers that can be extended, at or below this ΔG
   slack: Points?,        // the percentage points that this may cost a primer (default: 1)
 } where slack is none or dimers is not none, "--slack needs --dimers"
@@ -39,7 +40,7 @@ Options is cli.Cli {
 }
 
 // Each holds the message for the user.
-type Failure = too_few_tubes(Text) | bad_input(Text) | unfinished(Text)
+type Failure = overlap(Text) | bad_input(Text) | unfinished(Text)
 
 fn load<T: Owned>(file: cli.File, parse: fn(Str) -> T fails input.Mistake) -> T {
   bytes = io.read(file.path()) catch e { fail Failure.bad_input("{e.unquoted()}") }
@@ -49,12 +50,30 @@ fn load<T: Owned>(file: cli.File, parse: fn(Str) -> T fails input.Mistake) -> T 
 }
 
 // Returns the report.
-fn divide(pairs: [Pair], target_list: [Target], energy_table: Energies, options: Options) -> Text {
-  limit = options.dimers
-    else return report.division(division.of(pairs, energy_table, options.tubes), target_list)
+fn divide(
+  pairs: [Pair],
+  given_tubes: [Int],
+  target_list: [Target],
+  energy_table: Energies,
+  options: Options,
+) -> Text {
+  limit = options.dimers else {
+    entries = if options.keep {
+      division.keeping(pairs, energy_table, options.tubes, given_tubes)
+    } else {
+      division.of(pairs, energy_table, options.tubes)
+    }
 
-  slack = parting.slack_of(options.slack else default_slack)
-  parted = division.parting_dimers(pairs, energy_table, options.tubes, limit, slack)
+    return report.division(entries, target_list)
+  }
+
+  parted = if options.keep {
+    division.keeping_dimers(pairs, energy_table, options.tubes, given_tubes, limit)
+  } else {
+    slack = parting.slack_of(options.slack else default_slack)
+    division.parting_dimers(pairs, energy_table, options.tubes, limit, slack)
+  }
+
   report.division(parted.entries, target_list)
     + report.dimers(parted.dimers, parted.usual_count, pairs)
 }
@@ -62,11 +81,14 @@ fn divide(pairs: [Pair], target_list: [Target], energy_table: Energies, options:
 fn run(options: Options) {
   energy_table = load(options.energies, text => energies.read(text, options.temperature))
   target_list = load(options.targets, text => targets.read(text))
-  pairs = load(options.pairs, text => panel.read(text, target_list, energy_table)).pairs
+  last_tube: Int? = if options.keep { options.tubes } else { none }
+  Panel { pairs, given_tubes } =
+    load(options.pairs, text => panel.read(text, target_list, energy_table, last_tube))
 
-  output = divide(pairs, target_list, energy_table, options) catch e {
+  output = divide(pairs, given_tubes, target_list, energy_table, options) catch e {
     fail match e {
-      Crowd(crowd) => Failure.too_few_tubes(report.refusal(crowd, pairs, target_list))
+      Crowd(crowd) => Failure.overlap(report.refusal(crowd, pairs, target_list))
+      Clash(clash) => Failure.overlap(report.clash(clash, pairs, target_list))
       TooTight(strands) => Failure.bad_input("{strands}")
       NotSettled(_) => Failure.unfinished("a tube's equilibrium didn't settle")
     }
@@ -81,7 +103,7 @@ fn main() -> u8 {
   options = cli.read<Options>("primers") catch e { return cli.report(e) }
   run(options) catch failure {
     (exit_code, message) = match failure {
-      :too_few_tubes(why) => (u8(1), why)
+      :overlap(why) => (u8(1), why)
       :bad_input(why) => (u8(2), why)
       :unfinished(why) => (u8(3), why)
     }

@@ -5,7 +5,7 @@ import ./alignment { BasePair }
 import ./dna
 import ./listing { DimerEntry, Entry }
 import ./panel { Pair, numbered_primer }
-import ./plan { Crowd }
+import ./plan { Clash, Crowd }
 import ./stretch { Stretch }
 import ./targets { Target }
 import ./tube { per_mille }
@@ -119,4 +119,10 @@ pub fn refusal(crowd: Crowd, pairs: [Pair], targets: [Target]) -> Text {
   names = crowd.pairs.map(pair => pairs[pair].name).join(", ")
   place = "position {crowd.position} of {targets[crowd.target].name}"
   "this needs at least {crowd.pairs.size} tubes, since these pairs all cover {place}: {names}"
+}
+
+pub fn clash(found: Clash, pairs: [Pair], targets: [Target]) -> Text {
+  (a, b) = (pairs[found.earlier], pairs[found.later])
+  stretches = "{stretch_text(a.stretch, targets)} and {stretch_text(b.stretch, targets)}"
+  "{a.name} and {b.name} can't share tube {found.tube}, since their stretches overlap: {stretches}"
 }
