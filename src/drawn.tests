@@ -1,6 +1,6 @@
 // Runs the real main on drawn panels, and compares all that it prints with model.tests.
 import random
-import server/scenarios { CommandResult, run_command }
+import server/scenarios { CommandResult, run_command, write_file }
 import ./main
 import ./model { Listed, Table, number }
 import ./samples { other_strand }
@@ -212,13 +212,17 @@ fn row_of(name: Str, report: Str) -> List<Text> {
   line.words().map(word => "{word}")
 }
 
+fn tube_in(report: Str, pair: Drawn) -> Int {
+  row_of("{pair.name}/F", report)[0].to_int() else panic("a tube is a whole number")
+}
+
 data Expected { heading: Text, primer: Text, template: Text }
 
 // The dimers that the model finds in a report's tubes, in order.
 fn dimers_of(report: Str, pairs: [Drawn], limit: F64, table: Table) -> List<Expected> {
   var expected = List<Expected>()
-  for tube in 1..=pairs.size {
-    here = pairs.filter(pair => row_of("{pair.name}/F", report)[0] == "{tube}")
+  for tube in Set.of(pairs.map(pair => tube_in(report, pair))).keys().sorted() {
+    here = pairs.filter(pair => tube_in(report, pair) == tube)
     primers = here.flat_map(pair => copy pair.primers[..])
     for dimer in table.dimers(primers.map(primer => primer.letters), limit) {
       (a, b) = (primers[dimer.extending], primers[dimer.template])
@@ -284,9 +288,14 @@ fn expect_parted(report: Str, usual: Str, pairs: [Drawn], limit: F64, slack: F64
   }
 
   (left, before) = (dimers_of(shares, pairs, limit, table), dimers_of(usual, pairs, limit, table))
-  lines = listing.lines()
   expect left.size <= before.size
-  expect lines[0] == "{left.size} ({before.size} without --dimers)."
+  expect_listing(listing, left, before.size, table)
+}
+
+// `listing` is what follows "Dimers: ".
+fn expect_listing(listing: Str, left: [Expected], usual_count: Int, table: Table) {
+  lines = listing.lines()
+  expect lines[0] == "{left.size} ({usual_count} without --dimers)."
   expect lines.size == 1 + 5 * left.size
   for at, dimer in left {
     expect (lines[5 * at + 1], lines[5 * at + 2]) == ("", dimer.heading)
@@ -311,6 +320,75 @@ test "with --dimers, the report and its drawings agree with a plain model" (seed
     expect (result.exit_code, result.stderr) == (usual.exit_code, usual.stderr)
     if usual.exit_code == 0 {
       expect_parted(result.stdout, usual.stdout, panel.pairs, limit, slack, table)
+    }
+  })
+}
+
+// The pairs file, with these numbers in one more column.
+fn Panel.in_tubes(self, given: [Int]) -> Text {
+  lines = @csv.lines()
+  "{lines[0]},tube\n" + List.filled_by(given.size, at => "{lines[at + 1]},{given[at]}\n").join("")
+}
+
+fn expect_kept(report: Str, pairs: [Drawn], given: [Int], tubes: Int, table: Table) {
+  expect_report(report, pairs, tubes, table)
+  expect pairs.map(pair => tube_in(report, pair)) == given
+  expect report.lines().filter_map(line => (try line.words().first()).to_int()).is_sorted()
+}
+
+test "with --keep, the report and its dimers agree with a plain model" (seed: u32) with scenarios {
+  var rng = random.new(seed)
+  (count, tubes, celsius) = (rng.between(1, 5), rng.between(1, 12), rng.between(35, 50))
+  limit = F64(-rng.between(1, 30)) / 10.0
+  table = Table(samples.energies_text(), F64(celsius))
+  panel = draw_panel(edit rng, count, table)
+  numbers = [rng.between(1, tubes), rng.between(1, tubes), rng.between(1, tubes)]
+  var given = List<Int>()
+  for _ in 0..count { given.push(numbers[rng.below(3)]) }
+  tube_of = Map.of_pairs(List.filled_by(count, at => (panel.pairs[at].name, given[at])))
+
+  with_files(panel, () => {
+    write_file("p.csv", panel.in_tubes(given))
+    command = "{inputs} --temperature {celsius} --tubes {tubes} --keep"
+    (result, with_dimers) = (run_command(command), run_command("{command} --dimers {limit}"))
+    expect (with_dimers.exit_code, with_dimers.stderr) == (result.exit_code, result.stderr)
+    if panel.mistakes.first() is some(mistake) {
+      expect result == CommandResult { exit_code: 2, stderr: "primers: p.csv: {mistake}\n" }
+    } else if given.any(
+      tube => has_overlap(panel.pairs.filter(pair => tube_of[pair.name] == tube))
+    ) {
+      expect (result.exit_code, result.stdout) == (1, "")
+      expect result.stderr.contains(
+        if tubes == 1 { "needs at least 2" } else { "can't share tube" }
+      )
+    } else {
+      expect (result.exit_code, result.stderr) == (0, "")
+      expect_kept(result.stdout, panel.pairs, given, tubes, table)
+      listing = with_dimers.stdout.strip_prefix("{result.stdout}\nDimers: ")
+        else panic("the table comes first, and is the same")
+      found = dimers_of(result.stdout, panel.pairs, limit, table)
+      expect_listing(listing, found, found.size, table)
+    }
+  })
+}
+
+fn without_counts(report: Str) -> List<Str> {
+  report.lines().filter(line => not line.starts_with("Dimers: "))
+}
+
+test "keeping the tubes that the command chose gives the same report" (seed: u32, has_dimers: Bool)
+    with scenarios {
+  var rng = random.new(seed)
+  (count, tubes, celsius) = (rng.between(1, 5), rng.between(1, 3), rng.between(35, 50))
+  dimers_option = if has_dimers { " --dimers {F64(-rng.between(1, 30)) / 10.0}" } else { "" }
+  panel = draw_panel(edit rng, count, Table(samples.energies_text(), F64(celsius)))
+  with_files(panel, () => {
+    command = "{inputs} --temperature {celsius} --tubes {tubes}{dimers_option}"
+    chosen = run_command(command)
+    if chosen.exit_code == 0 {
+      write_file("p.csv", panel.in_tubes(panel.pairs.map(pair => tube_in(chosen.stdout, pair))))
+      kept = run_command("{command} --keep")
+      expect without_counts(kept.stdout) == without_counts(chosen.stdout)
     }
   })
 }

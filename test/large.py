@@ -119,3 +119,15 @@ for slack in [1, 0]:
     assert left < before if slack else left <= before
     if (pair_count, tubes) == (400, 4):  # the size that's promised, which slow/speed.sh runs
         assert seconds <= 3 * usual_seconds
+
+
+# Keeping the tubes that the command chose gives the same rows and dimers.
+def keep(chosen, *options):
+    tube_of = {row[1]: row[0] for row in chosen}
+    cells = ["tube"] + [tube_of[f"{pair}/F"] for pair in stretches]
+    Path("pairs.csv").write_text("".join(f"{row},{cell}\n" for row, cell in zip(rows, cells)))
+    return run(tubes, "--keep", *options)
+
+
+assert keep(table) == (table, [])
+assert keep(parted, "--dimers", "-4") == (parted, [f"{left} ({left} without --dimers).", *dimers[1:]])
