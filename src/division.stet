@@ -7,7 +7,7 @@ import ./listing {
 }
 import ./panel { Pair }
 import ./parting { Slack, shares_alike, shares_under }
-import ./plan { Crowd, Plan, is_division }
+import ./plan { Clash, Crowd, Plan, is_division, members, same_members }
 import ./search { reaches }
 import ./strands { Strands }
 import ./tube { all_reach, costs_at_most }
@@ -146,12 +146,64 @@ pub fn parting_dimers(
   Parted { entries, dimers: listed, usual_count: before.size }
 }
 
+// The pair has the same tube mates in both.
+spec fn has_same_tube(tube_of: [Size], given: [Int], pair: Int) -> Bool {
+  0 <= pair < given.size and tube_of.size == given.size and every other in 0..given.size {
+    (tube_of[other] == tube_of[pair]) == (given[other] == given[pair])
+  }
+}
+
 // The user's own division, where `given` has their number for each pair's tube.
 pub fn keeping(pairs: [Pair], energies: Energies, tubes: Int, given: [Int]) -> List<Entry> {
-  require tubes >= 0, given.size == pairs.size
+  require tubes >= 0, given.size == pairs.size, given.all(tube => 1 <= tube <= tubes)
+
+  claim if succeeds {
+    lists_every_primer(result, pairs, tubes) and respects_overlaps(result)
+  }
+
+  // Each pair is shown in the tube that it was given.
+  claim if succeeds {
+    every entry in result { entry.tube == given[entry.pair] }
+  }
+
+  // Overlaps are a reason to refuse only if no division exists, or two pairs really clash.
+  claim if fails Crowd(_) {
+    every tube_of: List<Size> {
+      not is_division(pairs.map(pair => pair.stretch), tubes, tube_of)
+    }
+  }
+
+  claim if fails Clash(clash) { clash.is_real(pairs.map(pair => pair.stretch), given) }
+
+  // A primer fares as it does in any division that the command could choose with the same tube.
+  claim if succeeds and Strands(pairs, energies) returns strands {
+    every chosen: Plan {
+      every other: Entry {
+        every entry in result {
+          if other.is_true_to(chosen, strands)
+              and (other.pair, other.side) == (entry.pair, entry.side)
+              and has_same_tube(chosen.tube_of, given, entry.pair) {
+            entry.fares_as(other)
+          }
+        }
+      }
+    }
+  }
 
   plan = Plan.keeping(pairs.map(pair => pair.stretch), tubes, given)
   strands = Strands(pairs, energies)
+  prove every chosen: Plan {
+    every pair in 0..given.size {
+      if has_same_tube(chosen.tube_of, given, pair) {
+        members(chosen.tube_of, chosen.tube_of[pair]) == members(plan.tube_of, plan.tube_of[pair])
+      }
+    }
+  } by {
+    if has_same_tube(chosen.tube_of, given, pair) {
+      same_members(chosen.tube_of, chosen.tube_of[pair], plan.tube_of, plan.tube_of[pair])
+    }
+  }
+
   listing.of(plan, strands).map(entry => Entry { ..entry, tube: given[entry.pair] })
 }
 
@@ -163,11 +215,23 @@ pub fn keeping_dimers(
   given: [Int],
   limit: F64,
 ) -> Parted {
-  require tubes >= 0, given.size == pairs.size
+  require tubes >= 0, given.size == pairs.size, given.all(tube => 1 <= tube <= tubes)
+
+  claim if succeeds {
+    keeping(pairs, energies, tubes, given) returns kept and identical(result.entries, kept)
+  }
+
+  claim if succeeds {
+    are_dimers_among(result.dimers.map(each => each.dimer), result.entries, pairs, energies, limit)
+      and every each in result.dimers { each.is_in_its_tube(result.entries) }
+  }
+
+  claim if succeeds { result.usual_count == result.dimers.size }
 
   plan = Plan.keeping(pairs.map(pair => pair.stretch), tubes, given)
   entries = keeping(pairs, energies, tubes, given)
   dimers = Dimers(pairs, energies, limit)
   listed = listing.of_dimers(dimers.under(plan.tube_of), entries, pairs, energies)
+  proof lists_all(dimers, listed.map(each => each.dimer), plan.tube_of, energies, limit)
   Parted { entries, dimers: listed, usual_count: listed.size }
 }

@@ -39,16 +39,31 @@ spec fn is_listed(entries: [Entry], pair: Int) -> Bool {
     and any entry in entries { entry.pair == pair and entry.side == 1 }
 }
 
-// The entry has its primer's name and stretch, and the shares that solving its whole tube gives it.
+// The entry has its primer's name, stretch and energy, and the shares and the main competitor that
+// solving its whole tube gives it.
 pub spec fn Entry.is_true_to(self, plan: Plan, strands: Strands) -> Bool {
   if @pair >= plan.tube_of.size { return false }
   pairs = members(plan.tube_of, plan.tube_of[@pair])
   strands.names.get(per_pair * @pair + @side) == @name
     and @stretch == plan.stretches[@pair]
+    and identical(
+      @energy,
+      strands.energy(per_pair * @pair + @side, site_of(per_pair * @pair + @side)),
+    )
     and solved(strands, pairs) is some(shares)
     and any at in 0..pairs.size {
-      pairs[at] == @pair and shares.get(2 * at + @side) is some(own) and identical(@shares, own)
+      pairs[at] == @pair
+        and shares.get(2 * at + @side) is some(own)
+        and identical(@shares, own)
+        and identical(@competitor, rival_among(pairs, 2 * at + @side, strands))
     }
+}
+
+// The same shares, energy and main competitor.
+pub spec fn Entry.fares_as(self, other: Entry) -> Bool {
+  identical(@shares, other.shares)
+    and identical(@energy, other.energy)
+    and identical(@competitor, other.competitor)
 }
 
 // Two entries have the same tube exactly when the division puts their pairs together.
@@ -143,6 +158,12 @@ fn rival(tube: Tube, primer: Int, strands: Strands) -> Rival? {
 
   energy = strands.energy(strand, tube.members[competitor.taken])
   Rival { name, energy, share: competitor.share }
+}
+
+// For claims: a primer's main competitor in a tube of just these pairs.
+fn rival_among(pairs: [Size], at: Int, strands: Strands) -> Rival? {
+  tube = Tube(strands, pairs) catch _ { return none }
+  rival(tube, tube.primers()[at], strands)
 }
 
 // A dimer is within a pair if one pair in its tube lists both sequences.

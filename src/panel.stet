@@ -91,6 +91,12 @@ fn read_pairs(rows: [Row], targets: [Target], energies: Energies, last_tube: Int
       and every at, pair in result.pairs { is_read_from(pair, rows[at], targets) }
   }
 
+  claim if succeeds and last_tube is some(last) {
+    result.given_tubes.size == rows.size and every at, tube in result.given_tubes {
+      rows[at].cell("tube").to_int() == tube and 1 <= tube <= last
+    }
+  }
+
   var pairs = List<Pair>(), given_tubes = List<Int>(), names = Set<Text>()
   for row in rows {
     name = row.cell("pair")
@@ -106,6 +112,12 @@ fn read_pairs(rows: [Row], targets: [Target], energies: Energies, last_tube: Int
 }
 
 fn read_tube(row: Row, last: Int) -> Int {
+  claim if row.cell("tube").to_int() is some(tube) and 1 <= tube <= last {
+    succeeds and result == tube
+  } else {
+    fails Mistake(mistake) and mistake.line == row.line
+  }
+
   if row.cell("tube").to_int() is some(tube) and 1 <= tube <= last { return tube }
   fail row.mistake("tube has to be a whole number from 1 to {last}, not \"{row.cell("tube")}\"")
 }

@@ -212,10 +212,42 @@ fn emptiest_open_tube(stretches: [Stretch], dealt: [Size?], sizes: [Int], pair: 
 // Two pairs that overlap, and the user's number for the tube that both were given.
 pub data Clash { earlier: Size, later: Size, tube: Int }
 
+pub spec fn Clash.is_real(self, stretches: [Stretch], given: [Int]) -> Bool {
+  @earlier < @later < min(stretches.size, given.size)
+    and stretches[@earlier].overlaps(stretches[@later])
+    and given[@earlier] == @tube
+    and given[@later] == @tube
+}
+
+spec fn has_no_clash(stretches: [Stretch], given: [Int]) -> Bool {
+  given.size <= stretches.size and every later, tube in given {
+    every earlier in 0..later {
+      if given[earlier] == tube { not stretches[earlier].overlaps(stretches[later]) }
+    }
+  }
+}
+
 // The user's own division. `given` has their number for each pair's tube, and the plan's tubes are
 // in the order of those numbers.
 pub fn Plan.keeping(stretches: [Stretch], tubes: Int, given: [Int]) -> Plan {
   require tubes >= 0, given.size == stretches.size
+  claim succeeds == has_no_clash(stretches, given)
+  claim if fails Clash(clash) {
+    clash.is_real(stretches, given) and has_room(stretches, tubes)
+  }
+
+  claim if fails Crowd(_) {
+    every tube_of: List<Size> { not is_division(stretches, tubes, tube_of) }
+  }
+
+  // Pairs share a tube exactly when they were given the same number.
+  claim if succeeds {
+    result.stretches == stretches and every p in 0..given.size {
+      every q in 0..given.size {
+        (result.tube_of[p] == result.tube_of[q]) == (given[p] == given[q])
+      }
+    }
+  }
 
   if first_clash(stretches, given) is some(clash) {
     // If no other division would do either, this fails with the crowd, which says more.
@@ -232,6 +264,13 @@ pub fn Plan.keeping(stretches: [Stretch], tubes: Int, given: [Int]) -> Plan {
 }
 
 fn first_clash(stretches: [Stretch], given: [Int]) -> Clash? {
+  require given.size == stretches.size
+  claim if result is some(clash) {
+    clash.is_real(stretches, given)
+  } else {
+    has_no_clash(stretches, given)
+  }
+
   for later, tube in given {
     for earlier in 0..later {
       if given[earlier] == tube and stretches[earlier].overlaps(stretches[later]) {
