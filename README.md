@@ -35,8 +35,9 @@ prints
 - The **main competitor** is the strand that **takes** the largest share of the primer, or of its site.
 - Each **ΔG** is a strongest alignment's, in kcal/mol: first with the site, then the competitor's.
 
-It exits with 1 if the overlaps need more tubes, and says how many. It exits with 2 for a mistake in
-a file or an option, and with 3 if it couldn't finish.
+It exits with 1 if the overlaps need more tubes, and says how many, or if you've put two overlapping
+pairs in one tube. It exits with 2 for a mistake in a file or an option, and with 3 if it couldn't
+finish.
 
 ## Dimers that a polymerase can extend
 A primer whose 3' end sits on another gets extended, and the copy can swamp the run, even though the
@@ -71,6 +72,44 @@ nothing moved. It exits with 0 even if dimers remain.
   points than that. So the weakest may get weaker, by that much.
 - Within the slack, fewer dimers wins, and the usual comparison breaks ties. A division with fewer may
   exist, but in a panel of any size, no move of a pair nor swap of two would lower the count.
+
+## Tubes that you already use
+`--keep` reports on your own tubes. Give the pairs file one more column, `tube`, and each pair goes in
+the tube that's written there. Nothing is moved or swapped, even if that would help. example/mixed.csv
+has the same pairs as above, in tubes 12 and 3.
+
+    tmp/main example/mixed.csv --targets example/targets.fasta --energies example/energies.csv \
+      --temperature 62 --tubes 12 --keep
+
+prints
+
+    tube  primer    stretch           ΔG  bound  stuck  main competitor     ΔG  takes
+       3  virus2/F  virus:131-290  -13.2  98.3%  28.7%  geneB/R           -9.9  28.7%
+       3  virus2/R  virus:131-290  -12.3  95.6%   0.0%  geneB/R           -3.4   0.0%
+       3  geneB/F   geneB:16-150   -14.0  99.7%   0.0%  itself            -2.9   0.0%
+       3  geneB/R   geneB:16-150   -12.6  95.6%  28.7%  virus2/F          -9.9  28.7%
+       3  geneC/F   geneC:31-170   -12.9  98.0%   0.0%  virus2/R          -1.3   0.0%
+       3  geneC/R   geneC:31-170   -13.5  99.2%   0.0%  virus2/F          -2.2   0.0%
+
+      12  virus1/F  virus:11-170   -13.0  98.4%   1.2%  itself            -7.4   1.2%
+      12  virus1/R  virus:11-170   -13.6  98.0%  66.5%  geneA/F          -11.5  66.5%
+      12  virus3/F  virus:251-410  -11.8  90.9%   0.0%  virus1/F          -1.2   0.0%
+      12  virus3/R  virus:251-410  -13.1  98.6%   0.0%  virus3/F          -0.9   0.0%
+      12  geneA/F   geneA:21-160   -13.1  96.0%  66.5%  virus1/R         -11.5  66.5%
+      12  geneA/R   geneA:21-160   -12.5  96.6%   0.0%  itself            -1.4   0.0%
+
+    The weakest primer is virus3/F, with 90.9% bound.
+
+Here virus1/R and geneA/F are two thirds stuck on each other, which the command's own division avoids.
+
+- Each cell is a whole number from 1 to `--tubes`, which is still required. Anything else, an empty
+  cell or a file without the column exits with 2. Without `--keep`, the column is ignored.
+- The tubes are shown under your numbers, lowest first, with their pairs in the file's order.
+- With `--dimers`, the dimers in your tubes are listed and drawn under your numbers. None are parted,
+  so the two counts are the same. `--slack` is still checked, but has no effect.
+- **Pairs whose stretches overlap still can't share a tube.** If you put two together, it prints no
+  report, and exits with 1. It names the two pairs and their tube, or, if no division into `--tubes`
+  could part the overlaps, says how many tubes they need.
 
 ## The files
 **Pairs** is a CSV with the columns `pair`, `target`, `forward`, `reverse`, `forward_nM`, `reverse_nM`
@@ -110,14 +149,15 @@ don't bind each other.
 
 On four cores, 300 pairs in four tubes take about 2 seconds, and 1,000 pairs in eight take a minute.
 Fuller tubes are much slower: 600 pairs in two take 100 seconds, and 1,000 over a quarter of an hour.
-`--dimers` usually takes up to twice as long.
+`--dimers` usually takes up to twice as long. `--keep` has no search, so 1,000 pairs take about 4
+seconds, and 3,000 take 35 seconds and 900 MB.
 
 ## What's proved, and what's tested
 **Proved, for every input.** src/division.stet claims the main rules, from the pairs to the report's
 entries. The proofs rely on the standard library's claims.
 - The report lists each primer once, under its own name, with its partner, in one of the tubes that
   were allowed.
-- No tube has two stretches with a base in common, however the search swaps them.
+- No tube has two stretches with a base in common, however the search swaps them, or you give them.
 - A request is refused for lack of tubes only if no division exists. Otherwise a first division is
   always found, and the number of tubes that a refusal works out is the least that will do.
 - Without `--dimers`, no primer's bound share, to the 0.1% that's shown, is below the weakest of that
@@ -127,7 +167,14 @@ entries. The proofs rely on the standard library's claims.
 - It lists no more dimers than the tubes without `--dimers` have, and the count for those is right.
 - It costs no primer more than the slack, in its bound or its stuck share as they're shown. Turning
   POINTS into tenths of a percent is only tested.
-- A primer's bound and stuck shares come from the results for the tube that it's listed in.
+- A primer's bound and stuck shares, and its main competitor, come from the results for the tube that
+  it's listed in.
+- With `--keep`, each pair is listed under the number in its row's `tube` cell. A cell passes exactly
+  when it's a whole number from 1 to `--tubes`, and otherwise the mistake has its line.
+- Your tubes pass the check for overlaps exactly when none holds two pairs that overlap. Two pairs that
+  are picked for a refusal do overlap, and were given that tube.
+- A primer's energy, shares and main competitor in a tube that you give are exactly those that it has
+  in any division with that same tube. The rule above, on which dimers are listed, holds for yours too.
 - A primer is found on its target exactly when it matches once, counting both strands. If it isn't
   found, the reason and the positions that are worked out for the message are true.
 - A stretch that's found begins with one primer and ends with the other's complement, and each site
@@ -165,6 +212,9 @@ about runs that finish, and don't say that a run will.
   In a small panel it leaves no helpful swap at all.
 - That an extension is the strongest of its kind, and each dimer's order, names, drawing and "within a
   pair". They're compared with src/model.tests on drawn panels, as is the tubes' numbering.
+- With `--keep`, the order of the tubes and their pairs, which mistake or overlap is named first, and
+  that giving back the tubes that the command chose prints the same table and drawings. Its reports are
+  compared with src/model.tests on drawn panels too.
 - That `--dimers` leaves no move or swap that would lower the count within the slack, against trying
   them all on panels of up to seven pairs, with and without the forecast that large panels use. That
   rests on two shortcuts, src/tally.stet and src/screen.stet, each tested against doing without it.
