@@ -153,44 +153,53 @@ Fuller tubes are much slower: 600 pairs in two take 100 seconds, and 1,000 over 
 seconds, and 3,000 take 35 seconds and 900 MB.
 
 ## What's proved, and what's tested
-**Proved, for every input.** src/division.stet claims the main rules, from the pairs to the report's
-entries. The proofs rely on the standard library's claims.
+**Proved, for every input.** src/division.stet claims the main rules. The proofs rely on the standard
+library's claims.
+
+*Tubes*
 - The report lists each primer once, under its own name, with its partner, in one of the tubes that
   were allowed.
-- No tube has two stretches with a base in common, however the search swaps them, or you give them.
-- A request is refused for lack of tubes only if no division exists. Otherwise a first division is
-  always found, and the number of tubes that a refusal works out is the least that will do.
-- Without `--dimers`, no primer's bound share, to the 0.1% that's shown, is below the weakest of that
-  first division.
-- With `--dimers`, each dimer in a reported tube is listed once, under that tube, and nothing else is.
-  Whether one primer extends on another at or below the limit, and with what ΔG, is only tested.
-- It lists no more dimers than the tubes without `--dimers` have, and the count for those is right.
-- It costs no primer more than the slack, in its bound or its stuck share as they're shown. Turning
-  POINTS into tenths of a percent is only tested.
-- A primer's bound and stuck shares, and its main competitor, come from the results for the tube that
-  it's listed in.
-- With `--keep`, each pair is listed under the number in its row's `tube` cell. A cell passes exactly
-  when it's a whole number from 1 to `--tubes`, and otherwise the mistake has its line.
+- No tube has two stretches with a base in common, whether the command chose it or you gave it. That
+  goes by the stretches as they're reported. So it misses an overlap that's hidden by a wrong end that
+  was trusted, or by one sequence that's in the targets under two names.
+- A request is refused for lack of tubes only if no division could part the overlaps, and the refusal
+  works out the fewest tubes that will do. Otherwise the search always has a division to start from.
+- Without `--dimers` or `--keep`, the weakest bound share, to the 0.1% that's shown, is no lower than
+  in the division that the search started from. That the search improves on it is only tested.
+- A primer's shares and main competitor come from solving the tube that it's listed in.
+
+*With `--dimers`*
+- Each dimer in a reported tube is listed once, under that tube, and nothing else is. That holds with
+  `--keep` too. Whether one primer extends on another at or below the limit, and with what ΔG, is only
+  tested.
+- There are no more dimers than without `--dimers`, and the count that's given for those is right.
+- No primer's bound share falls, nor its stuck share rises, by more than the slack, as they're shown.
+  Turning POINTS into tenths of a percent is only tested.
+
+*With `--keep`*
+- Each pair is listed under the number in its `tube` cell. A cell passes exactly when it's a whole
+  number from 1 to `--tubes`, and otherwise the mistake has its line.
 - Your tubes pass the check for overlaps exactly when none holds two pairs that overlap. Two pairs that
-  are picked for a refusal do overlap, and were given that tube.
-- A primer's energy, shares and main competitor in a tube that you give are exactly those that it has
-  in any division with that same tube. The rule above, on which dimers are listed, holds for yours too.
-- A primer is found on its target exactly when it matches once, counting both strands. If it isn't
-  found, the reason and the positions that are worked out for the message are true.
-- A stretch that's found begins with one primer and ends with the other's complement, and each site
-  is its primer's complement. One that's given is the row's `start` to `end`, with a site at each end.
-- A primer that matches its target letter for letter has a match whose 5' end is at an end of its
-  stretch, pointing inward, whether the stretch was found or given.
-- A given `start` and `end` that lie on the target, in order, pass their check exactly when neither
-  primer contradicts them. The match that's picked for a refusal is real, and the nearest to fitting.
+  are picked for a refusal do overlap, and were given the same tube.
+- A primer has the same energy, shares and main competitor as it would if the command had chosen that
+  tube from the same file.
+
+*Sequences and stretches*
 - A primer or a target that's accepted has only A, C, G and T, and is read letter for letter. When one
   is rejected for a letter, the mistake has its line and the position of the first such letter,
   counted across all of a target's lines.
+- Without a `start` and an `end`, a primer is found on its target exactly when it matches once, counting
+  both strands. If it isn't found, the reason and the positions for the message are true.
+- A stretch that's found begins with one primer and ends with the other's complement, and each site
+  is its primer's complement. A stretch that you give runs from `start` to `end`, with a site at each end.
+- If a primer matches its target letter for letter, one of its matches begins at an end of its stretch
+  and points inward, whether the stretch was found or given.
+- A `start` and an `end` that lie on the target, in order, pass their check exactly when neither primer
+  contradicts them. The match that's picked for a refusal is real, and the nearest to fitting.
 
-The proofs begin at a CSV's cells and a FASTA file's lines, and end at the table's rows, of which they
-cover the tube and the name, and at the list of dimers before it's written out. They say nothing of
-the values that the solver and the formulas for shares give. Apart from the first division, they're
-about runs that finish, and don't say that a run will.
+**Where the proofs stop.** They don't say that any energy or share has the right value. They begin once
+the files are split into cells and lines, and end before the text is printed. In the table's rows, they
+cover just the tube and the primer's name. They don't say that a run will finish, or how soon.
 
 **Checked on every run:** each strand's free and bound amounts add up to its total, to one part in 10¹⁰.
 
