@@ -73,3 +73,61 @@ These follow README.md or NOTES.md, but could hurt a user. Each was tried.
    tails of 110 G and C at 0 °C, so it's unlikely to matter.
 8. **An empty spreadsheet row above the header,** which is saved as `,,,,,,`, is refused with "there's
    no column called pair". Such a row is skipped anywhere below the header.
+
+## 2027-01-09, second review, of 2f135be
+No wrong share, dimer or drawing was found, and no panic. There's one new bug, a minor refusal. The code
+hasn't changed since the review above, so its bugs and questions still stand.
+
+### What was tried
+- 1,500 panels of up to three pairs, each with a drawn table of energies, against a model written for
+  this review. The tables had all, some or no mismatches, and loops that were missing, cheap or below 0.
+  Primers were repeated, complementary, palindromic, or of just two letters. Energies, shares and lists
+  of dimers agreed, and each of 4,168 drawings added up to its ΔG. The model didn't settle on one panel.
+- 8,000 sound CSVs from Python's writer, with each separator and with awkward notes and headings. 572
+  were refused, which is the bug below. The rest gave example/report.txt.
+- 299 panels of four to seven clinging pairs in two tubes, against every division. On just one did the
+  search's weakest primer fall more than a point short of the best, at 82.2% against 86.5%.
+- About 35 odd files and options: control characters and wide letters in names, joined FASTA files, and
+  energies in the wrong units or cut short.
+- Times. 300 pairs on a target of 5 million bases took 2 seconds, and on 100 million took 19. 400 pairs
+  in 96 or 400 tubes took under 4, and up to 96 pairs on near-identical strains at most 14.
+- `--dimers -4` on 15 panels of 400 pairs, some with plentiful targets, at slacks from 0 to 100. It took
+  at most 2.5 times as long, but for one run at 3.5 times, which was under 2 when repeated.
+
+### Bugs
+**1. A sound CSV is refused if its notes run over two lines and hold another separator.** This is minor.
+
+    sed '1s/$/,note/;2,$s/$/,"F: lot 1; HPLC\nR: lot 2; HPLC"/' example/pairs.csv > p.csv
+    tmp/main p.csv --targets example/targets.fasta --energies example/energies.csv \
+      --temperature 62 --tubes 2
+
+- *Right:* example/report.txt. Each note is one quoted cell, as a spreadsheet saves it, and NOTES.md says
+  that other columns are ignored. With commas for those semicolons, the file does give that report.
+- *Seen:* exit 2, with "there's no column called pair", though that's the file's first column.
+- It takes such a note on four of the six rows. A file that's separated by semicolons or tabs is refused
+  in the same way if its notes are `"Smith, 2019\nLee, 2020"`. One heading can be enough: with semicolons,
+  a column `"Tm, C\n(salt, 50 mM)"` of `58,5`s gives "line 1: an unquoted cell contains a quote".
+- Every file that was refused had a line break inside a cell.
+
+### For the owner to decide
+These follow README.md, NOTES.md or the rules of CSV, but could hurt a user. Each was tried.
+1. **Ditto marks in a spare column drop pairs, with no warning.** A bare `"` opens a quoted cell, and the
+   next one closes it, so the row between them becomes part of a note. With the file below, the command
+   above exits with 0 and lists four of the six pairs. virus3, the weakest, is one that's missing. A
+   spreadsheet would escape the marks, so it takes a file that was typed or written by a script. Should
+   a cell that holds what looks like a whole row be refused?
+
+       sed '1s/$/,note/;2s/$/,lot 1/;3,6s/$/,"/;7s/$/,lot 2/' example/pairs.csv > p.csv
+
+2. **Two primers can be left 98% stuck on each other, to gain 0.1% of bound share.** On one panel of five
+   pairs, two primers were 98.2% stuck and the weakest was 99.9% bound. Another division had nothing
+   stuck, and its weakest was 99.8%. At least five of the 299 panels were much like it. "The weakest comes
+   first" is a confirmed rule, but a lab would likely want the other division. `--dimers -4` did part
+   these two.
+3. **Energies in the wrong units give a report that looks perfect.** With the example's table in kJ, at
+   70 °C, the weakest primer shows 100.0% bound, where the right figure is 9.6%. With dS in kcal/(mol·K),
+   primers show 100.0% bound too. Only the large ΔGs and stuck shares give it away.
+4. **A mismatch at a primer's 3' end goes unmentioned,** though a polymerase would hardly extend it. With
+   virus1/F's last base changed to T, and its ends given, it shows 99.9% bound at 55 °C.
+5. **A primer that's meant to mismatch its site can't be used if it matches elsewhere on that target,** as
+   on a second copy of a gene. Its true `start` and `end` are refused, and nothing overrides that.
