@@ -284,6 +284,39 @@ test "lines of only spaces and tabs are skipped in both CSV files" with scenario
   })
 }
 
+// The example's pairs, with more at the end of the header and of each of the six rows.
+fn pairs_with(heading: Str, cells: [Str]) -> Text {
+  var text = ""
+  for at, line in pairs_file.utf8_lossy().lines() {
+    text.add("{line},{if at == 0 { heading } else { cells[at - 1] }}\n")
+  }
+
+  text
+}
+
+const swallowed = "a stray quote may have swallowed a row"
+
+test "ditto marks that would swallow a pair are refused" with scenarios {
+  with_example(() => {
+    write_file("pairs.csv", pairs_with("note", ["lot 1", `"`, `"`, `"`, `"`, "lot 2"]))
+    expect run_command(example) == refused(2, "pairs.csv: line 3: {swallowed}")
+  })
+}
+
+test "so are those that would swallow an energy" with scenarios {
+  var text = "step;source;dH;dS\n"
+  for line in samples.energies_text().lines()[1..] {
+    [step, enthalpy, entropy, _] = line.split(',').list() else panic("a row has four cells")
+    source = if step is "AT/TG" | "CG/GT" { `"` } else { "paper" }
+    text.add("{step};{source};{enthalpy};{entropy}\n")
+  }
+
+  with_example(() => {
+    write_file("energies.csv", text)
+    expect run_command(example) == refused(2, "energies.csv: line 15: {swallowed}")
+  })
+}
+
 test "two primers of 60 bases aren't too tight at 37 °C" with scenarios {
   forward = "AACTAAGTGCTATCAACTAGGCGAAAGCCGCCTGAGGTGCTACTACAGTGTCGGGCTTCG"
   backward = "AGACGGATGGCTGGTAAGACCATTCGCAATAATTTCAGGAAGATGAAACTACGAACTTTT"
