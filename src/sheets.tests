@@ -1,0 +1,70 @@
+// Reads the example's two CSV files with spare columns added, as people write and mistype them.
+import ./energies { Energies }
+import ./input { Mistake }
+import ./panel { Panel }
+import ./samples
+import ./targets { Target }
+
+const pairs_file: [u8] = embed "../example/mixed.csv"
+const targets_file: [u8] = embed "../example/targets.fasta"
+
+type File = pairs | energies
+type Answer = pairs(Panel) | energies(Energies)
+
+// The cells of each line, as they're written.
+type Sheet { file: File, lines: List<List<Text>>, target_list: List<Target>, table: Energies }
+
+// The energies have no notes, and begin with rows that wouldn't be missed if they were lost.
+fn Sheet.new(file: File) -> Sheet {
+  lines = match file {
+    :pairs => cells_of(pairs_file.utf8_lossy())[..4].map(cells => copy cells)
+    :energies => {
+      all = cells_of(samples.energies_text()).map(cells => copy cells[..3])
+      all[..1] + all[13..16] + all[1..13]
+    }
+  }
+
+  target_list = targets.read(targets_file.utf8_lossy())
+  Sheet { file, lines, target_list, table: samples.energies_at(60.0) }
+}
+
+fn cells_of(text: Str) -> List<List<Text>> {
+  text.lines().map(line => line.split(',').map(cell => copy cell))
+}
+
+fn Sheet.add_column(edit self, at: Int, cell_on: fn(Int) -> Text) {
+  for line in 0..@lines.size { @lines[line].insert(at, cell_on(line)) }
+}
+
+fn Sheet.read(self, separator: Str) -> Answer {
+  text = @lines.map(cells => cells.join(separator)).join("\n")
+  match @file {
+    :pairs => :pairs(panel.read(text, @target_list, @table))
+    :energies => :energies(energies.read(text, 60.0))
+  }
+}
+
+// It takes two quotes to swallow a row. So this marks any of three spare cells on two lines, of
+// which the first may be the header.
+test "stray quotes leave the answer as it was, or else are refused" {
+  plain = Sheet(each(File.all))
+  separator = each(",", "\t")
+  width = plain.lines[0].size
+  places = each([0, 1, 2], [1, 2, 3], [0, 2, width + 2], [width, width + 1, width + 2])
+  (opening, closing) = each((`"`, `"`), (`"lot`, `5"`))
+  (first, second) = each((0, 1), (1, 2), (1, 3))
+  expected = plain.read(separator)
+  for marks in 0..64 {
+    var sheet = copy plain
+    for column, at in places {
+      sheet.add_column(at, line => {
+        if line == first and (marks >> column) % 2 == 1 { return opening }
+        if line == second and (marks >> (3 + column)) % 2 == 1 { return closing }
+        "note {column}"
+      })
+    }
+
+    answer = sheet.read(separator) catch Mistake(_) { continue }
+    expect answer == expected
+  }
+}
