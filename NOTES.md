@@ -22,6 +22,7 @@
 12. A report under `--keep` shows each pair in the tube that I gave it.
 13. A tube's energies, shares, competitors and dimers are the same whether I gave that tube or the
     command chose it.
+14. A stray quote never makes a row of my files vanish without a word.
 
 ## Other rules
 - A primer's bound share is its duplex with its site, as a share of the scarcer of the two. So it can
@@ -59,6 +60,8 @@
   case, and others are ignored.
 - A CSV line of only spaces and tabs is skipped as an empty one is, before the header too, and still
   counts in line numbers. Inside a quoted cell, it's part of the cell.
+- For the limit on a quoted cell, a bare CR is a line break too. That limit is checked before the row's
+  number of cells.
 - A step may be written from either strand, and may be repeated if its energy is the same.
 - Temperatures are from 0 to 100 °C, concentrations from 1e-12 to 1e9 nM, and dH and dS within ±1000.
 - A duplex with a binding constant above 1e217 L/mol is refused, since floats can't hold its

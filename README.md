@@ -140,6 +140,10 @@ is made for salt, so use values for your buffer. The example's are for illustrat
 | others such as `CG/GT` | a pair beside a single mismatch | that mismatch is only a loop |
 | `loop_start` and `unpaired` | each bulge or internal loop, and each base in it | no loops form |
 
+**In both CSV files,** a stray `"`, such as a ditto mark, opens a quoted cell that runs on to the next
+one. So below the header, a quoted cell is refused if it holds a line break and at least as many of the
+file's separators as the header has between its columns. The message gives the line where its row begins.
+
 ## What it leaves out
 The search stops when no move or swap helps, so a better division may exist. Above 64 pairs it tries
 every move, and every swap of the weakest primer's pair, but of the other swaps only those that look

@@ -65,25 +65,50 @@ fn with_blank_lines_emptied(text: Str) -> Text {
 }
 
 fn read_rows(text: Str, columns: [Str]) -> List<Row> {
-  var reader = csv.named_reader(text, csv.guess_separator(text))
-  reader.rename_columns(name => name.trim().lower_ascii())
+  separator = csv.guess_separator(text)
+  var reader = csv.reader(text, separator)
+  names = next_names(edit reader)
+  for at, name in names {
+    if not name.is_empty() and names[..at].has(name) {
+      fail csv.ParseError { line: reader.line, kind: :duplicate_column }
+    }
+  }
+
   for column in columns {
-    if not reader.names.any(name => name == column) {
+    if not names.any(name => name == column) {
       fail Mistake { line: none, message: "there's no column called {column}" }
     }
   }
 
   var found = List<Row>()
   while reader.next() {
+    if reader.row.any(cell => could_hold_a_row(cell, separator, names.size)) {
+      fail Mistake { line: reader.line, message: "a stray quote may have swallowed a row" }
+    }
+
+    if reader.row.size != names.size {
+      fail csv.ParseError { line: reader.line, kind: :wrong_cell_count }
+    }
+
     // A spreadsheet writes its empty rows as commas.
     if reader.row.all(cell => cell.is_blank()) { continue }
 
     var cells = Map<Text, Text>()
-    for at, name in reader.names { cells[name] = reader.row[at].trim() }
+    for at, name in names { cells[name] = reader.row[at].trim() }
     found.push(Row { line: reader.line, cells })
   }
 
   found
+}
+
+fn next_names(edit reader: csv.Reader) -> List<Text> {
+  if reader.next() { reader.row.map(name => name.trim().lower_ascii()) } else { [] }
+}
+
+// Two stray quotes in one column make a single cell of the end of one row and the start of another.
+fn could_hold_a_row(cell: Str, separator: csv.Separator, column_count: Int) -> Bool {
+  (cell.has('\n') or cell.has('\r'))
+    and cell.bytes.count(byte => byte == separator) >= column_count - 1
 }
 
 // A column that the file doesn't have reads as empty.

@@ -19,6 +19,23 @@ test "a mistake's line counts the blank ones, and a bare CR isn't blank" {
   }
 }
 
+test "a cell with a line break may hold fewer separators than a row, and no more" {
+  (separator, line_break) = (each(",", ";", "\t", "|"), each("\n", "\r\n", "\r"))
+  opening = "name,note,size\n\"a\nb\",,1\n".replace(",", separator)
+  for note in ["x,y{line_break}z", "x,y,z,", "x{line_break}y{line_break}z/,/"] {
+    expect rows(opening + "c,\"{note}\",2".replace(",", separator), ["size"]).size == 2
+  }
+
+  // The line is the one where the row begins, and the row needn't have the right number of cells.
+  for rest in [`"x,y⏎z,",2`, `",,⏎"`, `"⏎,,,",2,3`] {
+    row = "\"c\nd\",{rest}".replace(",", separator).replace("⏎", line_break)
+    expect rows(opening + row, ["size"]) fails Mistake {
+      line: some(4),
+      message: "a stray quote may have swallowed a row",
+    }
+  }
+}
+
 test "a number has to be in its range" {
   cell = each("", "ten", "-1", "10.5", "nan", "inf")
   row = rows("name,size\nx,{cell}\n", ["size"])[0]
@@ -37,7 +54,7 @@ test "lines that look empty change only the line numbers, wherever they are" (se
   (separator, ending) = (each(",", ";", "\t", "|"), each("\n", "\r\n"))
   var text: Text = each("", "\u{feff}")
   add_blank_lines(edit text, edit rng, ending)
-  text.add("name{separator}size{ending}")
+  text.add("name{separator}size{separator}note{ending}")
 
   var written = List<(Int, Text, Text)>()
   for size in 0..rng.below(4) {
@@ -47,7 +64,7 @@ test "lines that look empty change only the line numbers, wherever they are" (se
     name = ["a", "5\" b", "c\n \t\nd", "\"e\"\n  \nf"][rng.below(4)]
     cell = if name == "a" { "a" } else { "\"{name.replace("\"", "\"\"")}\"" }
     written.push((text.count("\n") + 1, name, "{size}"))
-    text.add("{cell}{separator}{size}{ending}")
+    text.add("{cell}{separator}{size}{separator}{ending}")
   }
 
   add_blank_lines(edit text, edit rng, ending)
