@@ -4,6 +4,10 @@
 - Should `--keep` report on a tube that holds two overlapping pairs? Its ticket says that each pair
   goes where it's written, and doesn't mention overlaps. SPEC.md says that such pairs never share a
   tube. That rule is kept, so the request is refused, with exit code 1 and no report.
+- Should stray quotes be refused where the limit on a quoted cell misses them? Ditto marks in three
+  columns side by side, or a quote that opens in the header, swallow a row with no cell over that limit.
+  Rule 14 is kept, so they're refused too, but only if the lines look like real rows. The price is that a
+  sound file is refused if a heading has a line that's a whole row.
 
 ## Rules that must always hold
 1. Every primer goes in exactly one tube, always with its partner.
@@ -62,6 +66,8 @@
   counts in line numbers. Inside a quoted cell, it's part of the cell.
 - For the limit on a quoted cell, a bare CR is a line break too. That limit is checked before the row's
   number of cells.
+- A line looks like a real row if it has enough cells, and either a known target and a number for
+  `target_nM`, or the name of a step and a number for `dH`.
 - A step may be written from either strand, and may be repeated if its energy is the same.
 - Temperatures are from 0 to 100 °C, concentrations from 1e-12 to 1e9 nM, and dH and dS within ±1000.
 - A duplex with a binding constant above 1e217 L/mol is refused, since floats can't hold its

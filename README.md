@@ -143,6 +143,8 @@ is made for salt, so use values for your buffer. The example's are for illustrat
 **In both CSV files,** a stray `"`, such as a ditto mark, opens a quoted cell that runs on to the next
 one. So below the header, a quoted cell is refused if it holds a line break and at least as many of the
 file's separators as the header has between its columns. The message gives the line where its row begins.
+A row is refused too if two of its lines would each be a row without the quotes, and the header if one
+would.
 
 ## What it leaves out
 The search stops when no move or swap helps, so a better division may exist. Above 64 pairs it tries

@@ -40,7 +40,7 @@ pub fn read(text: Str, temperature: Celsius) -> Energies {
   kelvin = temperature + zero_celsius
   var steps = [F64.infinity(); 256]
   var terms: [F64; 4] = [F64.infinity(); 4]
-  for row in input.rows(text, ["step", "dh", "ds"]) {
+  for row in input.rows(text, ["step", "dh", "ds"], looks_like_an_entry) {
     enthalpy = row.number("dh", -max_entry, max_entry)
     entropy = row.number("ds", -max_entry, max_entry)
     energy = enthalpy - kelvin * entropy / 1000.0
@@ -69,6 +69,12 @@ pub fn read(text: Str, temperature: Celsius) -> Energies {
   }
 
   energies
+}
+
+fn looks_like_an_entry(row: Row) -> Bool {
+  name = row.cell("step")
+  row.cell("dh").to_float() is not none
+    and (name.bytes is [_, _, '/', _, _] or Term.from_name(name.lower_ascii()) is not none)
 }
 
 fn record(edit entry: F64, energy: F64, row: Row) {

@@ -42,8 +42,9 @@ pub fn sequence(written: Str, name: Str, line: Int, offset: Int = 0) -> List<Bas
 pub type Row { pub readonly line: Int, cells: Map<Text, Text> }
 
 // Reads a CSV file whose header has at least these columns, in any order and in either case.
-pub fn rows(text: Str, columns: [Str]) -> List<Row> {
-  read_rows(with_blank_lines_emptied(text), columns) catch csv.ParseError(e) {
+// `looks_real` tells the file's rows from the lines of a note or a heading.
+pub fn rows(text: Str, columns: [Str], looks_real: fn(Row) -> Bool) -> List<Row> {
+  read_rows(with_blank_lines_emptied(text), columns, looks_real) catch csv.ParseError(e) {
     fail Mistake { line: e.line, message: "{e.kind.message()}" }
   }
 }
@@ -64,7 +65,7 @@ fn with_blank_lines_emptied(text: Str) -> Text {
   kept
 }
 
-fn read_rows(text: Str, columns: [Str]) -> List<Row> {
+fn read_rows(text: Str, columns: [Str], looks_real: fn(Row) -> Bool) -> List<Row> {
   separator = csv.guess_separator(text)
   var reader = csv.reader(text, separator)
   names = next_names(edit reader)
@@ -80,10 +81,13 @@ fn read_rows(text: Str, columns: [Str]) -> List<Row> {
     }
   }
 
+  if rows_within(reader, separator, names).any(looks_real) { fail swallowed(reader.line) }
+
   var found = List<Row>()
   while reader.next() {
-    if reader.row.any(cell => could_hold_a_row(cell, separator, names.size)) {
-      fail Mistake { line: reader.line, message: "a stray quote may have swallowed a row" }
+    if reader.row.any(cell => could_hold_a_row(cell, separator, names.size))
+        or rows_within(reader, separator, names).count(looks_real) > 1 {
+      fail swallowed(reader.line)
     }
 
     if reader.row.size != names.size {
@@ -92,13 +96,16 @@ fn read_rows(text: Str, columns: [Str]) -> List<Row> {
 
     // A spreadsheet writes its empty rows as commas.
     if reader.row.all(cell => cell.is_blank()) { continue }
-
-    var cells = Map<Text, Text>()
-    for at, name in names { cells[name] = reader.row[at].trim() }
-    found.push(Row { line: reader.line, cells })
+    found.push(Row(reader.line, names, reader.row))
   }
 
   found
+}
+
+fn Row.new(line: Int, names: [Text], cells: [Text]) -> Row {
+  var by_name = Map<Text, Text>()
+  for at, name in names { by_name[name] = cells[at].trim() }
+  Row { line, cells: by_name }
 }
 
 fn next_names(edit reader: csv.Reader) -> List<Text> {
@@ -109,6 +116,21 @@ fn next_names(edit reader: csv.Reader) -> List<Text> {
 fn could_hold_a_row(cell: Str, separator: csv.Separator, column_count: Int) -> Bool {
   (cell.has('\n') or cell.has('\r'))
     and cell.bytes.count(byte => byte == separator) >= column_count - 1
+}
+
+// The rows that the reader's current one would be, if its quotes meant nothing. That shows what's
+// swallowed by stray quotes in the header, or in several columns, so that no cell holds a whole
+// row.
+fn rows_within(reader: csv.Reader, separator: csv.Separator, names: [Text]) -> List<Row> {
+  reader.row.join("{Char(separator)}")
+    .lines()
+    .map(line => line.split(separator).map(cell => copy cell))
+    .filter(cells => cells.size >= names.size)
+    .map(cells => Row(reader.line, names, cells))
+}
+
+fn swallowed(line: Int) -> Mistake {
+  Mistake { line, message: "a stray quote may have swallowed a row" }
 }
 
 // A column that the file doesn't have reads as empty.

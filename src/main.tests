@@ -300,6 +300,14 @@ test "ditto marks that would swallow a pair are refused" with scenarios {
   with_example(() => {
     write_file("pairs.csv", pairs_with("note", ["lot 1", `"`, `"`, `"`, `"`, "lot 2"]))
     expect run_command(example) == refused(2, "pairs.csv: line 3: {swallowed}")
+
+    // Here no cell is over the limit, since each holds just part of the row.
+    three = `",","`
+    write_file("pairs.csv", pairs_with("a,b,c", ["1,2,3", three, three, "1,2,3", ",,", ",,"]))
+    expect run_command(example) == refused(2, "pairs.csv: line 3: {swallowed}")
+
+    write_file("pairs.csv", pairs_with(`"note`, [`"`, "", "", "", "", ""]))
+    expect run_command(example) == refused(2, "pairs.csv: line 1: {swallowed}")
   })
 }
 

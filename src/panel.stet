@@ -82,7 +82,13 @@ pub fn read(text: Str, targets: [Target], energies: Energies, last_tube: Int? = 
     "pair", "target", "forward", "reverse", "forward_nm", "reverse_nm", "target_nm",
   ]
   if last_tube is not none { columns.push("tube") }
-  read_pairs(input.rows(text, columns), targets, energies, last_tube)
+  rows = input.rows(text, columns, row => looks_like_a_pair(row, targets))
+  read_pairs(rows, targets, energies, last_tube)
+}
+
+fn looks_like_a_pair(row: Row, targets: [Target]) -> Bool {
+  row.cell("target_nm").to_float() is not none
+    and targets.any(each => each.name == row.cell("target"))
 }
 
 fn read_pairs(rows: [Row], targets: [Target], energies: Energies, last_tube: Int?) -> Panel {
