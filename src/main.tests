@@ -325,6 +325,23 @@ test "so are those that would swallow an energy" with scenarios {
   })
 }
 
+test "notes and headings of two lines may hold another separator" with scenarios {
+  note = "\"F: lot 1; HPLC\nR: lot 2; HPLC\""
+  with_commas = ["\"a, b, c, d; e\nf, g, h, i; j\"", `"1,2,3,4,5,6,7,8,9"`]
+  text = each(
+    pairs_with("note", [note; 6]),
+    pairs_with("note", [note, note, note, note, with_commas[0], with_commas[1]]),
+    pairs_with("Tm", ["58_5"; 6])
+      .replace(",", ";")
+      .replace("Tm", "\"Tm, C\n(salt, 50 mM)\"")
+      .replace("58_5", "58,5"),
+  )
+  with_example(() => {
+    write_file("pairs.csv", text)
+    expect run_command(example) == CommandResult { stdout: expected_report.utf8_lossy() }
+  })
+}
+
 test "two primers of 60 bases aren't too tight at 37 °C" with scenarios {
   forward = "AACTAAGTGCTATCAACTAGGCGAAAGCCGCCTGAGGTGCTACTACAGTGTCGGGCTTCG"
   backward = "AGACGGATGGCTGGTAAGACCATTCGCAATAATTTCAGGAAGATGAAACTACGAACTTTT"
