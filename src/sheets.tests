@@ -1,4 +1,5 @@
 // Reads the example's two CSV files with spare columns added, as people write and mistype them.
+import random
 import ./energies { Energies }
 import ./input { Mistake }
 import ./panel { Panel }
@@ -66,5 +67,48 @@ test "stray quotes leave the answer as it was, or else are refused" {
 
     answer = sheet.read(separator) catch Mistake(_) { continue }
     expect answer == expected
+  }
+}
+
+const separators = [",", ";", "\t", "|"]
+
+fn draw_text(edit rng: random.Rng) -> Text {
+  pieces = ["lot", "58", "5", " ", "\"", "\n", "\n", "\r\n", "µ"][..] + separators
+  var text = ""
+  for _ in 0..rng.below(9) { text.add(pieces[rng.below(pieces.size)]) }
+  text
+}
+
+// The cell as a spreadsheet would save it.
+fn saved(cell: Str, separator: Str) -> Text {
+  needs_quotes = [separator, "\"", "\n"].any(special => cell.contains(special))
+  if needs_quotes { "\"{cell.replace("\"", "\"\"")}\"" } else { cell }
+}
+
+// Each column has the same note on every row, or else one of its own on each.
+test "a spare column changes nothing, unless a cell could hold a row" (seed: u32, file: File) {
+  var rng = random.new(seed)
+  (plain, separator) = (Sheet(file), separators[rng.below(4)])
+  spare_count = rng.between(1, 3)
+  gaps = plain.lines[0].size + spare_count - 1
+  var sheet = copy plain, is_over_the_limit = false
+  for column in 0..spare_count {
+    var cells: List<Text> = ["{column}{draw_text(edit rng)}", draw_text(edit rng)]
+    is_repeated = rng.chance(0.7)
+    while cells.size < sheet.lines.size {
+      cells.push(if is_repeated { cells[1] } else { draw_text(edit rng) })
+    }
+
+    if cells[1..].any(cell => cell.has('\n') and cell.count(separator) >= gaps) {
+      is_over_the_limit = true
+    }
+
+    sheet.add_column(rng.between(0, sheet.lines[0].size), line => saved(cells[line], separator))
+  }
+
+  if is_over_the_limit {
+    expect sheet.read(separator) fails Mistake(mistake) and mistake.message.contains("stray quote")
+  } else {
+    expect sheet.read(separator) == plain.read(separator)
   }
 }
