@@ -27,6 +27,8 @@
 13. A tube's energies, shares, competitors and dimers are the same whether I gave that tube or the
     command chose it.
 14. A stray quote never makes a row of my files vanish without a word.
+15. Apart from the refusal for a stray quote, what a spare column holds or is called never changes the
+    answer for a sound file.
 
 ## Other rules
 - A primer's bound share is its duplex with its site, as a share of the scarcer of the two. So it can
@@ -60,8 +62,8 @@
 - A FASTA header line is refused if it has a CR with more than white space after it, even before the
   `>`. A CR amid a sequence's letters is an unknown letter.
 - Only the first mistake in the files is reported.
-- A CSV may be separated by commas, semicolons, tabs or bars. Its columns may come in any order and
-  case, and others are ignored.
+- A CSV may be separated by commas, semicolons, tabs or bars, whichever finds the most of the required
+  columns in its header. Its columns may come in any order and case, and others are ignored.
 - A CSV line of only spaces and tabs is skipped as an empty one is, before the header too, and still
   counts in line numbers. Inside a quoted cell, it's part of the cell.
 - For the limit on a quoted cell, a bare CR is a line break too. That limit is checked before the row's

@@ -66,7 +66,7 @@ fn with_blank_lines_emptied(text: Str) -> Text {
 }
 
 fn read_rows(text: Str, columns: [Str], looks_real: fn(Row) -> Bool) -> List<Row> {
-  separator = csv.guess_separator(text)
+  separator = separator_of(text, columns)
   var reader = csv.reader(text, separator)
   names = next_names(edit reader)
   for at, name in names {
@@ -106,6 +106,17 @@ fn Row.new(line: Int, names: [Text], cells: [Text]) -> Row {
   var by_name = Map<Text, Text>()
   for at, name in names { by_name[name] = cells[at].trim() }
   Row { line, cells: by_name }
+}
+
+// The one that finds the most of these columns in the header. Notes can mislead the library's
+// guess, so that only settles a tie.
+fn separator_of(text: Str, columns: [Str]) -> csv.Separator {
+  choices: [csv.Separator; 5] = [csv.guess_separator(text), ',', ';', '\t', '|']
+  choices.max_by(separator => {
+    var reader = csv.reader(text, separator)
+    names = next_names(edit reader) catch _ { return 0 }
+    columns.count(column => names.any(name => name == column))
+  }) else panic("there are choices")
 }
 
 fn next_names(edit reader: csv.Reader) -> List<Text> {

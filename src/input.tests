@@ -19,6 +19,14 @@ test "a missing column or cell is a mistake" {
   expect rows_of("a,size\n1,2\n3\n", ["size"]) fails Mistake { line: some(3), .. }
 }
 
+test "the column that's named is the one that's missing, whatever the notes hold" {
+  text = "name,note\n" + "a,\"b; c\nd; e\"\n".repeat(6)
+  expect rows_of(text, ["name", "size"]) fails Mistake {
+    message: "there's no column called size",
+    ..,
+  }
+}
+
 test "a mistake's line counts the blank ones, and a bare CR isn't blank" {
   expect rows_of(" \na,size\n\t\n3\n", ["size"]) fails Mistake { line: some(4), .. }
   expect rows_of("a,size\n \n \r \n1,2\n", ["size"]) fails Mistake {

@@ -75,7 +75,10 @@ const separators = [",", ";", "\t", "|"]
 fn draw_text(edit rng: random.Rng) -> Text {
   pieces = ["lot", "58", "5", " ", "\"", "\n", "\n", "\r\n", "µ"][..] + separators
   var text = ""
-  for _ in 0..rng.below(9) { text.add(pieces[rng.below(pieces.size)]) }
+  for _ in 0..rng.below(9) {
+    text.add(pieces[rng.below(pieces.size)].repeat(rng.between(1, 4)))
+  }
+
   text
 }
 
