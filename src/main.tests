@@ -342,6 +342,18 @@ test "notes and headings of two lines may hold another separator" with scenarios
   })
 }
 
+test "a column's name may be repeated, unless this run reads it" with scenarios {
+  with_example(() => {
+    write_file("pairs.csv", pairs_with("Tm,Tm,tube,Tube", ["58,59,1,2"; 6]))
+    expect run_command(example) == CommandResult { stdout: expected_report.utf8_lossy() }
+    expect run_command("{example} --keep")
+      == refused(2, "pairs.csv: line 1: two columns are called tube")
+
+    write_file("pairs.csv", pairs_with("start,end,start", [",,1"; 6]))
+    expect run_command(example) == refused(2, "pairs.csv: line 1: two columns are called start")
+  })
+}
+
 test "two primers of 60 bases aren't too tight at 37 °C" with scenarios {
   forward = "AACTAAGTGCTATCAACTAGGCGAAAGCCGCCTGAGGTGCTACTACAGTGTCGGGCTTCG"
   backward = "AGACGGATGGCTGGTAAGACCATTCGCAATAATTTCAGGAAGATGAAACTACGAACTTTT"
