@@ -115,3 +115,25 @@ test "a spare column changes nothing, unless a cell could hold a row" (seed: u32
     expect sheet.read(separator) == plain.read(separator)
   }
 }
+
+test "two more columns of one name are refused exactly when it's a name that's read" {
+  plain = Sheet(each(File.all))
+  (pair_names, energy_names) = (
+    [
+      "pair", "target", "forward", "reverse", "forward_nm", "reverse_nm", "target_nm", "start",
+      "end",
+    ],
+    ["step", "dh", "ds"],
+  )
+  for name in pair_names[..] + energy_names + ["tube", "tm", " ", ""] {
+    var sheet = copy plain
+    sheet.add_column(0, line => if line == 0 { name.upper_ascii() } else { "1" })
+    sheet.add_column(2, line => if line == 0 { " {name}" } else { "2" })
+    if (if plain.file is :pairs { pair_names.has(name) } else { energy_names.has(name) }) {
+      expect sheet.read(",") fails Mistake(mistake)
+        and mistake == Mistake { line: 1, message: "two columns are called {name}" }
+    } else {
+      expect sheet.read(",") == plain.read(",")
+    }
+  }
+}
