@@ -64,6 +64,7 @@
 - Only the first mistake in the files is reported.
 - A CSV may be separated by commas, semicolons, tabs or bars, whichever finds the most of the required
   columns in its header. Its columns may come in any order and case, and others are ignored.
+- A repeated name is refused only if this run reads that column, so `tube` may repeat without `--keep`.
 - A CSV line of only spaces and tabs is skipped as an empty one is, before the header too, and still
   counts in line numbers. Inside a quoted cell, it's part of the cell.
 - For the limit on a quoted cell, a bare CR is a line break too. That limit is checked before the row's

@@ -40,7 +40,7 @@ pub fn read(text: Str, temperature: Celsius) -> Energies {
   kelvin = temperature + zero_celsius
   var steps = [F64.infinity(); 256]
   var terms: [F64; 4] = [F64.infinity(); 4]
-  for row in input.rows(text, ["step", "dh", "ds"], looks_like_an_entry) {
+  for row in input.rows(text, ["step", "dh", "ds"], optional: [], looks_like_an_entry) {
     enthalpy = row.number("dh", -max_entry, max_entry)
     entropy = row.number("ds", -max_entry, max_entry)
     energy = enthalpy - kelvin * entropy / 1000.0

@@ -41,10 +41,15 @@ pub fn sequence(written: Str, name: Str, line: Int, offset: Int = 0) -> List<Bas
 // A row of a CSV file, with its cells by column name.
 pub type Row { pub readonly line: Int, cells: Map<Text, Text> }
 
-// Reads a CSV file whose header has at least these columns, in any order and in either case.
+// Reads these columns of a CSV file, in any order and in either case, and leaves out the rest.
 // `looks_real` tells the file's rows from the lines of a note or a heading.
-pub fn rows(text: Str, columns: [Str], looks_real: fn(Row) -> Bool) -> List<Row> {
-  read_rows(with_blank_lines_emptied(text), columns, looks_real) catch csv.ParseError(e) {
+pub fn rows(text: Str, required: [Str], optional: [Str], looks_real: fn(Row) -> Bool) -> List<Row> {
+  read_rows(
+    with_blank_lines_emptied(text),
+    required,
+    optional,
+    looks_real,
+  ) catch csv.ParseError(e) {
     fail Mistake { line: e.line, message: "{e.kind.message()}" }
   }
 }
@@ -65,28 +70,36 @@ fn with_blank_lines_emptied(text: Str) -> Text {
   kept
 }
 
-fn read_rows(text: Str, columns: [Str], looks_real: fn(Row) -> Bool) -> List<Row> {
-  separator = separator_of(text, columns)
+fn read_rows(
+  text: Str,
+  required: [Str],
+  optional: [Str],
+  looks_real: fn(Row) -> Bool,
+) -> List<Row> {
+  separator = separator_of(text, required)
   var reader = csv.reader(text, separator)
   names = next_names(edit reader)
+  var places = Map<Text, Int>()
   for at, name in names {
-    if not name.is_empty() and names[..at].has(name) {
-      fail csv.ParseError { line: reader.line, kind: :duplicate_column }
+    if not required.has(name) and not optional.has(name) { continue }
+    if places.has(name) {
+      fail Mistake { line: reader.line, message: "two columns are called {name}" }
     }
+
+    places[name] = at
   }
 
-  for column in columns {
-    if not names.any(name => name == column) {
-      fail Mistake { line: none, message: "there's no column called {column}" }
-    }
+  if required.first_where(column => not places.has(column)) is some(column) {
+    fail Mistake { line: none, message: "there's no column called {column}" }
   }
 
-  if rows_within(reader, separator, names).any(looks_real) { fail swallowed(reader.line) }
+  layout = Layout { separator, column_count: names.size, places }
+  if layout.rows_within(reader).any(looks_real) { fail swallowed(reader.line) }
 
   var found = List<Row>()
   while reader.next() {
-    if reader.row.any(cell => could_hold_a_row(cell, separator, names.size))
-        or rows_within(reader, separator, names).count(looks_real) > 1 {
+    if reader.row.any(cell => layout.could_hold_a_row(cell))
+        or layout.rows_within(reader).count(looks_real) > 1 {
       fail swallowed(reader.line)
     }
 
@@ -96,16 +109,10 @@ fn read_rows(text: Str, columns: [Str], looks_real: fn(Row) -> Bool) -> List<Row
 
     // A spreadsheet writes its empty rows as commas.
     if reader.row.all(cell => cell.is_blank()) { continue }
-    found.push(Row(reader.line, names, reader.row))
+    found.push(layout.row(reader.line, reader.row))
   }
 
   found
-}
-
-fn Row.new(line: Int, names: [Text], cells: [Text]) -> Row {
-  var by_name = Map<Text, Text>()
-  for at, name in names { by_name[name] = cells[at].trim() }
-  Row { line, cells: by_name }
 }
 
 // The one that finds the most of these columns in the header. Notes can mislead the library's
@@ -123,28 +130,36 @@ fn next_names(edit reader: csv.Reader) -> List<Text> {
   if reader.next() { reader.row.map(name => name.trim().lower_ascii()) } else { [] }
 }
 
+// `places` has the position of each column that's read.
+type Layout { separator: csv.Separator, column_count: Int, places: Map<Text, Int> }
+
+fn Layout.row(self, line: Int, cells: [Text]) -> Row {
+  var by_name = Map<Text, Text>()
+  for name, at in @places { by_name[name] = cells[at].trim() }
+  Row { line, cells: by_name }
+}
+
 // Two stray quotes in one column make a single cell of the end of one row and the start of another.
-fn could_hold_a_row(cell: Str, separator: csv.Separator, column_count: Int) -> Bool {
+fn Layout.could_hold_a_row(self, cell: Str) -> Bool {
   (cell.has('\n') or cell.has('\r'))
-    and cell.bytes.count(byte => byte == separator) >= column_count - 1
+    and cell.bytes.count(byte => byte == @separator) >= @column_count - 1
 }
 
 // The rows that the reader's current one would be, if its quotes meant nothing. That shows what's
-// swallowed by stray quotes in the header, or in several columns, so that no cell holds a whole
-// row.
-fn rows_within(reader: csv.Reader, separator: csv.Separator, names: [Text]) -> List<Row> {
-  reader.row.join("{Char(separator)}")
-    .lines()
-    .map(line => line.split(separator).map(cell => copy cell))
-    .filter(cells => cells.size >= names.size)
-    .map(cells => Row(reader.line, names, cells))
+// swallowed by stray quotes in the header, or in several columns so that no cell holds it all.
+fn Layout.rows_within(self, reader: csv.Reader) -> List<Row> {
+  unquoted = reader.row.join("{Char(@separator)}")
+  unquoted.lines()
+    .map(line => line.split(@separator).map(cell => copy cell))
+    .filter(cells => cells.size >= @column_count)
+    .map(cells => @row(reader.line, cells))
 }
 
 fn swallowed(line: Int) -> Mistake {
   Mistake { line, message: "a stray quote may have swallowed a row" }
 }
 
-// A column that the file doesn't have reads as empty.
+// A column that the file doesn't have, or that wasn't asked for, reads as empty.
 pub fn Row.cell(self, column: Str) -> Str {
   if @cells.get(column) is some(cell) { cell } else { "" }
 }

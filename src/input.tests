@@ -1,7 +1,7 @@
 import random
 
 fn rows_of(text: Str, columns: [Str]) -> List<Row> {
-  rows(text, columns, row => row.cell("size").to_float() is not none)
+  rows(text, columns, optional: [], row => row.cell("size").to_float() is not none)
 }
 
 test "columns are found by name, in a file from a spreadsheet" {

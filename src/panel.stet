@@ -82,7 +82,8 @@ pub fn read(text: Str, targets: [Target], energies: Energies, last_tube: Int? = 
     "pair", "target", "forward", "reverse", "forward_nm", "reverse_nm", "target_nm",
   ]
   if last_tube is not none { columns.push("tube") }
-  rows = input.rows(text, columns, row => looks_like_a_pair(row, targets))
+  rows =
+    input.rows(text, columns, optional: ["start", "end"], row => looks_like_a_pair(row, targets))
   read_pairs(rows, targets, energies, last_tube)
 }
 
