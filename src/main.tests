@@ -354,6 +354,21 @@ test "a column's name may be repeated, unless this run reads it" with scenarios 
   })
 }
 
+test "energies in kJ, or with dS in kcal, are refused" with scenarios {
+  (text, place) = each(
+    (samples.energies_scaled(4.184, 4.184), "line 5: CA/GT"),
+    (samples.energies_scaled(1.0, 0.001), "line 2: AA/TT"),
+  )
+  with_example(() => {
+    write_file("energies.csv", text)
+    expect run_command("{inputs} --temperature 70 --tubes 2") == refused(
+      2,
+      "energies.csv: {place} has a ΔG below -5 kcal/mol at 37 °C, which is too strong to be real. "
+        + "dH has to be in kcal/mol, and dS in cal/(mol·K)",
+    )
+  })
+}
+
 test "two primers of 60 bases aren't too tight at 37 °C" with scenarios {
   forward = "AACTAAGTGCTATCAACTAGGCGAAAGCCGCCTGAGGTGCTACTACAGTGTCGGGCTTCG"
   backward = "AGACGGATGGCTGGTAAGACCATTCGCAATAATTTCAGGAAGATGAAACTACGAACTTTT"

@@ -9,6 +9,18 @@ const energies_file: [u8] = embed "../example/energies.csv"
 
 pub fn energies_text() -> Text { energies_file.utf8_lossy() }
 
+// The example's table in other units, with every dH and every dS multiplied by these.
+pub fn energies_scaled(dh_factor: F64, ds_factor: F64) -> Text {
+  var text = "step,dH,dS\n"
+  for line in energies_text().lines()[1..] {
+    [step, enthalpy, entropy, _] = line.split(',').list() else panic("a row has four cells")
+    (some(dh), some(ds)) = (enthalpy.to_float(), entropy.to_float()) else panic("they're numbers")
+    text.add("{step},{dh_factor * dh},{ds_factor * ds}\n")
+  }
+
+  text
+}
+
 pub fn energies_at(temperature: Celsius) -> Energies {
   energies.read(energies_text(), temperature) catch e { panic("the example is wrong: {e}") }
 }
