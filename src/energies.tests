@@ -37,3 +37,42 @@ test mistake_after {
   "-7.9", "-7900"                     => "line 2: dh has to be a number from -1000 to 1000, not \"-7900\""
   "AG/TT", "AG"                       => "line 14: \"AG\" isn't a step such as AG/TC, or one of initiation, terminal_at, loop_start, unpaired"
 }
+
+// A row that has this ΔG at 37 °C.
+fn row_giving(step: Str, energy: F64, entropy: F64) -> Text {
+  "{step},{energy + 310.15 * entropy / 1000.0},{entropy},"
+}
+
+type Entropy = F64 where -1000.0 <= it <= 1000.0
+
+test "a row is too strong exactly when it's two matched pairs, below -5 kcal/mol at 37 °C" (
+  entropy: Entropy,
+  temperature: Celsius,
+  row: u8,
+  is_turned: Bool,
+) {
+  var lines = samples.energies_text().lines().map(line => copy line)
+  at = 1 + Int(row) % (lines.size - 1)
+  name = copy lines[at].cut(',').0
+  step = if is_turned and name.has('/') { name.bytes.reversed().utf8_lossy() } else { name }
+  for energy in [-4.999999, -5.0, -5.000001, -50.0] {
+    lines[at] = row_giving(step, energy, entropy)
+
+    // The example begins with the ten matched steps.
+    if at <= 10 and energy < -5.0 {
+      expect read(lines.join("\n"), temperature) fails Mistake(mistake)
+        and mistake.line == at + 1
+        and mistake.message.ends_with("dH has to be in kcal/mol, and dS in cal/(mol·K)")
+    } else {
+      expect read(lines.join("\n"), temperature) succeeds
+    }
+  }
+}
+
+// In joules or calories, with or without kilo.
+test "no mix of units makes the example's steps stronger and gets through" (temperature: Celsius) {
+  right = samples.energies_at(temperature)
+  text = samples.energies_scaled(each(1.0, 4.184, 1e3, 4184.0), each(1.0, 4.184, 1e-3, 4.184e-3))
+  accepted = read(text, temperature) catch Mistake(_) { return }
+  for name in ["AA/TT", "CA/GT", "CG/GC"] { expect accepted.named(name) >= right.named(name) }
+}
