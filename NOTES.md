@@ -73,6 +73,7 @@
   `target_nM`, or the name of a step and a number for `dH`.
 - A step may be written from either strand, and may be repeated if its energy is the same.
 - Temperatures are from 0 to 100 °C, concentrations from 1e-12 to 1e9 nM, and dH and dS within ±1000.
+- A step's ΔG at 37 °C is checked after the rest of its row, and before the next row.
 - A duplex with a binding constant above 1e217 L/mol is refused, since floats can't hold its
   equilibrium. With real energies that takes some 90 bases of G and C at 0 °C, or 200 at 60 °C.
 - A dimer's ΔG is that of the strongest alignment in which the primer extends, even if another kind is

@@ -140,6 +140,10 @@ is made for salt, so use values for your buffer. The example's are for illustrat
 | others such as `CG/GT` | a pair beside a single mismatch | that mismatch is only a loop |
 | `loop_start` and `unpaired` | each bulge or internal loop, and each base in it | no loops form |
 
+One of the ten steps is refused if its ΔG at 37 °C is below -5 kcal/mol, whatever your temperature is.
+That catches a table in kJ, or with `dS` in kcal/(mol·K). Wrong units that make the steps weaker, such
+as `dS` alone in joules, aren't caught.
+
 **In both CSV files,** a stray `"`, such as a ditto mark, opens a quoted cell that runs on to the next
 one. So below the header, a quoted cell is refused if it holds a line break and at least as many of the
 file's separators as the header has between its columns. The message gives the line where its row begins.

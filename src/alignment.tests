@@ -85,7 +85,7 @@ fn best_of_all(first: [Base], second: [Base], energies: Energies) -> F64 {
 fn odd_table(edit rng: random.Rng) -> Text {
   var text = "step,dh,ds\n"
   for line in samples.energies_text().lines()[1..] {
-    text.add("{line.cut(',').0},{rng.between(-30, 15)},0\n")
+    text.add("{line.cut(',').0},{F64(rng.between(-30, 15)) / 8.0},0\n")
   }
 
   text

@@ -11,6 +11,10 @@ const zero_celsius = 273.15       // in K
 // Real entries are below 50, so one beyond this is in the wrong unit, such as cal for kcal.
 const max_entry = 1000.0
 
+// At 37 °C, a real step of two matched pairs has a ΔG above about -2.3 kcal/mol. So one below this
+// is in the wrong units, such as kJ.
+const min_matched_step = -5.0
+
 // Free energies, in kcal/mol. What the table doesn't allow has an infinite energy.
 pub type Energies {
   pub readonly initiation: F64,   // once for each duplex
@@ -37,13 +41,12 @@ fn step_index(a: Base, b: Base, c: Base, d: Base) -> u8 { 64 * a + 16 * b + 4 * 
 type Term = initiation | terminal_at | loop_start | unpaired
 
 pub fn read(text: Str, temperature: Celsius) -> Energies {
-  kelvin = temperature + zero_celsius
   var steps = [F64.infinity(); 256]
   var terms: [F64; 4] = [F64.infinity(); 4]
   for row in input.rows(text, ["step", "dh", "ds"], optional: [], looks_like_an_entry) {
     enthalpy = row.number("dh", -max_entry, max_entry)
     entropy = row.number("ds", -max_entry, max_entry)
-    energy = enthalpy - kelvin * entropy / 1000.0
+    energy = free_energy(enthalpy, entropy, temperature)
     if Term.from_name(row.cell("step").lower_ascii()) is some(term) {
       record(edit terms[Int(term)], energy, row)
     } else {
@@ -51,6 +54,7 @@ pub fn read(text: Str, temperature: Celsius) -> Energies {
       (a, b, c, d) = step_of(row)
       record(edit steps[step_index(a, b, c, d)], energy, row)
       record(edit steps[step_index(d, c, b, a)], energy, row)
+      if c == complement(a) and d == complement(b) { check_units(enthalpy, entropy, row) }
     }
   }
 
@@ -60,7 +64,7 @@ pub fn read(text: Str, temperature: Celsius) -> Energies {
     terminal_at: if terminal_at.is_finite() { terminal_at } else { 0.0 },
     loop_start,
     unpaired,
-    thermal: gas_constant * kelvin,
+    thermal: gas_constant * (temperature + zero_celsius),
     steps,
   }
 
@@ -69,6 +73,20 @@ pub fn read(text: Str, temperature: Celsius) -> Energies {
   }
 
   energies
+}
+
+fn free_energy(enthalpy: F64, entropy: F64, temperature: Celsius) -> F64 {
+  enthalpy - (temperature + zero_celsius) * entropy / 1000.0
+}
+
+// The little extra lets through a step that's just at the limit, however it's rounded.
+fn check_units(enthalpy: F64, entropy: F64, row: Row) {
+  if free_energy(enthalpy, entropy, 37.0) < min_matched_step - 1e-9 {
+    fail row.mistake(
+      "{row.cell("step")} has a ΔG below {min_matched_step} kcal/mol at 37 °C, which is too strong "
+        + "to be real. dH has to be in kcal/mol, and dS in cal/(mol·K)"
+    )
+  }
 }
 
 fn looks_like_an_entry(row: Row) -> Bool {

@@ -35,6 +35,7 @@ test mistake_after {
   "AG/TT", "GG/TT"                    => "line 14: the step GG/TT has no A·T or G·C pair"
   "AG/TT", "AI/TT"                    => "line 14: the step AI/TT has a letter other than A, C, G and T"
   "-7.9", "-7900"                     => "line 2: dh has to be a number from -1000 to 1000, not \"-7900\""
+  "AT/TA,-7.2", "TT/AA,-72"           => "line 3: an earlier row gives TT/AA another energy"
   "AG/TT", "AG"                       => "line 14: \"AG\" isn't a step such as AG/TC, or one of initiation, terminal_at, loop_start, unpaired"
 }
 
