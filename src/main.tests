@@ -253,6 +253,22 @@ test "of a primer's several matches, one has to fit, or else the nearest is name
   })
 }
 
+test "primers that don't face each other are told so, with or without their ends" with scenarios {
+  reason = "pairs.csv: line 2: the primers don't face each other. "
+    + "They have to be on opposite strands, pointing inward"
+  row = "virus1,virus,TACCTTACTATCGCGCGA,CCATCTGCGAAATGCTCG,200,200,0.01"
+  with_example(() => {
+    write_file("pairs.csv", "{pairs_header}\n{row},,\n")
+    expect run_command(example) == refused(2, reason)
+
+    write_file("pairs.csv", "{pairs_header}\n{row},11,170\n")
+    expect run_command(example) == refused(
+      2,
+      "{reason}. virus1/R matches its target at 153-170, pointing right, but the stretch starts at 11",
+    )
+  })
+}
+
 test "a FASTA file with bare CR line ends is refused for that" with scenarios {
   with_example(() => {
     write_panel(gene_g, [pair_a(a_forward, a_reverse, ",")])
