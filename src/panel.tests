@@ -163,3 +163,27 @@ test "given ends are refused exactly when a primer contradicts them" (seed: u32)
     }
   }
 }
+
+test "a refusal only advises ends that would work, and says if the primers don't face" (seed: u32) {
+  var rng = random.new(seed)
+  target = dna.text(random_strand(edit rng, rng.between(1, 14)))
+  forward = dna.text(random_strand(edit rng, rng.between(1, 3)))
+  backward = dna.text(random_strand(edit rng, rng.between(1, 3)))
+  (target_list, energy_table) = (targets.read(">t\n{target}"), energies_at(37.0))
+  header = "pair,target,forward,reverse,forward_nM,reverse_nM,target_nM,start,end"
+  var choices: List<Text> = [","]
+  for start in 1..=target.size {
+    for end in start..=target.size { choices.push("{start},{end}") }
+  }
+
+  refusals = choices.filter_map(ends => {
+    text = "{header}\na,t,{forward},{backward},1,1,1,{ends}"
+    _ = read(text, target_list, energy_table) catch mistake { return some(mistake.message) }
+    none
+  })
+
+  for message in refusals {
+    if message.contains("give its start and end") { expect refusals.size < choices.size }
+    expect message.starts_with(samples.not_facing) == samples.never_face(forward, backward, target)
+  }
+}

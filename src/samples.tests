@@ -73,6 +73,25 @@ pub fn contradiction(name: Str, primer: Str, target: Str, start: Int, end: Int) 
   if change == 0 { none } else { message }
 }
 
+pub const not_facing =
+  "the primers don't face each other. They have to be on opposite strands, pointing inward"
+
+// Both primers match, but no piece of either strand begins with one and ends with the other's
+// complement.
+pub fn never_face(one: Str, other: Str, target: Str) -> Bool {
+  if match_count(one, target) == 0 or match_count(other, target) == 0 { return false }
+  for letters in [copy target, other_strand(target)] {
+    for from in 0..letters.size {
+      if not letters[from..].starts_with(one) { continue }
+      for to in from + max(one.size, other.size)..=letters.size {
+        if letters[..to].ends_with(other_strand(other)) { return false }
+      }
+    }
+  }
+
+  true
+}
+
 pub fn random_strand(edit rng: random.Rng, length: Size) -> List<Base> {
   var bases = List<Base>()
   for _ in 0..length { bases.push(dna.bases[rng.below(4)]) }
