@@ -48,6 +48,8 @@
 - The forward primer is checked first. If none of a primer's matches fits, the refusal names the one
   that the smallest change of `start` or `end` would fit. A tie goes to the match that begins lowest
   on the target as it's written, and then to pointing right.
+- If a pair is refused for where its primers lie, and both match but nowhere facing each other, the
+  message begins by saying so, with or without a `start` and an `end`. It doesn't advise giving them.
 - Either primer of a pair may be the one that reads as the target is written. A primer that's found
   binds the end where it's found. With a given `start` and `end`, the two go whichever way round binds
   more strongly, and on a tie the forward one goes at the start.

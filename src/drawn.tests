@@ -65,8 +65,8 @@ fn draw_panel(edit rng: random.Rng, count: Int, table: Table) -> Panel {
 
     // A primer with a mismatch at its own site may still match at another pair's.
     for (side, primer) in [("F", forward), ("R", backward)] {
-      if samples.contradiction("{name}/{side}", primer, genome, start, end) is some(message) {
-        mistakes.push("line {at + 2}: {message}")
+      if samples.contradiction("{name}/{side}", primer, genome, start, end) is some(detail) {
+        mistakes.push("line {at + 2}: {samples.refusal(detail, forward, backward, genome)}")
       }
     }
 

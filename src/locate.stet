@@ -14,7 +14,8 @@ Unplaced is Shown {
       :repeated(primer, first, second) => "{primer} is in its target at both {first} and {second}"
       :on_both_strands(primer, start) =>
         "{primer} is its own reverse complement, so it matches both strands at {start}"
-      :not_facing => "the primers don't face each other"
+      :not_facing =>
+        "the primers don't face each other. They have to be on opposite strands, pointing inward"
     }
   }
 }
@@ -134,15 +135,16 @@ pub fn between(one: Place, other: Place) -> (Size, Size) {
     result.0 == min(one.start, other.start) and result.1 == max(one.end, other.end)
   }
 
-  (left, right) = if one.points_right { (one, other) } else { (other, one) }
-  if not left.points_right
-      or right.points_right
-      or right.start < left.start
-      or right.end < left.end {
-    fail Unplaced.not_facing
-  }
+  if not are_facing(one, other) { fail Unplaced.not_facing }
+  if one.points_right { (one.start, other.end) } else { (other.start, one.end) }
+}
 
-  (left.start, right.end)
+fn are_facing(one: Place, other: Place) -> Bool {
+  (left, right) = if one.points_right { (one, other) } else { (other, one) }
+  left.points_right
+    and not right.points_right
+    and left.start <= right.start
+    and left.end <= right.end
 }
 
 // The primer's 5' end is at an end of the stretch, and it points inward from there.
@@ -239,4 +241,42 @@ fn nearest(letters: [Base], target: [Base], start: Size, end: Size, points_right
   }
 
   best
+}
+
+spec fn matches(primer: [Base], target: [Base]) -> Bool {
+  any place: Place { is_at(primer, target, place) }
+}
+
+// A match of the first primer points right, toward a match of the last.
+spec fn can_lead(first: [Base], last: [Base], target: [Base]) -> Bool {
+  any left: Place {
+    any right: Place {
+      is_at(first, target, left) and is_at(last, target, right) and faces(left, right)
+    }
+  }
+}
+
+// Whether both primers match the target, but nowhere that they face each other.
+pub fn never_face(one: [Base], other: [Base], target: [Base]) -> Bool {
+  require not one.is_empty(), not other.is_empty()
+  claim result
+    == (matches(one, target)
+      and matches(other, target)
+      and not can_lead(one, other, target)
+      and not can_lead(other, one, target))
+
+  (ones, others) = (outermost(one, target), outermost(other, target))
+  not ones.is_empty()
+    and not others.is_empty()
+    and not ones.any(a => others.any(b => are_facing(a, b)))
+}
+
+// The first match that points right and the last that points left. If any match faces another
+// primer, one of these does.
+fn outermost(primer: [Base], target: [Base]) -> List<Place> {
+  require not primer.is_empty()
+
+  right = nearest(primer, target, 1, target.size, points_right: true)
+  left = nearest(dna.reverse_complement(primer), target, 1, target.size, points_right: false)
+  [right, left].filter_map(each => each)
 }

@@ -1,4 +1,4 @@
-import ./samples { strand }
+import ./samples { not_facing, strand }
 
 fn found(one: Str, other: Str) -> Text {
   target = strand("TTACCAGTAAAACGGCTATT")
@@ -17,9 +17,9 @@ test found {
   "TAGCC", "ACCAG" => "3 to 18"
   "TTACC", "AATAG" => "1 to 20"
   "ACCAG", "CTGGT" => "3 to 7"
-  "ACCAG", "GGCTA" => "the primers don't face each other"
-  "CTGGT", "TAGCC" => "the primers don't face each other"
-  "CTGGT", "GGCTA" => "the primers don't face each other"
+  "ACCAG", "GGCTA" => not_facing
+  "CTGGT", "TAGCC" => not_facing
+  "CTGGT", "GGCTA" => not_facing
   "ACCAG", "TAGGC" => "other isn't in its target letter for letter"
   "AAA", "TAGCC"   => "one is in its target at both 9 and 10"
   "TAC", "TAGCC"   => "one is in its target at both 2 and 7"

@@ -254,8 +254,7 @@ test "of a primer's several matches, one has to fit, or else the nearest is name
 }
 
 test "primers that don't face each other are told so, with or without their ends" with scenarios {
-  reason = "pairs.csv: line 2: the primers don't face each other. "
-    + "They have to be on opposite strands, pointing inward"
+  reason = "pairs.csv: line 2: {samples.not_facing}"
   row = "virus1,virus,TACCTTACTATCGCGCGA,CCATCTGCGAAATGCTCG,200,200,0.01"
   with_example(() => {
     write_file("pairs.csv", "{pairs_header}\n{row},,\n")

@@ -197,7 +197,8 @@ fn given_span(row: Row, primers: [Primer; 2], target: [Base], energies: Energies
       and 1 <= start <= end <= target.size {
     for primer in primers {
       if locate.misfit(primer.bases, target, start, end) is some(place) {
-        fail row.mistake(misfit_message(primer.name, place, start, end))
+        detail = misfit_message(primer.name, place, start, end)
+        fail row.mistake(not_facing_message(primers, target, detail) else detail)
       }
     }
 
@@ -208,6 +209,12 @@ fn given_span(row: Row, primers: [Primer; 2], target: [Base], energies: Energies
   }
 
   fail row.mistake("start and end have to be whole numbers from 1 to {target.size}, in order")
+}
+
+// Other ends won't mend primers that don't face each other, so that's said before the detail.
+fn not_facing_message(primers: [Primer; 2], target: [Base], detail: Str) -> Text? {
+  if not locate.never_face(primers[0].bases, primers[1].bases, target) { return none }
+  "{locate.Unplaced.not_facing}. {detail}"
 }
 
 fn misfit_message(primer: Str, place: locate.Place, start: Int, end: Int) -> Text {
@@ -236,7 +243,9 @@ fn found_span(row: Row, primers: [Primer; 2], target: [Base]) -> Span {
     (start, end) = locate.between(forward, locate.place(primers[1].name, primers[1].bases, target))
     Span { start, end, is_forward_first: forward.points_right }
   } catch reason {
-    fail row.mistake("{reason}. Correct the pair, or give its start and end")
+    if reason is :not_facing { fail row.mistake("{reason}") }
+    advice = "{reason}. Correct the pair, or give its start and end"
+    fail row.mistake(not_facing_message(primers, target, "{reason}") else advice)
   }
 }
 

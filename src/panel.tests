@@ -70,9 +70,11 @@ test "each mistake is reported with its line" {
       "b,gene,ACCAGT,CTACGG,1,0,1,,",
       "reverse_nm has to be a number from 1e-12 to 1000000000, not \"0\"",
     ),
+    ("b,gene,ACCAGT,CCGTAG,1,1,1,,", samples.not_facing),
+    ("b,gene,ACCAGT,AAAAA,1,1,1,,", "{samples.not_facing}. b/R is in its target at both 15 and 16"),
     (
-      "b,gene,ACCAGT,CCGTAG,1,1,1,,",
-      "the primers don't face each other. Correct the pair, or give its start and end",
+      "b,gene,ACCAGT,TTTTT,1,1,1,,",
+      "b/R is in its target at both 15 and 16. Correct the pair, or give its start and end",
     ),
     ("b,gene,ACCAGT,CTACGG,1,1,1,3,", bad_ends),
     ("b,gene,ACCAGT,CTACGG,1,1,1,0,32", bad_ends),
@@ -153,7 +155,8 @@ test "given ends are refused exactly when a primer contradicts them" (seed: u32)
       text = "{header}\na,t,{forward},{backward},1,1,1,{start},{end}"
       reason = contradiction("a/F", forward, target, start, end)
         else contradiction("a/R", backward, target, start, end)
-      if reason is some(message) {
+      if reason is some(detail) {
+        message = samples.refusal(detail, forward, backward, target)
         expect read(text, target_list, energy_table) fails Mistake(mistake)
           and mistake == Mistake { line: 2, message }
       } else {

@@ -92,6 +92,11 @@ pub fn never_face(one: Str, other: Str, target: Str) -> Bool {
   true
 }
 
+// The whole message for a pair whose ends have this contradiction.
+pub fn refusal(detail: Str, one: Str, other: Str, target: Str) -> Text {
+  if never_face(one, other, target) { "{not_facing}. {detail}" } else { detail }
+}
+
 pub fn random_strand(edit rng: random.Rng, length: Size) -> List<Base> {
   var bases = List<Base>()
   for _ in 0..length { bases.push(dna.bases[rng.below(4)]) }
