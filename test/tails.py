@@ -1,14 +1,18 @@
 #!/usr/bin/env python3
 """Checks that adapter tails make the built program, $PROGRAM, take at most ten times as long.
 
-It goes by processor time, since the other scripts run beside it.
+It goes by processor time, since the other scripts run beside it. Given some seeds, it goes by the
+clock, and tries each one's target with Nextera's tails, TruSeq's and two drawn ones.
 """
 import os
 import random
 import subprocess
+import sys
+import time
 from pathlib import Path
 
 NEXTERA = ("TCGTCGGCAGCGTCAGATGTGTATAAGAGACAG", "GTCTCGTGGGCTCGGAGATGTGTATAAGAGACAG")
+TRUSEQ = ("ACACTCTTTCCCTACACGACGCTCTTCCGATCT", "GACTGGAGTTCAGACGTGTGCTCTTCCGATCT")
 
 
 def run(seed, tails, clock):
@@ -39,4 +43,10 @@ def check(seed, tails, clock):
     return weakest
 
 
-assert check(1, NEXTERA, lambda: os.times().children_user) >= 42.6
+for seed in map(int, sys.argv[1:]):
+    drawn = "".join(random.Random(f"tails {seed}").choices("ACGT", k=66))
+    for tails in [NEXTERA, TRUSEQ, (drawn[:33], drawn[33:])]:
+        check(seed, tails, time.monotonic)
+
+if not sys.argv[1:]:
+    assert check(1, NEXTERA, lambda: os.times().children_user) >= 42.6
