@@ -20,6 +20,13 @@ const max_rounds = 100_000
 // their free amounts. This only affects the speed.
 const tight_coupling = 0.01
 
+// A primer that clings to an adapter tail links most of a tube that way, and then each round is
+// very slow. But it holds little of any one strand. So if a cluster has more strands than this, and
+// over a quarter of them all, the first rounds only join those that really hold `strong_coupling`.
+const large_cluster = 64
+const strong_coupling = 0.3
+const quick_rounds = 30
+
 pub data NotSettled {}
 
 // `totals` are in mol/L, and `constants`, which is symmetric, in L/mol.
@@ -29,24 +36,46 @@ pub data Mixture { totals: List<F64>, constants: Matrix } where constants.size =
 pub fn Mixture.solve(self) -> List<F64> {
   claim if succeeds { @is_balanced(result) }
 
-  clusters = @clusters()
+  clusters = @clusters(@totals, tight_coupling)
   var free = @totals
-  for _ in 0..max_rounds {
+  if clusters.any(cluster => cluster.size > max(large_cluster, free.size / 4)) {
+    var rough = @totals
+    for _ in 0..2 { @balance_each(edit rough) }
+    cores = @clusters(rough, strong_coupling)
+
+    // If most strands are nearly used up, as by plentiful targets, many competitors all but tie.
+    // Which is named would then depend on the way to the answer, so that's left as it is.
+    if cores.sum(core => core.size) <= free.size / 2 {
+      free = rough
+      if @settles(edit free, cores, quick_rounds) { return free }
+    }
+  }
+
+  if not @settles(edit free, clusters, max_rounds) { fail NotSettled {} }
+  free
+}
+
+// Returns whether this many rounds were enough.
+fn Mixture.settles(self, edit free: [F64], clusters: [List<Int>], rounds: Int) -> Bool {
+  claim if result { @is_balanced(free) }
+
+  for _ in 0..rounds {
     @balance_each(edit free)
-    if @is_balanced(free) { return free }
+    if @is_balanced(free) { return true }
     for cluster in clusters { @newton_step(cluster, edit free) }
   }
 
-  fail NotSettled {}
+  false
 }
 
-// The sets of strands that are linked by tight binding. Most are just a primer and its site.
-fn Mixture.clusters(self) -> List<List<Int>> {
-  roots = @totals.map(total => total.sqrt())
+// The sets of strands that are linked by tight binding. Most are just a primer and its site. With
+// these amounts free, a link's duplex is above `coupling` times the geometric mean of its totals.
+fn Mixture.clusters(self, free: [F64], coupling: F64) -> List<List<Int>> {
+  weights = List.filled_by(free.size, strand => free[strand] / @totals[strand].sqrt())
   var linked = graph.UnionFind()
   for a in 0..@totals.size {
     for b, constant in @constants.row(a)[..a] {
-      if constant * roots[a] * roots[b] > tight_coupling { _ = linked.union(a, b) }
+      if constant * weights[a] * weights[b] > coupling { _ = linked.union(a, b) }
     }
   }
 

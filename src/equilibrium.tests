@@ -42,31 +42,51 @@ fn random_mixture(edit rng: random.Rng, strongest: F64, has_ties: Bool) -> Mixtu
   Mixture { totals, constants: Matrix.of(size, (i, j) => drawn[min(i, j) * size + max(i, j)]) }
 }
 
+fn expect_settled(mixture: Mixture) {
+  free = mixture.solve()
+
+  // Add up each duplex once. One of a strand with itself has half the constant, and two copies.
+  var found = copy free
+  for i in 0..free.size {
+    for j in 0..=i {
+      duplex = mixture.constants.at(i, j) * free[i] * free[j] / if i == j { 2.0 } else { 1.0 }
+      found[i] += duplex
+      found[j] += duplex
+    }
+  }
+
+  for i, total in mixture.totals {
+    expect free[i] > 0.0 and found[i].is_near(total, 2e-10 * total)
+  }
+}
+
 test "any mixture settles, and no strand is lost or made up" (seed: u32, has_ties: Bool) {
   var rng = random.new(seed)
   for strongest in [1e6, 1e12, 1e30, max_constant] {
-    mixture = random_mixture(edit rng, strongest, has_ties)
-    free = mixture.solve()
-
-    // Add up each duplex once. One of a strand with itself has half the constant, and two copies.
-    var found = copy free
-    for i in 0..free.size {
-      for j in 0..=i {
-        duplex = mixture.constants.at(i, j) * free[i] * free[j] / if i == j { 2.0 } else { 1.0 }
-        found[i] += duplex
-        found[j] += duplex
-      }
-    }
-
-    for i, total in mixture.totals {
-      expect free[i] > 0.0 and found[i].is_near(total, 2e-10 * total)
-    }
+    expect_settled(random_mixture(edit rng, strongest, has_ties))
   }
+}
+
+// The first `clingers` strands bind all the others. The first `twos` neighbors bind more tightly.
+fn linked_mixture(clingers: Int, clinging: F64, twos: Int, tighter: F64) -> Mixture {
+  size = large_cluster + 2
+  constants = Matrix.of(size, (i, j) => {
+    if i != j and i / 2 == j / 2 and i / 2 < twos { return tighter }
+    if (i < clingers) != (j < clingers) { clinging } else { 0.0 }
+  })
+
+  Mixture { totals: List.filled(size, 2e-7), constants }
+}
+
+test "so does one that's all one large cluster, whether or not the quick rounds are enough" {
+  mixture = linked_mixture(each(1, 33), each(1e5, 1e9, 1e30), each(0, 3, 33), each(1e8, 1e40))
+  expect mixture.clusters(mixture.totals, tight_coupling).map(each => each.size) == [66]
+  expect_settled(mixture)
 }
 
 test "many strands settle when all bind a little too loosely to be solved together" {
   mixture = Mixture { totals: List.filled(100, 1e-6), constants: Matrix.of(100, (_, _) => 7500.0) }
-  expect mixture.clusters().is_empty()
+  expect mixture.clusters(mixture.totals, tight_coupling).is_empty()
 
   // The free share f solves 0.75 f² + f = 1.
   expect mixture.solve().all(amount => amount.is_near(2e-6 / 3.0, 1e-15))
