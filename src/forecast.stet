@@ -11,17 +11,27 @@ import ./tube { Shares, Tube }
 // A smaller change in a share is left out. It's a tenth of the least that the report shows.
 const least_effect = 1e-4
 
+// Where all primers interfere a little, as with adapter tails, the effects don't add up, and the
+// same few pairs look promising with any partner. So once there have been more wrong guesses than
+// this for each pair in the panel, nothing is expected of a pair that has been in this many.
+const max_misses = 8
+
 // What happens to a primer when a pair and its `neighbor` share a tube. The primer is from one of
 // those two. A pair's primers are numbered 2 × pair and 2 × pair + 1.
 type Effect { neighbor: Size, primer: Int, change: Shares }
 
 pub type Forecast {
   effects: List<List<Effect>>,  // for each pair
+  misses: List<Int>,            // how many wrong guesses each pair has been in
+  total_misses: Int = 0,
 }
 
 pub fn Forecast.new(strands: Strands, pair_count: Size) -> Forecast {
   alone = List.filled_by(pair_count, pair => Tube(strands, [pair]).shares()).flat_map(each => each)
-  Forecast { effects: parallel.filled_by(pair_count, pair => effects_of(pair, strands, alone)) }
+  Forecast {
+    effects: parallel.filled_by(pair_count, pair => effects_of(pair, strands, alone)),
+    misses: List.filled(pair_count, 0),
+  }
 }
 
 fn effects_of(pair: Size, strands: Strands, alone: [Shares]) -> List<Effect> {
@@ -40,8 +50,17 @@ fn effects_of(pair: Size, strands: Strands, alone: [Shares]) -> List<Effect> {
   effects
 }
 
+// The swap was solved, and didn't help.
+pub fn Forecast.count_miss(edit self, swap: Swap) {
+  @total_misses += 1
+  for pair in swap.movers { @misses[pair] += 1 }
+}
+
 // `shares` are every primer's, as things stand.
 pub fn Forecast.expects_gain(self, plan: Plan, swap: Swap, shares: [Shares]) -> Bool {
+  is_wary = @total_misses > max_misses * @misses.size
+  if is_wary and swap.movers.any(pair => @misses[pair] >= max_misses) { return false }
+
   var guesses = Map<Int, Shares>()
   for mover in swap.movers {
     for effect in @effects[mover] {

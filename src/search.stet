@@ -176,7 +176,7 @@ fn Search.trade_between(edit self, one: Size, other: Size, sweep: Sweep, strands
   var has_improved = false
   for movers in groups {
     swap = Swap { one, other, movers }
-    if @is_promising(swap, sweep) and @try_swap(swap, strands) { has_improved = true }
+    if @try_trade(swap, sweep, strands) { has_improved = true }
   }
 
   for at, first in groups {
@@ -186,11 +186,25 @@ fn Search.trade_between(edit self, one: Size, other: Size, sweep: Sweep, strands
       invariant @is_current(strands) and @is_no_worse(old self)
 
       swap = Swap { one, other, movers: copy first + second }
-      if @is_promising(swap, sweep) and @try_swap(swap, strands) { has_improved = true }
+      if @try_trade(swap, sweep, strands) { has_improved = true }
     }
   }
 
   has_improved
+}
+
+// Tries the swap if it looks promising, and tells the forecast if it only looked so.
+fn Search.try_trade(edit self, swap: Swap, sweep: Sweep, strands: Strands) -> Bool {
+  proved require swap.one < @plan.tube_count and swap.other < @plan.tube_count
+  proved require @plan.is_whole(swap.one, swap.other, swap.movers)
+  proved require swap.one != swap.other and @is_current(strands)
+  claim @plan.trades_only(old @plan, swap.one, swap.other)
+  claim @is_current(strands) and @is_no_worse(old self)
+
+  if not @is_promising(swap, sweep) { return false }
+  if @try_swap(swap, strands) { return true }
+  if sweep is :trade and edit @forecast is some(forecast) { forecast.count_miss(swap) }
+  false
 }
 
 // Whether a swap is worth solving. The forecast may be wrong, so it only has a say among ties.
