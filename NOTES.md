@@ -1,9 +1,6 @@
 # Notes
 
 ## Open questions about the spec
-- Should `--keep` report on a tube that holds two overlapping pairs? Its ticket says that each pair
-  goes where it's written, and doesn't mention overlaps. SPEC.md says that such pairs never share a
-  tube. That rule is kept, so the request is refused, with exit code 1 and no report.
 - Should stray quotes be refused where the limit on a quoted cell misses them? Ditto marks in three
   columns side by side, or a quote that opens in the header, swallow a row with no cell over that limit.
   Rule 14 is kept, so they're refused too, but only if the lines look like real rows. The price is that a
