@@ -66,6 +66,7 @@
 - A repeated name is refused only if this run reads that column, so `tube` may repeat without `--keep`.
 - A CSV line of only spaces and tabs is skipped as an empty one is, before the header too, and still
   counts in line numbers. Inside a quoted cell, it's part of the cell.
+- A row of empty cells is skipped, but one that has only a note in a spare column is refused.
 - For the limit on a quoted cell, a bare CR is a line break too. That limit is checked before the row's
   number of cells.
 - A line looks like a real row if it has enough cells, and either a known target and a number for
@@ -89,6 +90,7 @@
   count within the slack, in a panel of any size. The pairs that overlaps force along change places
   between the same two tubes, and never go to a third.
 - 400 pairs in four tubes, at `--dimers -4`, take at most three times as long as without it.
+- 300 pairs in four tubes take at most ten times as long with adapter tails as without them.
 - With `--keep`, a row's tube is checked after the rest of that row, and before the next row. It's read
   as `start` and `end` are, so `03` and `+3` are tube 3, and `3.0` is refused.
 - Overlaps in my own tubes are looked for once the files have no mistakes. If no division into `--tubes`

@@ -162,6 +162,9 @@ Fuller tubes are much slower: 600 pairs in two take 100 seconds, and 1,000 over 
 `--dimers` usually takes up to twice as long. `--keep` has no search, so 1,000 pairs take about 4
 seconds, and 3,000 take 35 seconds and 900 MB.
 
+With Nextera tails on primers of 22 bases, 300 pairs in four tubes at 60 °C take about 9 seconds. On 24
+random targets they took 5 to 16 seconds, which was 2 to 6 times as long as without the tails.
+
 ## What's proved, and what's tested
 **Proved, for every input.** src/division.stet claims the main rules. The proofs rely on the standard
 library's claims.
@@ -206,6 +209,8 @@ library's claims.
   and points inward, whether the stretch was found or given.
 - A `start` and an `end` that lie on the target, in order, pass their check exactly when neither primer
   contradicts them. The match that's picked for a refusal is real, and the nearest to fitting.
+- The check that primers don't face each other is true exactly when both match their target, and no
+  two of their matches face. That a refusal then says so is only tested.
 
 **Where the proofs stop.** They don't say that any energy or share has the right value. They begin once
 the files are split into cells and lines, and end before the text is printed. In the table's rows, they
@@ -216,6 +221,8 @@ cover just the tube and the primer's name. They don't say that a run will finish
 **Only tested:**
 - Splitting the files into cells and lines, reading the energies and concentrations, naming the
   targets and primers, and that sound files are accepted.
+- That stray quotes lose no row, and that spare columns change nothing. src/sheets.tests tries both in
+  each CSV file. The limit on a step's ΔG is tested on either side, for every row of the example.
 - That the command hands the right files and options to the proved parts, and passes their mistakes on.
 - That the solver is given all of a tube's concentrations and energies, and that its results come back
   in the primers' order.
@@ -237,5 +244,6 @@ cover just the tube and the primer's name. They don't say that a run will finish
 - That `--dimers` leaves no move or swap that would lower the count within the slack, against trying
   them all on panels of up to seven pairs, with and without the forecast that large panels use. That
   rests on two shortcuts, src/tally.stet and src/screen.stet, each tested against doing without it.
-- That 400 pairs in four tubes take at most three times as long at -4. Run slow/speed.sh for that.
+- That 400 pairs in four tubes take at most three times as long at -4, and that tails take at most ten
+  times as long. test/tails.py times one panel with tails. Run slow/speed.sh for the rest.
 - Rounding a share, laying out the table and the messages, the line about the weakest, and exit codes.
