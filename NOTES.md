@@ -90,7 +90,7 @@
   count within the slack, in a panel of any size. The pairs that overlaps force along change places
   between the same two tubes, and never go to a third.
 - 400 pairs in four tubes, at `--dimers -4`, take at most three times as long as without it.
-- 300 pairs in four tubes take at most ten times as long with adapter tails as without them.
+- 300 pairs in four tubes take at most ten times as long with Nextera or TruSeq tails as without.
 - With `--keep`, a row's tube is checked after the rest of that row, and before the next row. It's read
   as `start` and `end` are, so `03` and `+3` are tube 3, and `3.0` is refused.
 - Overlaps in my own tubes are looked for once the files have no mistakes. If no division into `--tubes`

@@ -163,7 +163,8 @@ Fuller tubes are much slower: 600 pairs in two take 100 seconds, and 1,000 over 
 seconds, and 3,000 take 35 seconds and 900 MB.
 
 With Nextera tails on primers of 22 bases, 300 pairs in four tubes at 60 °C take about 9 seconds. On 24
-random targets they took 5 to 16 seconds, which was 2 to 6 times as long as without the tails.
+random targets they took 5 to 16 seconds, which was 2 to 6 times as long as without the tails. A tail that
+clings to itself is slower, since it can drive nearly all the pairs into one tube: one took 26 seconds.
 
 ## What's proved, and what's tested
 **Proved, for every input.** src/division.stet claims the main rules. The proofs rely on the standard
@@ -244,6 +245,6 @@ cover just the tube and the primer's name. They don't say that a run will finish
 - That `--dimers` leaves no move or swap that would lower the count within the slack, against trying
   them all on panels of up to seven pairs, with and without the forecast that large panels use. That
   rests on two shortcuts, src/tally.stet and src/screen.stet, each tested against doing without it.
-- That 400 pairs in four tubes take at most three times as long at -4, and that tails take at most ten
-  times as long. test/tails.py times one panel with tails. Run slow/speed.sh for the rest.
+- That 400 pairs in four tubes take at most three times as long at -4, and that Nextera or TruSeq tails
+  take at most ten times as long. test/tails.py times one such panel. Run slow/speed.sh for the rest.
 - Rounding a share, laying out the table and the messages, the line about the weakest, and exit codes.

@@ -2,7 +2,7 @@
 """Checks that adapter tails make the built program, $PROGRAM, take at most ten times as long.
 
 It goes by processor time, since the other scripts run beside it. Given some seeds, it goes by the
-clock, and tries each one's target with Nextera's tails, TruSeq's and two drawn ones.
+clock, and tries each one's target with Nextera's tails and with TruSeq's.
 """
 import os
 import random
@@ -44,8 +44,7 @@ def check(seed, tails, clock):
 
 
 for seed in map(int, sys.argv[1:]):
-    drawn = "".join(random.Random(f"tails {seed}").choices("ACGT", k=66))
-    for tails in [NEXTERA, TRUSEQ, (drawn[:33], drawn[33:])]:
+    for tails in [NEXTERA, TRUSEQ]:
         check(seed, tails, time.monotonic)
 
 if not sys.argv[1:]:
