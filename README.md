@@ -162,9 +162,10 @@ Fuller tubes are much slower: 600 pairs in two take 100 seconds, and 1,000 over 
 `--dimers` usually takes up to twice as long. `--keep` has no search, so 1,000 pairs take about 4
 seconds, and 3,000 take 35 seconds and 900 MB.
 
-With Nextera tails on primers of 22 bases, 300 pairs in four tubes at 60 °C take about 9 seconds. On 24
-random targets they took 5 to 16 seconds, which was 2 to 6 times as long as without the tails. A tail that
-clings to itself is slower, since it can drive nearly all the pairs into one tube: one took 26 seconds.
+With Nextera tails on primers of 22 bases, 300 pairs in four tubes at 60 °C take about 9 seconds. On 54
+random targets they took 5 to 24 seconds, which was usually 3 or 4 times as long as without the tails,
+and at most 8.3. A tail that clings to itself can drive nearly all the pairs into one tube, and one such
+panel took 26 seconds. With Nextera tails, `--keep` takes 15 seconds for 1,000 pairs.
 
 ## What's proved, and what's tested
 **Proved, for every input.** src/division.stet claims the main rules. The proofs rely on the standard
