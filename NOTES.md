@@ -1,11 +1,5 @@
 # Notes
 
-## Open questions about the spec
-- Should stray quotes be refused where the limit on a quoted cell misses them? Ditto marks in three
-  columns side by side, or a quote that opens in the header, swallow a row with no cell over that limit.
-  Rule 14 is kept, so they're refused too, but only if the lines look like real rows. The price is that a
-  sound file is refused if a heading has a line that's a whole row.
-
 ## Rules that must always hold
 1. Every primer goes in exactly one tube, always with its partner.
 2. Pairs whose target stretches overlap never share a tube, even with `--keep`.
@@ -69,8 +63,6 @@
 - A row of empty cells is skipped, but one that has only a note in a spare column is refused.
 - For the limit on a quoted cell, a bare CR is a line break too. That limit is checked before the row's
   number of cells.
-- A line looks like a real row if it has enough cells, and either a known target and a number for
-  `target_nM`, or the name of a step and a number for `dH`.
 - A step may be written from either strand, and may be repeated if its energy is the same.
 - Temperatures are from 0 to 100 °C, concentrations from 1e-12 to 1e9 nM, and dH and dS within ±1000.
 - A step's ΔG at 37 °C is checked after the rest of its row, and before the next row.

@@ -147,8 +147,12 @@ as `dS` alone in joules, aren't caught.
 **In both CSV files,** a stray `"`, such as a ditto mark, opens a quoted cell that runs on to the next
 one. So below the header, a quoted cell is refused if it holds a line break and at least as many of the
 file's separators as the header has between its columns. The message gives the line where its row begins.
-A row is refused too if two of its lines would each be a row without the quotes, and the header if one
-would.
+
+A row is also refused if, without the quotes, two of its lines would each look like a real row, and the
+header is refused if one would. A line **looks like a real row** if it has at least as many cells as the
+header and, in the pairs file, a known `target` and a number for `target_nM`. In the energies file, it
+needs a number for `dH`, and a `step` that's shaped like `CA/GT` or is one of the four words in the table
+above. The price is that a sound file is refused if one of its headings has a line that's a whole row.
 
 ## What it leaves out
 The search stops when no move or swap helps, so a better division may exist. Above 64 pairs it tries
