@@ -1,6 +1,7 @@
 // The user's table of nearest-neighbor pairing energies, worked out for one temperature.
+import ./csv_file { Row }
 import ./dna { Base, complement }
-import ./input { Mistake, Row }
+import ./input { Mistake }
 
 // The temperatures at which water is liquid.
 pub type Celsius = F64 where 0.0 <= it <= 100.0, "has to be from 0 to 100 °C"
@@ -43,7 +44,7 @@ type Term = initiation | terminal_at | loop_start | unpaired
 pub fn read(text: Str, temperature: Celsius) -> Energies {
   var steps = [F64.infinity(); 256]
   var terms: [F64; 4] = [F64.infinity(); 4]
-  for row in input.rows(text, ["step", "dh", "ds"], optional: [], looks_like_an_entry) {
+  for row in csv_file.rows(text, ["step", "dh", "ds"], optional: [], looks_like_an_entry) {
     enthalpy = row.number("dh", -max_entry, max_entry)
     entropy = row.number("ds", -max_entry, max_entry)
     energy = free_energy(enthalpy, entropy, temperature)

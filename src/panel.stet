@@ -1,8 +1,9 @@
 // The user's pairs of primers, each with the stretch that it copies and the sites that it binds.
 import ./alignment
+import ./csv_file { Row }
 import ./dna { Base }
 import ./energies { Energies }
-import ./input { Mistake, Row }
+import ./input { Mistake }
 import ./locate
 import ./stretch { Stretch }
 import ./targets { Target }
@@ -83,7 +84,7 @@ pub fn read(text: Str, targets: [Target], energies: Energies, last_tube: Int? = 
   ]
   if last_tube is not none { columns.push("tube") }
   rows =
-    input.rows(text, columns, optional: ["start", "end"], row => looks_like_a_pair(row, targets))
+    csv_file.rows(text, columns, optional: ["start", "end"], row => looks_like_a_pair(row, targets))
   read_pairs(rows, targets, energies, last_tube)
 }
 
