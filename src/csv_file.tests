@@ -16,7 +16,10 @@ test "a missing column or cell is a mistake" {
     message: "there's no column called size",
   }
 
-  expect rows_of("a,size\n1,2\n3\n", ["size"]) fails Mistake { line: some(3), .. }
+  expect rows_of("a,size\n1,2\n3\n", ["size"]) fails Mistake {
+    line: some(3),
+    message: "a row has a different number of cells than the header",
+  }
 }
 
 test "the column that's named is the one that's missing, whatever the notes hold" {
