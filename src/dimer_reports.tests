@@ -1,20 +1,8 @@
 // Runs the real main with --dimers, on panels whose reports are known.
-import server/scenarios { CommandResult, run_command, write_file }
-import ./main
-import ./samples
+import server/scenarios { CommandResult, write_file }
+import ./command { refused, run_at_60, with_files }
 
 const header = "pair,target,forward,reverse,forward_nM,reverse_nM,target_nM\n"
-
-fn with_panel(rows: Str, fasta: Str, scene: fn()) {
-  pairs = header + rows
-  energies = samples.energies_text()
-  files = [("p.csv", pairs.bytes), ("t.fasta", fasta.bytes), ("e.csv", energies.bytes)]
-  scenarios.run(main.main, autostart: false, files: files, scene)
-}
-
-fn run_at_60(options: Str) -> CommandResult {
-  run_command("p.csv --targets t.fasta --energies e.csv --temperature 60 {options}")
-}
 
 test "a dimer is listed and drawn, and a duplex with loose 3' ends isn't" with scenarios {
   rows = """
@@ -27,9 +15,8 @@ test "a dimer is listed and drawn, and a duplex with loose 3' ends isn't" with s
     >gb
     CTTTAAGCACTACTAACGTAATCCCTTGAGTCGCAGATGAAGTCTATCTACGCTAAACGCACAAAGCTCACC
     """
-  with_panel(rows, fasta, () => {
-    expect run_at_60("--tubes 1 --slack 2")
-      == CommandResult { exit_code: 2, stderr: "primers: --slack needs --dimers (see --help)\n" }
+  with_files(header + rows, fasta, () => {
+    expect run_at_60("--tubes 1 --slack 2") == refused(2, "--slack needs --dimers (see --help)")
     expect run_at_60("--tubes 1 --dimers -4") == CommandResult {
       stdout: """
         tube  primer  stretch     ΔG   bound  stuck  main competitor    ΔG  takes
@@ -63,7 +50,7 @@ test "a dimer within a pair, with a bulge, and a repeated primer on itself" with
     >gb
     AATTATTTCGTGCACGTTTTCCGGAAGTACCGTTGACCTAGCGGCGTCGTGCTACGTTTTGCTCAGAGGTTTG
     """
-  with_panel(rows, fasta, () => {
+  with_files(header + rows, fasta, () => {
     expect run_at_60("--tubes 1 --dimers -3.5") == CommandResult {
       stdout: """
         tube  primer  stretch     ΔG   bound  stuck  main competitor    ΔG  takes
@@ -103,7 +90,7 @@ test "a dimer with a mismatch is listed, and a stronger one with nothing to copy
     >gb
     AGAACGCTTTGTGCGTTTAGCGTAGATGCGAATCCGCCAAAGACCCTTAGGCCCTCCACTCTTAGATATCTT
     """
-  with_panel(rows, fasta, () => {
+  with_files(header + rows, fasta, () => {
     expect run_at_60("--tubes 1 --dimers -4") == CommandResult {
       stdout: """
         tube  primer  stretch     ΔG   bound  stuck  main competitor    ΔG  takes
@@ -138,7 +125,7 @@ test "a dimer just at the limit stays if overlaps keep its pairs together" with 
     TTCACCACCCAGACCTATAGCCTCAAACGTGTAGCAATCGGCTTTTTCTGTTCGCTACAATTCGTGCACAATCACTGTTC
     CTTGACA
     """
-  with_panel(rows, fasta, () => {
+  with_files(header + rows, fasta, () => {
     expect run_at_60("--tubes 2 --dimers -5.5") == CommandResult {
       stdout: """
         tube  primer  stretch      ΔG   bound  stuck  main competitor    ΔG  takes
@@ -177,7 +164,7 @@ test "a pair is moved to part a dimer" with scenarios {
     >gc
     AAATCTTATGACCGGAGGCCGGATCTAACCTAGAACGCGTCCTGATACGTACAGTACGGCAAGGGATACTAG
     """
-  with_panel(rows, fasta, () => {
+  with_files(header + rows, fasta, () => {
     expect run_at_60("--tubes 2 --dimers -4") == CommandResult {
       stdout: """
         tube  primer  stretch      ΔG   bound  stuck  main competitor    ΔG  takes
@@ -211,7 +198,7 @@ test "a dimer is parted only if the slack allows it" with scenarios {
     >gc
     ACTGTACAGCCGCGTAAAATGTCCCTCCGACTTTCGTGCAATTCTCCTTAGTGAGCTCGAAGCTGACGTCGC
     """
-  with_panel(rows, fasta, () => {
+  with_files(header + rows, fasta, () => {
     expect run_at_60("--tubes 2 --dimers -4") == CommandResult {
       stdout: """
         tube  primer  stretch      ΔG   bound  stuck  main competitor    ΔG  takes
@@ -255,7 +242,7 @@ test "a dimer is parted only if the slack allows it" with scenarios {
 
     // Parting it costs exactly the default slack at 100 nM, and 0.1 more at 105.
     for (nanomolar, left) in [(100, 0), (105, 1)] {
-      write_file("p.csv", header + rows.replace("200,200", "{nanomolar},{nanomolar}"))
+      write_file("pairs.csv", header + rows.replace("200,200", "{nanomolar},{nanomolar}"))
       expect run_at_60("--tubes 2 --dimers -4").stdout.contains("Dimers: {left} (1 without")
     }
   })
@@ -264,9 +251,9 @@ test "a dimer is parted only if the slack allows it" with scenarios {
 test "a dimer isn't within a pair if the pair that lists both is in another tube" with scenarios {
   (clinging, clung_to) = ("ATCTAAGAGTGGCTAAACGCA", "GCTTTGTGCGTTTAGCGTAGA")
   plain = "CACCAACACCCAACAC"
-  with_panel("", ">g\n{"A".repeat(300)}\n", () => {
+  with_files("", ">g\n{"A".repeat(300)}\n", () => {
     write_file(
-      "p.csv",
+      "pairs.csv",
       """
         pair,target,forward,reverse,forward_nM,reverse_nM,target_nM,start,end
         a,g,{clinging},{plain},200,200,0.01,1,100

@@ -1,7 +1,7 @@
 // Runs the real main on drawn panels, and compares all that it prints with model.tests.
 import random
-import server/scenarios { CommandResult, run_command, write_file }
-import ./main
+import server/scenarios { run_command, write_file }
+import ./command { inputs, refused, with_files }
 import ./model { Listed, Table, number }
 import ./samples { other_strand }
 
@@ -174,23 +174,15 @@ fn expect_report(report: Str, pairs: [Drawn], tubes: Int, table: Table) {
   expect bound[weakest.trim_suffix(",")].is_near(least, 1e-7) and shows(share, least)
 }
 
-const inputs = "p.csv --targets t.fasta --energies e.csv"
-
-fn with_files(panel: Panel, scene: fn()) {
-  energies = samples.energies_text()
-  files = [("p.csv", panel.csv.bytes), ("t.fasta", panel.fasta.bytes), ("e.csv", energies.bytes)]
-  scenarios.run(main.main, autostart: false, files: files, scene)
-}
-
 fn expect_agreement(seed: u32) {
   var rng = random.new(seed)
   (count, tubes, celsius) = (rng.between(1, 5), rng.between(1, 3), rng.between(35, 60))
   table = Table(samples.energies_text(), F64(celsius))
   panel = draw_panel(edit rng, count, table)
-  with_files(panel, () => {
+  with_files(panel.csv, panel.fasta, () => {
     result = run_command("{inputs} --temperature {celsius} --tubes {tubes}")
     if panel.mistakes.first() is some(mistake) {
-      expect result == CommandResult { exit_code: 2, stderr: "primers: p.csv: {mistake}\n" }
+      expect result == refused(2, "pairs.csv: {mistake}")
     } else if tubes == 1 and has_overlap(panel.pairs) {
       expect result.exit_code == 1 and result.stderr.contains("needs at least 2 tubes")
     } else {
@@ -312,7 +304,7 @@ test "with --dimers, the report and its drawings agree with a plain model" (seed
   (limit, slack) = (F64(-rng.between(1, 30)) / 10.0, [0.0, 0.3, 1.0, 20.0, 100.0][rng.below(5)])
   table = Table(samples.energies_text(), F64(celsius))
   panel = draw_panel(edit rng, count, table)
-  with_files(panel, () => {
+  with_files(panel.csv, panel.fasta, () => {
     command = "{inputs} --temperature {celsius} --tubes {tubes}"
     slack_option = if slack == 1.0 { "" } else { " --slack {slack}" }
     (usual, result) =
@@ -347,13 +339,13 @@ test "with --keep, the report and its dimers agree with a plain model" (seed: u3
   for _ in 0..count { given.push(numbers[rng.below(3)]) }
   tube_of = Map.of_pairs(List.filled_by(count, at => (panel.pairs[at].name, given[at])))
 
-  with_files(panel, () => {
-    write_file("p.csv", panel.in_tubes(given))
+  with_files(panel.csv, panel.fasta, () => {
+    write_file("pairs.csv", panel.in_tubes(given))
     command = "{inputs} --temperature {celsius} --tubes {tubes} --keep"
     (result, with_dimers) = (run_command(command), run_command("{command} --dimers {limit}"))
     expect (with_dimers.exit_code, with_dimers.stderr) == (result.exit_code, result.stderr)
     if panel.mistakes.first() is some(mistake) {
-      expect result == CommandResult { exit_code: 2, stderr: "primers: p.csv: {mistake}\n" }
+      expect result == refused(2, "pairs.csv: {mistake}")
     } else if given.any(
       tube => has_overlap(panel.pairs.filter(pair => tube_of[pair.name] == tube))
     ) {
@@ -382,11 +374,11 @@ test "keeping the tubes that the command chose gives the same report" (seed: u32
   (count, tubes, celsius) = (rng.between(1, 5), rng.between(1, 3), rng.between(35, 50))
   dimers_option = if has_dimers { " --dimers {F64(-rng.between(1, 30)) / 10.0}" } else { "" }
   panel = draw_panel(edit rng, count, Table(samples.energies_text(), F64(celsius)))
-  with_files(panel, () => {
+  with_files(panel.csv, panel.fasta, () => {
     command = "{inputs} --temperature {celsius} --tubes {tubes}{dimers_option}"
     chosen = run_command(command)
     if chosen.exit_code == 0 {
-      write_file("p.csv", panel.in_tubes(panel.pairs.map(pair => tube_in(chosen.stdout, pair))))
+      write_file("pairs.csv", panel.in_tubes(panel.pairs.map(pair => tube_in(chosen.stdout, pair))))
       kept = run_command("{command} --keep")
       expect without_counts(kept.stdout) == without_counts(chosen.stdout)
     }

@@ -1,7 +1,6 @@
 // Runs the real main with --keep, on a panel whose reports are known.
-import server/scenarios { CommandResult, run_command, write_file }
-import ./main
-import ./samples
+import server/scenarios { CommandResult, write_file }
+import ./command { refused, run_at_60, with_files }
 
 const header = "pair,target,forward,reverse,forward_nM,reverse_nM,target_nM"
 
@@ -28,22 +27,8 @@ fn in_tubes(cells: [Str]) -> Text {
   "{header},tube\n" + List.filled_by(cells.size, at => "{rows[at]},{cells[at]}\n").join("")
 }
 
-fn with_pairs(pairs: Str, scene: fn()) {
-  energies = samples.energies_text()
-  files = [("p.csv", pairs.bytes), ("t.fa", fasta.bytes), ("e.csv", energies.bytes)]
-  scenarios.run(main.main, autostart: false, files: files, scene)
-}
-
-fn run_at_60(options: Str) -> CommandResult {
-  run_command("p.csv --targets t.fa --energies e.csv --temperature 60 {options}")
-}
-
-fn refused(exit_code: u8, message: Str) -> CommandResult {
-  CommandResult { exit_code, stderr: "primers: {message}\n" }
-}
-
 test "pairs stay in their tubes, though a swap would help" with scenarios {
-  with_pairs(in_tubes(["1", "1", "2", "2"]), () => {
+  with_files(in_tubes(["1", "1", "2", "2"]), fasta, () => {
     expect run_at_60("--tubes 2 --keep") == CommandResult {
       stdout: """
         tube  primer  stretch     ΔG   bound  stuck  main competitor    ΔG  takes
@@ -65,7 +50,7 @@ test "pairs stay in their tubes, though a swap would help" with scenarios {
 }
 
 test "tubes are shown under their own numbers, in order" with scenarios {
-  with_pairs("Tube,{header}\n12,{rows[0]}\n3,{rows[1]}\n12,{rows[2]}\n3,{rows[3]}\n", () => {
+  with_files("Tube,{header}\n12,{rows[0]}\n3,{rows[1]}\n12,{rows[2]}\n3,{rows[3]}\n", fasta, () => {
     expect run_at_60("--tubes 12 --keep") == CommandResult {
       stdout: """
         tube  primer  stretch     ΔG   bound  stuck  main competitor    ΔG  takes
@@ -88,14 +73,14 @@ test "tubes are shown under their own numbers, in order" with scenarios {
 
 test "a tube's number may be as large as --tubes can be" with scenarios {
   most = "{Int.max_value()}"
-  with_pairs(in_tubes([most, "1"]), () => {
+  with_files(in_tubes([most, "1"]), fasta, () => {
     lines = run_at_60("--tubes {most} --keep").stdout.lines()
     expect lines[1].trim().starts_with("1  b/F") and lines[4].starts_with("{most}  a/F")
   })
 }
 
 test "dimers are listed under those numbers, and no slack parts them" with scenarios {
-  with_pairs(in_tubes(["3", "3", "1", "1"]), () => {
+  with_files(in_tubes(["3", "3", "1", "1"]), fasta, () => {
     expect run_at_60("--tubes 3 --keep --dimers -3 {each("--slack 100", "--slack 0", "")}")
       == CommandResult {
         stdout: """
@@ -136,7 +121,7 @@ test "the options are still checked" with scenarios {
     ("--tubes 2 --keep --slack 1", "--slack needs --dimers"),
     ("--tubes 2 --keep --dimers -3 --slack 101", "--slack"),
   )
-  with_pairs(in_tubes(["1", "2"]), () => {
+  with_files(in_tubes(["1", "2"]), fasta, () => {
     result = run_at_60(options)
     expect (result.exit_code, result.stdout) == (2, "") and result.stderr.contains(named)
   })
@@ -148,20 +133,22 @@ test "a wrong tube is refused with its line" with scenarios {
     (["1", "2", "3", "0"], 4, "3"),
     (["1", "2", "2", "1.5"], 5, "1.5"),
   )
-  with_pairs(in_tubes(cells), () => {
-    expect run_at_60("--tubes 2 --keep")
-      == refused(2, "p.csv: line {line}: tube has to be a whole number from 1 to 2, not \"{cell}\"")
+  with_files(in_tubes(cells), fasta, () => {
+    expect run_at_60("--tubes 2 --keep") == refused(
+      2,
+      "pairs.csv: line {line}: tube has to be a whole number from 1 to 2, not \"{cell}\"",
+    )
   })
 }
 
 test "a file without the column is refused" with scenarios {
-  with_pairs("{header}\n{rows.join("\n")}\n", () => {
-    expect run_at_60("--tubes 2 --keep") == refused(2, "p.csv: there's no column called tube")
+  with_files("{header}\n{rows.join("\n")}\n", fasta, () => {
+    expect run_at_60("--tubes 2 --keep") == refused(2, "pairs.csv: there's no column called tube")
   })
 }
 
 test "without --keep, the column is ignored" with scenarios {
-  with_pairs(in_tubes(["1", "1", "left", ""]), () => {
+  with_files(in_tubes(["1", "1", "left", ""]), fasta, () => {
     expect run_at_60("--tubes 2") == CommandResult {
       stdout: """
         tube  primer  stretch     ΔG   bound  stuck  main competitor    ΔG  takes
@@ -185,24 +172,24 @@ test "without --keep, the column is ignored" with scenarios {
 test "overlapping pairs can't be kept in one tube" with scenarios {
   options = "--keep {each("", "--dimers -3")}"
   inner = "inner,w,GCAGGCAGGC,ACGCTATAAG,200,200,0.01"
-  with_pairs(in_tubes(["7", "7"]) + "{inner},7\n", () => {
+  with_files(in_tubes(["7", "7"]) + "{inner},7\n", fasta, () => {
     expect run_at_60("--tubes 7 {options}") == refused(
       1,
       "a and inner can't share tube 7, since their stretches overlap: w:1-70 and w:41-70",
     )
 
-    write_file("p.csv", in_tubes(["7", "7"]) + "{inner},6\n")
+    write_file("pairs.csv", in_tubes(["7", "7"]) + "{inner},6\n")
     expect run_at_60("--tubes 7 {options}").exit_code == 0
 
     // If no division could part them, the refusal says how many tubes it would take.
-    write_file("p.csv", in_tubes(["1", "1"]) + "{inner},1\n")
+    write_file("pairs.csv", in_tubes(["1", "1"]) + "{inner},1\n")
     expect run_at_60("--tubes 1 {options}") == refused(
       1,
       "this needs at least 2 tubes, since these pairs all cover position 41 of w: a, inner",
     )
 
     // A mistake in the file comes first, even a later one.
-    write_file("p.csv", in_tubes(["1"]) + "{inner},1\n{rows[1]},3\n")
+    write_file("pairs.csv", in_tubes(["1"]) + "{inner},1\n{rows[1]},3\n")
     expect run_at_60("--tubes 2 {options}").exit_code == 2
   })
 }

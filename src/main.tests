@@ -1,5 +1,6 @@
 // These tests run the real main on a simulated machine.
 import server/scenarios { CommandResult, run_command, start_command, write_file }
+import ./command { inputs, refused, run_at_60, with_files }
 import ./model
 import ./samples
 
@@ -7,21 +8,10 @@ const pairs_file: [u8] = embed "../example/pairs.csv"
 const targets_file: [u8] = embed "../example/targets.fasta"
 const expected_report: [u8] = embed "../example/report.txt"
 
-const inputs = "pairs.csv --targets targets.fasta --energies energies.csv"
 const example = "{inputs} --temperature 62 --tubes 2"
 
 fn with_example(scene: fn()) {
-  energies_file = samples.energies_text()
-  files = [
-    ("pairs.csv", pairs_file),
-    ("targets.fasta", targets_file),
-    ("energies.csv", energies_file.bytes),
-  ]
-  scenarios.run(main, autostart: false, files: files, scene)
-}
-
-fn refused(exit_code: u8, message: Str) -> CommandResult {
-  CommandResult { exit_code, stderr: "primers: {message}\n" }
+  with_files(pairs_file.utf8_lossy(), targets_file.utf8_lossy(), scene)
 }
 
 test "the example" with scenarios {
@@ -123,7 +113,7 @@ test "the slack has to be from 0 to 100" with scenarios {
 
 test "a refusal is the same with --dimers" with scenarios {
   with_example(() => {
-    expect run_command("{one_tube} --dimers -4") == run_command(one_tube)
+    expect run_at_60("--tubes 1 --dimers -4") == run_at_60("--tubes 1")
     write_file("pairs.csv", concat([pairs_file, "new,virus,ACGT,GGNA,1,1,1\n"]))
     expect run_command("{example} --dimers -4") == run_command(example)
   })
@@ -190,7 +180,6 @@ const pair_b = "b,g,CCTAATGAGAGTTGCCATGTCA,AACTTTGTTAACGAACAGCGCC,200,200,0.01,,
 
 const tail = "ACACTGACGACATGGTTCTACA"
 const pairs_header = "pair,target,forward,reverse,forward_nM,reverse_nM,target_nM,start,end"
-const one_tube = "{inputs} --temperature 60 --tubes 1"
 
 fn pair_a(forward: Str, backward: Str, ends: Str) -> Text {
   "a,g,{forward},{backward},200,200,0.01,{ends}"
@@ -206,22 +195,22 @@ test "a start or an end that a primer contradicts is refused" with scenarios {
   early_start = "a/F matches its target at 11-32, pointing right, but the stretch starts at 10"
   with_example(() => {
     write_panel(gene_g, [pair_a(a_forward, a_reverse, "11,148"), pair_b])
-    expect run_command(one_tube) == refused(2, "pairs.csv: line 2: {short_end}")
+    expect run_at_60("--tubes 1") == refused(2, "pairs.csv: line 2: {short_end}")
 
     write_panel(gene_g, [pair_a(a_forward, a_reverse, "10,150")])
-    expect run_command(one_tube) == refused(2, "pairs.csv: line 2: {early_start}")
+    expect run_at_60("--tubes 1") == refused(2, "pairs.csv: line 2: {early_start}")
 
     // The forward primer is checked first.
     write_panel(gene_g, [pair_b, pair_a(a_forward, a_reverse, "10,148")])
-    expect run_command(one_tube) == refused(2, "pairs.csv: line 3: {early_start}")
+    expect run_at_60("--tubes 1") == refused(2, "pairs.csv: line 3: {early_start}")
 
     // A primer with a tail is trusted, but its partner is still checked.
     write_panel(gene_g, [pair_a(tail + a_forward, a_reverse, "11,148")])
-    expect run_command(one_tube) == refused(2, "pairs.csv: line 2: {short_end}")
+    expect run_at_60("--tubes 1") == refused(2, "pairs.csv: line 2: {short_end}")
 
     // With the right ends, the overlap shows.
     write_panel(gene_g, [pair_a(a_forward, a_reverse, "11,150"), pair_b])
-    expect run_command(one_tube).exit_code == 1
+    expect run_at_60("--tubes 1").exit_code == 1
   })
 }
 
@@ -229,7 +218,7 @@ test "of a primer's several matches, one has to fit, or else the nearest is name
   target = gene_g[..100] + a_forward + gene_g[122..]
   with_example(() => {
     write_panel(target, [pair_a(a_forward, "GTATTGTCCCAGACGGATGGCT", "103,260")])
-    expect run_command(one_tube) == refused(
+    expect run_at_60("--tubes 1") == refused(
       2,
       "pairs.csv: line 2: a/F matches its target at 101-122, pointing right, but the stretch starts at 103",
     )
@@ -238,7 +227,7 @@ test "of a primer's several matches, one has to fit, or else the nearest is name
       pair_a("ACGAACTTTTGAAAGACGGTTG", a_forward, "101,200"),
       "b,g,{tail}AGTTTCATCTTCCTGAAATTAT,GGATAATCCTAACTTTGTTAAC,200,200,0.01,201,310",
     ])
-    expect run_command(one_tube) == CommandResult {
+    expect run_at_60("--tubes 1") == CommandResult {
       stdout: """
         tube  primer  stretch       ΔG   bound  stuck  main competitor    ΔG  takes
            1  a/F     g:101-200  -15.7  100.0%   0.0%  b/F              -0.9   0.0%
@@ -272,7 +261,7 @@ test "a FASTA file with bare CR line ends is refused for that" with scenarios {
   with_example(() => {
     write_panel(gene_g, [pair_a(a_forward, a_reverse, ",")])
     write_file("targets.fasta", ">g gene\r{gene_g[..160]}\r{gene_g[160..]}\r")
-    expect run_command(one_tube)
+    expect run_at_60("--tubes 1")
       == refused(2, "targets.fasta: line 1: a CR isn't followed by an LF")
   })
 }
@@ -283,7 +272,7 @@ test "lines of only spaces and tabs are skipped in both CSV files" with scenario
     write_file("energies.csv", samples.energies_text() + " \n")
     first = pair_a(a_forward, a_reverse, ",")
     write_file("pairs.csv", "  \n{pairs_header}\n{first}\n \t\n{pair_b}\n   \n")
-    expect run_command("{inputs} --temperature 60 --tubes 2") == CommandResult {
+    expect run_at_60("--tubes 2") == CommandResult {
       stdout: """
         tube  primer  stretch       ΔG   bound  stuck  main competitor    ΔG  takes
            1  a/F     g:11-150   -14.5   99.8%   0.0%  a/R              -0.3   0.0%
@@ -423,12 +412,12 @@ test "a duplex is too tight just above 1e217 L/mol, and not just below" with sce
   with_example(() => {
     write_panel(gene_g, [pair_a(forward, backward, "11,150")])
     write_file("energies.csv", energies_giving(0.999999999e217, tightest))
-    result = run_command(one_tube)
+    result = run_at_60("--tubes 1")
     expect (result.exit_code, result.stderr) == (0, "")
     expect result.stdout.contains("-330.8")  // the ΔG of that constant
 
     write_file("energies.csv", energies_giving(1.000000001e217, tightest))
-    expect run_command(one_tube)
+    expect run_at_60("--tubes 1")
       == refused(2, "{names} bind too tightly to calculate. Are they short strands?")
   })
 }
