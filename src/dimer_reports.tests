@@ -1,8 +1,7 @@
 // Runs the real main with --dimers, on panels whose reports are known.
 import server/scenarios { CommandResult, write_file }
 import ./command { refused, run_at_60, with_files }
-
-const header = "pair,target,forward,reverse,forward_nM,reverse_nM,target_nM\n"
+import ./samples { pairs_header, pairs_header_with_ends }
 
 test "a dimer is listed and drawn, and a duplex with loose 3' ends isn't" with scenarios {
   rows = """
@@ -15,7 +14,7 @@ test "a dimer is listed and drawn, and a duplex with loose 3' ends isn't" with s
     >gb
     CTTTAAGCACTACTAACGTAATCCCTTGAGTCGCAGATGAAGTCTATCTACGCTAAACGCACAAAGCTCACC
     """
-  with_files(header + rows, fasta, () => {
+  with_files("{pairs_header}\n{rows}", fasta, () => {
     expect run_at_60("--tubes 1 --slack 2") == refused(2, "--slack needs --dimers (see --help)")
     expect run_at_60("--tubes 1 --dimers -4") == CommandResult {
       stdout: """
@@ -50,7 +49,7 @@ test "a dimer within a pair, with a bulge, and a repeated primer on itself" with
     >gb
     AATTATTTCGTGCACGTTTTCCGGAAGTACCGTTGACCTAGCGGCGTCGTGCTACGTTTTGCTCAGAGGTTTG
     """
-  with_files(header + rows, fasta, () => {
+  with_files("{pairs_header}\n{rows}", fasta, () => {
     expect run_at_60("--tubes 1 --dimers -3.5") == CommandResult {
       stdout: """
         tube  primer  stretch     ΔG   bound  stuck  main competitor    ΔG  takes
@@ -90,7 +89,7 @@ test "a dimer with a mismatch is listed, and a stronger one with nothing to copy
     >gb
     AGAACGCTTTGTGCGTTTAGCGTAGATGCGAATCCGCCAAAGACCCTTAGGCCCTCCACTCTTAGATATCTT
     """
-  with_files(header + rows, fasta, () => {
+  with_files("{pairs_header}\n{rows}", fasta, () => {
     expect run_at_60("--tubes 1 --dimers -4") == CommandResult {
       stdout: """
         tube  primer  stretch     ΔG   bound  stuck  main competitor    ΔG  takes
@@ -125,7 +124,7 @@ test "a dimer just at the limit stays if overlaps keep its pairs together" with 
     TTCACCACCCAGACCTATAGCCTCAAACGTGTAGCAATCGGCTTTTTCTGTTCGCTACAATTCGTGCACAATCACTGTTC
     CTTGACA
     """
-  with_files(header + rows, fasta, () => {
+  with_files("{pairs_header}\n{rows}", fasta, () => {
     expect run_at_60("--tubes 2 --dimers -5.5") == CommandResult {
       stdout: """
         tube  primer  stretch      ΔG   bound  stuck  main competitor    ΔG  takes
@@ -164,7 +163,7 @@ test "a pair is moved to part a dimer" with scenarios {
     >gc
     AAATCTTATGACCGGAGGCCGGATCTAACCTAGAACGCGTCCTGATACGTACAGTACGGCAAGGGATACTAG
     """
-  with_files(header + rows, fasta, () => {
+  with_files("{pairs_header}\n{rows}", fasta, () => {
     expect run_at_60("--tubes 2 --dimers -4") == CommandResult {
       stdout: """
         tube  primer  stretch      ΔG   bound  stuck  main competitor    ΔG  takes
@@ -198,7 +197,7 @@ test "a dimer is parted only if the slack allows it" with scenarios {
     >gc
     ACTGTACAGCCGCGTAAAATGTCCCTCCGACTTTCGTGCAATTCTCCTTAGTGAGCTCGAAGCTGACGTCGC
     """
-  with_files(header + rows, fasta, () => {
+  with_files("{pairs_header}\n{rows}", fasta, () => {
     expect run_at_60("--tubes 2 --dimers -4") == CommandResult {
       stdout: """
         tube  primer  stretch      ΔG   bound  stuck  main competitor    ΔG  takes
@@ -242,7 +241,10 @@ test "a dimer is parted only if the slack allows it" with scenarios {
 
     // Parting it costs exactly the default slack at 100 nM, and 0.1 more at 105.
     for (nanomolar, left) in [(100, 0), (105, 1)] {
-      write_file("pairs.csv", header + rows.replace("200,200", "{nanomolar},{nanomolar}"))
+      write_file(
+        "pairs.csv",
+        "{pairs_header}\n" + rows.replace("200,200", "{nanomolar},{nanomolar}"),
+      )
       expect run_at_60("--tubes 2 --dimers -4").stdout.contains("Dimers: {left} (1 without")
     }
   })
@@ -255,7 +257,7 @@ test "a dimer isn't within a pair if the pair that lists both is in another tube
     write_file(
       "pairs.csv",
       """
-        pair,target,forward,reverse,forward_nM,reverse_nM,target_nM,start,end
+        {pairs_header_with_ends}
         a,g,{clinging},{plain},200,200,0.01,1,100
         b,g,{plain},{clung_to},200,200,0.01,201,300
         both,g,{clinging},{clung_to},200,200,0.01,1,300

@@ -53,7 +53,7 @@ fn draw_panel(edit rng: random.Rng, count: Int, table: Table) -> Panel {
   }
 
   genome = target.utf8_lossy()
-  var csv = "pair,target,forward,reverse,forward_nM,reverse_nM,target_nM,start,end\n"
+  var csv = "{samples.pairs_header_with_ends}\n"
   var pairs = List<Drawn>(), mistakes = List<Text>()
   for at, end in ends {
     (name, start) = ("p{at}", 60 * at + 1)

@@ -1,8 +1,7 @@
 // Runs the real main with --keep, on a panel whose reports are known.
 import server/scenarios { CommandResult, write_file }
 import ./command { refused, run_at_60, with_files }
-
-const header = "pair,target,forward,reverse,forward_nM,reverse_nM,target_nM"
+import ./samples { pairs_header }
 
 const rows: List<Text> = [
   "a,w,TGTTCGTTGACTACTCACTC,ACGCTATAAGCCTGCACAAT,200,200,0.01",
@@ -24,7 +23,7 @@ const fasta = """
 
 // The first of the rows, with these cells in a last column called tube.
 fn in_tubes(cells: [Str]) -> Text {
-  "{header},tube\n" + List.filled_by(cells.size, at => "{rows[at]},{cells[at]}\n").join("")
+  "{pairs_header},tube\n" + List.filled_by(cells.size, at => "{rows[at]},{cells[at]}\n").join("")
 }
 
 test "pairs stay in their tubes, though a swap would help" with scenarios {
@@ -50,25 +49,29 @@ test "pairs stay in their tubes, though a swap would help" with scenarios {
 }
 
 test "tubes are shown under their own numbers, in order" with scenarios {
-  with_files("Tube,{header}\n12,{rows[0]}\n3,{rows[1]}\n12,{rows[2]}\n3,{rows[3]}\n", fasta, () => {
-    expect run_at_60("--tubes 12 --keep") == CommandResult {
-      stdout: """
-        tube  primer  stretch     ΔG   bound  stuck  main competitor    ΔG  takes
-           3  b/F     x:1-70   -14.9   99.9%   0.0%  itself           -1.7   0.0%
-           3  b/R     x:1-70   -12.5   97.0%   0.0%  d/R              -0.7   0.0%
-           3  d/F     z:1-70   -13.1   98.8%   0.0%  b/F              -1.0   0.0%
-           3  d/R     z:1-70   -14.1   99.7%   0.0%  itself           -3.4   0.0%
+  with_files(
+    "Tube,{pairs_header}\n12,{rows[0]}\n3,{rows[1]}\n12,{rows[2]}\n3,{rows[3]}\n",
+    fasta,
+    () => {
+      expect run_at_60("--tubes 12 --keep") == CommandResult {
+        stdout: """
+          tube  primer  stretch     ΔG   bound  stuck  main competitor    ΔG  takes
+             3  b/F     x:1-70   -14.9   99.9%   0.0%  itself           -1.7   0.0%
+             3  b/R     x:1-70   -12.5   97.0%   0.0%  d/R              -0.7   0.0%
+             3  d/F     z:1-70   -13.1   98.8%   0.0%  b/F              -1.0   0.0%
+             3  d/R     z:1-70   -14.1   99.7%   0.0%  itself           -3.4   0.0%
 
-          12  a/F     w:1-70   -13.8   99.6%   0.0%  c/F              -0.6   0.0%
-          12  a/R     w:1-70   -15.2   99.9%   0.0%  itself           -1.7   0.0%
-          12  c/F     y:1-70   -16.2  100.0%   0.0%  itself           -2.3   0.0%
-          12  c/R     y:1-70   -19.2  100.0%   0.0%  c/F              -1.6   0.0%
+            12  a/F     w:1-70   -13.8   99.6%   0.0%  c/F              -0.6   0.0%
+            12  a/R     w:1-70   -15.2   99.9%   0.0%  itself           -1.7   0.0%
+            12  c/F     y:1-70   -16.2  100.0%   0.0%  itself           -2.3   0.0%
+            12  c/R     y:1-70   -19.2  100.0%   0.0%  c/F              -1.6   0.0%
 
-        The weakest primer is b/R, with 97.0% bound.
+          The weakest primer is b/R, with 97.0% bound.
 
-        """,
-    }
-  })
+          """,
+      }
+    },
+  )
 }
 
 test "a tube's number may be as large as --tubes can be" with scenarios {
@@ -142,7 +145,7 @@ test "a wrong tube is refused with its line" with scenarios {
 }
 
 test "a file without the column is refused" with scenarios {
-  with_files("{header}\n{rows.join("\n")}\n", fasta, () => {
+  with_files("{pairs_header}\n{rows.join("\n")}\n", fasta, () => {
     expect run_at_60("--tubes 2 --keep") == refused(2, "pairs.csv: there's no column called tube")
   })
 }

@@ -2,7 +2,7 @@
 import server/scenarios { CommandResult, run_command, start_command, write_file }
 import ./command { inputs, refused, run_at_60, with_files }
 import ./model
-import ./samples
+import ./samples { pairs_header, pairs_header_with_ends }
 
 const pairs_file: [u8] = embed "../example/pairs.csv"
 const targets_file: [u8] = embed "../example/targets.fasta"
@@ -50,9 +50,8 @@ test "too few tubes are refused" with scenarios {
 
 test "one base in common takes a third tube, and the refusal says so" with scenarios {
   with_example(() => {
-    header = "pair,target,forward,reverse,forward_nM,reverse_nM,target_nM,start,end\n"
     unmatched = "geneA,ACGTACGT,ACGTACGT,1,1,1"  // so any ends are trusted
-    two = header + "a,{unmatched},1,90\nb,{unmatched},20,50\n"
+    two = "{pairs_header_with_ends}\na,{unmatched},1,90\nb,{unmatched},20,50\n"
     write_file("pairs.csv", two + "c,{unmatched},51,99\n")
     expect run_command(example).exit_code == 0
 
@@ -122,8 +121,7 @@ test "a refusal is the same with --dimers" with scenarios {
 test "the report shows competition for a site, and a primer that can't bind" with scenarios {
   with_example(() => {
     write_file("targets.fasta", ">a\nAAAAAAAAAATTTTTTTTTT\n")
-    header = "pair,target,forward,reverse,forward_nM,reverse_nM,target_nM,start,end\n"
-    write_file("pairs.csv", header + "x,a,AAAAAAAAAA,CCCC,200,200,1,1,20\n")
+    write_file("pairs.csv", "{pairs_header_with_ends}\nx,a,AAAAAAAAAA,CCCC,200,200,1,1,20\n")
     expect run_command("{inputs} --temperature 20 --tubes 1").stdout == """
       tube  primer  stretch     ΔG  bound  stuck  main competitor     ΔG  takes
          1  x/F     a:1-20   -10.3  90.9%   0.0%  the site of x/R   -2.0   0.0%
@@ -138,11 +136,13 @@ test "the report shows competition for a site, and a primer that can't bind" wit
 test "a primer with no competitor, and one that's far too long" with scenarios {
   with_example(() => {
     write_file("targets.fasta", ">a\nAAAA{"G".repeat(400)}\n")
-    header = "pair,target,forward,reverse,forward_nM,reverse_nM,target_nM,start,end\n"
-    write_file("pairs.csv", header + "x,a,AAAA,CCCC,200,200,1,1,404\n")
+    write_file("pairs.csv", "{pairs_header_with_ends}\nx,a,AAAA,CCCC,200,200,1,1,404\n")
     expect run_command(example).stdout.lines()[1].ends_with("0.0%  none")
 
-    write_file("pairs.csv", header + "x,a,AAAA,{"C".repeat(400)},200,200,1,1,404\n")
+    write_file(
+      "pairs.csv",
+      "{pairs_header_with_ends}\nx,a,AAAA,{"C".repeat(400)},200,200,1,1,404\n",
+    )
     expect run_command("{inputs} --temperature 20 --tubes 1") == refused(
       2,
       "x/R and the site of x/R bind too tightly to calculate. Are they short strands?",
@@ -157,7 +157,7 @@ test "a plentiful target that soaks up a shared primer is its main competitor" w
     write_file(
       "pairs.csv",
       """
-        pair,target,forward,reverse,forward_nM,reverse_nM,target_nM
+        {pairs_header}
         a,rare,GACCATCTGCGAAATGCT,TATGGAGTCTACCCACGT,200,200,0.01
         b,common,TTCGGTTCCGTTCTGCAG,TATGGAGTCTACCCACGT,200,200,4000
         """,
@@ -179,7 +179,6 @@ const a_reverse = "GGTTGGAATGGGTCATGTTTTG"
 const pair_b = "b,g,CCTAATGAGAGTTGCCATGTCA,AACTTTGTTAACGAACAGCGCC,200,200,0.01,,"
 
 const tail = "ACACTGACGACATGGTTCTACA"
-const pairs_header = "pair,target,forward,reverse,forward_nM,reverse_nM,target_nM,start,end"
 
 fn pair_a(forward: Str, backward: Str, ends: Str) -> Text {
   "a,g,{forward},{backward},200,200,0.01,{ends}"
@@ -187,7 +186,7 @@ fn pair_a(forward: Str, backward: Str, ends: Str) -> Text {
 
 fn write_panel(target: Str, rows: [Text]) {
   write_file("targets.fasta", ">g\n{target}\n")
-  write_file("pairs.csv", "{pairs_header}\n{rows.join("\n")}\n")
+  write_file("pairs.csv", "{pairs_header_with_ends}\n{rows.join("\n")}\n")
 }
 
 test "a start or an end that a primer contradicts is refused" with scenarios {
@@ -246,10 +245,10 @@ test "primers that don't face each other are told so, with or without their ends
   reason = "pairs.csv: line 2: {samples.not_facing}"
   row = "virus1,virus,TACCTTACTATCGCGCGA,CCATCTGCGAAATGCTCG,200,200,0.01"
   with_example(() => {
-    write_file("pairs.csv", "{pairs_header}\n{row},,\n")
+    write_file("pairs.csv", "{pairs_header_with_ends}\n{row},,\n")
     expect run_command(example) == refused(2, reason)
 
-    write_file("pairs.csv", "{pairs_header}\n{row},11,170\n")
+    write_file("pairs.csv", "{pairs_header_with_ends}\n{row},11,170\n")
     expect run_command(example) == refused(
       2,
       "{reason}. virus1/R matches its target at 153-170, pointing right, but the stretch starts at 11",
@@ -271,7 +270,7 @@ test "lines of only spaces and tabs are skipped in both CSV files" with scenario
     write_file("targets.fasta", ">g\n{gene_g}\n")
     write_file("energies.csv", samples.energies_text() + " \n")
     first = pair_a(a_forward, a_reverse, ",")
-    write_file("pairs.csv", "  \n{pairs_header}\n{first}\n \t\n{pair_b}\n   \n")
+    write_file("pairs.csv", "  \n{pairs_header_with_ends}\n{first}\n \t\n{pair_b}\n   \n")
     expect run_at_60("--tubes 2") == CommandResult {
       stdout: """
         tube  primer  stretch       ΔG   bound  stuck  main competitor    ΔG  takes

@@ -1,18 +1,19 @@
 import random
 import ./energies { Celsius }
-import ./samples { contradiction, energies_at, match_count, other_strand, random_strand }
+import ./samples {
+  contradiction, energies_at, match_count, other_strand, pairs_header, pairs_header_with_ends,
+  random_strand,
+}
 
 const fasta = ">other\nACGT\n>gene\nTTACCAGTCGATGCAAAAAAGGCTATCCGTAGTT"
 
 fn read_rows(rows: Str) -> List<Pair> {
-  header = "pair,target,forward,reverse,forward_nM,reverse_nM,target_nM,start,end\n"
-  read(header + rows, targets.read(fasta), energies_at(37.0)).pairs
+  read("{pairs_header_with_ends}\n{rows}", targets.read(fasta), energies_at(37.0)).pairs
 }
 
 fn read_one(primers: Str, target: Str, temperature: Celsius) -> Pair {
-  header = "pair,target,forward,reverse,forward_nM,reverse_nM,target_nM"
   read(
-    "{header}\na,t,{primers},1,1,1",
+    "{pairs_header}\na,t,{primers},1,1,1",
     targets.read(">t\n{target}"),
     energies_at(temperature),
   ).pairs[0]
@@ -46,10 +47,12 @@ test "with a start and an end, a primer may have a tail or a mismatch" {
 
 test "if both ways round bind equally, the forward primer goes at the start" {
   // Both totals have the same terms, but they're added in different orders.
-  header = "pair,target,forward,reverse,forward_nM,reverse_nM,target_nM,start,end"
   target = targets.read(">t\nGTACTTTCATATAAGTCCATATGATAGTAC")
-  pair =
-    read("{header}\na,t,GTACTATCATAT,GTACTATCATA,1,1,1,1,30", target, energies_at(36.0)).pairs[0]
+  pair = read(
+    "{pairs_header_with_ends}\na,t,GTACTATCATAT,GTACTATCATA,1,1,1,1,30",
+    target,
+    energies_at(36.0),
+  ).pairs[0]
   expect pair.sites() == "ATATGAAAGTAC TATGATAGTAC"
 }
 
@@ -89,8 +92,7 @@ expect mistake_in("") == "there are no pairs"
 const sound = "gene,ACCAGT,CTACGG,1,1,1"
 
 fn read_tubes(rows: Str, last_tube: Int?) -> List<Int> {
-  header = "pair,target,forward,reverse,forward_nM,reverse_nM,target_nM,Tube\n"
-  read(header + rows, targets.read(fasta), energies_at(37.0), last_tube).given_tubes
+  read("{pairs_header},Tube\n{rows}", targets.read(fasta), energies_at(37.0), last_tube).given_tubes
 }
 
 test "a tube is a whole number from 1 to the last" {
@@ -149,10 +151,9 @@ test "given ends are refused exactly when a primer contradicts them" (seed: u32)
   forward = dna.text(random_strand(edit rng, rng.between(1, 3)))
   backward = dna.text(random_strand(edit rng, rng.between(1, 3)))
   (target_list, energy_table) = (targets.read(">t\n{target}"), energies_at(37.0))
-  header = "pair,target,forward,reverse,forward_nM,reverse_nM,target_nM,start,end"
   for start in 1..=target.size {
     for end in start..=target.size {
-      text = "{header}\na,t,{forward},{backward},1,1,1,{start},{end}"
+      text = "{pairs_header_with_ends}\na,t,{forward},{backward},1,1,1,{start},{end}"
       reason = contradiction("a/F", forward, target, start, end)
         else contradiction("a/R", backward, target, start, end)
       if reason is some(detail) {
@@ -173,14 +174,13 @@ test "a refusal only advises ends that would work, and says if the primers don't
   forward = dna.text(random_strand(edit rng, rng.between(1, 3)))
   backward = dna.text(random_strand(edit rng, rng.between(1, 3)))
   (target_list, energy_table) = (targets.read(">t\n{target}"), energies_at(37.0))
-  header = "pair,target,forward,reverse,forward_nM,reverse_nM,target_nM,start,end"
   var choices: List<Text> = [","]
   for start in 1..=target.size {
     for end in start..=target.size { choices.push("{start},{end}") }
   }
 
   refusals = choices.filter_map(ends => {
-    text = "{header}\na,t,{forward},{backward},1,1,1,{ends}"
+    text = "{pairs_header_with_ends}\na,t,{forward},{backward},1,1,1,{ends}"
     _ = read(text, target_list, energy_table) catch mistake { return some(mistake.message) }
     none
   })

@@ -5,6 +5,9 @@ import ./energies { Celsius, Energies }
 import ./panel { Pair, Primer }
 import ./stretch { Stretch }
 
+pub const pairs_header = "pair,target,forward,reverse,forward_nM,reverse_nM,target_nM"
+pub const pairs_header_with_ends = "{pairs_header},start,end"
+
 const energies_file: [u8] = embed "../example/energies.csv"
 
 pub fn energies_text() -> Text { energies_file.utf8_lossy() }
@@ -123,6 +126,15 @@ pub fn pairs(sequences: [(Str, Str)]) -> List<Pair> {
     stretch = Stretch { target: at, start: 1, end: 100 }
     pair("p{at}", stretch, strand(sequences[at].0), strand(sequences[at].1))
   })
+}
+
+// Only p0/F and p2/F can bind each other.
+pub fn three_pairs() -> List<Pair> {
+  pairs([
+    ("CACCAACACCCAACACCAACCA", "AACCCCACAAACCACCCAAACC"),
+    ("CCCACACAACCACAAACCCACA", "ACAACCCACCCCAAACACACCC"),
+    ("GGTGTTGGGTGTTGGTGAAAAA", "CAAACACCCCACCAACCCACAC"),
+  ])
 }
 
 // Pairs along one target, of which some overlap. Many primers end with part of an earlier one's

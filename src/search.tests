@@ -78,11 +78,7 @@ test "the weakest is no worse off, and no move or swap that's left would help" (
 }
 
 test "primers that cling together are parted, even if both still bind all of their target" {
-  pairs = samples.pairs([
-    ("CACCAACACCCAACACCAACCA", "AACCCCACAAACCACCCAAACC"),
-    ("CCCACACAACCACAAACCCACA", "ACAACCCACCCCAAACACACCC"),
-    ("GGTGTTGGGTGTTGGTGAAAAA", "CAAACACCCCACCAACCCACAC"),
-  ])
+  pairs = samples.three_pairs()
   start = Plan(pairs.map(pair => pair.stretch), 2)
   plan = improve(start, Strands(pairs, energies_at(each(45.0, 70.0))))
   expect start.tube_of[0] == start.tube_of[2]
