@@ -2,8 +2,9 @@
 import random
 import server/scenarios { run_command, write_file }
 import ./command { inputs, refused, with_files }
+import ./match_model { other_strand }
 import ./model { Listed, Table, number }
-import ./samples { other_strand }
+import ./samples
 
 data Drawn { name: Text, start: Int, end: Int, primers: [Listed; 2] }
 
@@ -61,12 +62,12 @@ fn draw_panel(edit rng: random.Rng, count: Int, table: Table) -> Panel {
     is_turned = rng.chance(0.5)
     (forward, backward) = (planted[2 * at + Int(is_turned)], planted[2 * at + 1 - Int(is_turned)])
     can_be_found = copied.starts_with(planted[2 * at])
-      and [forward, backward].all(primer => samples.match_count(primer, genome) == 1)
+      and [forward, backward].all(primer => match_model.match_count(primer, genome) == 1)
 
     // A primer with a mismatch at its own site may still match at another pair's.
     for (side, primer) in [("F", forward), ("R", backward)] {
-      if samples.contradiction("{name}/{side}", primer, genome, start, end) is some(detail) {
-        mistakes.push("line {at + 2}: {samples.refusal(detail, forward, backward, genome)}")
+      if match_model.contradiction("{name}/{side}", primer, genome, start, end) is some(detail) {
+        mistakes.push("line {at + 2}: {match_model.refusal(detail, forward, backward, genome)}")
       }
     }
 

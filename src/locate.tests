@@ -1,4 +1,5 @@
-import ./samples { not_facing, strand }
+import ./match_model { not_facing }
+import ./samples { strand }
 
 fn found(one: Str, other: Str) -> Text {
   target = strand("TTACCAGTAAAACGGCTATT")

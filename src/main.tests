@@ -1,6 +1,7 @@
 // These tests run the real main on a simulated machine.
 import server/scenarios { CommandResult, run_command, start_command, write_file }
 import ./command { inputs, refused, run_at_60, with_files }
+import ./match_model
 import ./model
 import ./samples { pairs_header, pairs_header_with_ends }
 
@@ -242,7 +243,7 @@ test "of a primer's several matches, one has to fit, or else the nearest is name
 }
 
 test "primers that don't face each other are told so, with or without their ends" with scenarios {
-  reason = "pairs.csv: line 2: {samples.not_facing}"
+  reason = "pairs.csv: line 2: {match_model.not_facing}"
   row = "virus1,virus,TACCTTACTATCGCGCGA,CCATCTGCGAAATGCTCG,200,200,0.01"
   with_example(() => {
     write_file("pairs.csv", "{pairs_header_with_ends}\n{row},,\n")
@@ -396,7 +397,7 @@ fn energies_giving(constant: F64, strand: Str) -> Text {
   with_free_initiation = samples.energies_text().replace("initiation,0.2,-5.6", "initiation,0,0")
   table = model.Table(with_free_initiation, 60.0)
   wanted = -0.001987204 * table.kelvin * constant.ln()
-  initiation = wanted - table.strongest(strand, samples.other_strand(strand))
+  initiation = wanted - table.strongest(strand, match_model.other_strand(strand))
   with_free_initiation.replace("initiation,0,0", "initiation,{initiation},0")
 }
 
@@ -405,7 +406,7 @@ test "a duplex is too tight just above 1e217 L/mol, and not just below" with sce
   palindrome = "GCGGCCGCGGCGCGCCGCGGCCGC"
   (forward, backward, tightest, names) = each(
     (a_forward, a_reverse, a_reverse, "a/R and the site of a/R"),
-    (tail + tail, samples.other_strand(tail + tail), tail + tail, "a/F and a/R"),
+    (tail + tail, match_model.other_strand(tail + tail), tail + tail, "a/F and a/R"),
     (palindrome, a_reverse, palindrome, "a/F and a/F"),
   )
   with_example(() => {

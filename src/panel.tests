@@ -1,9 +1,7 @@
 import random
 import ./energies { Celsius }
-import ./samples {
-  contradiction, energies_at, match_count, other_strand, pairs_header, pairs_header_with_ends,
-  random_strand,
-}
+import ./match_model { contradiction, match_count, other_strand }
+import ./samples { energies_at, pairs_header, pairs_header_with_ends, random_strand }
 
 const fasta = ">other\nACGT\n>gene\nTTACCAGTCGATGCAAAAAAGGCTATCCGTAGTT"
 
@@ -73,8 +71,11 @@ test "each mistake is reported with its line" {
       "b,gene,ACCAGT,CTACGG,1,0,1,,",
       "reverse_nm has to be a number from 1e-12 to 1000000000, not \"0\"",
     ),
-    ("b,gene,ACCAGT,CCGTAG,1,1,1,,", samples.not_facing),
-    ("b,gene,ACCAGT,AAAAA,1,1,1,,", "{samples.not_facing}. b/R is in its target at both 15 and 16"),
+    ("b,gene,ACCAGT,CCGTAG,1,1,1,,", match_model.not_facing),
+    (
+      "b,gene,ACCAGT,AAAAA,1,1,1,,",
+      "{match_model.not_facing}. b/R is in its target at both 15 and 16",
+    ),
     (
       "b,gene,ACCAGT,TTTTT,1,1,1,,",
       "b/R is in its target at both 15 and 16. Correct the pair, or give its start and end",
@@ -157,7 +158,7 @@ test "given ends are refused exactly when a primer contradicts them" (seed: u32)
       reason = contradiction("a/F", forward, target, start, end)
         else contradiction("a/R", backward, target, start, end)
       if reason is some(detail) {
-        message = samples.refusal(detail, forward, backward, target)
+        message = match_model.refusal(detail, forward, backward, target)
         expect read(text, target_list, energy_table) fails Mistake(mistake)
           and mistake == Mistake { line: 2, message }
       } else {
@@ -187,6 +188,7 @@ test "a refusal only advises ends that would work, and says if the primers don't
 
   for message in refusals {
     if message.contains("give its start and end") { expect refusals.size < choices.size }
-    expect message.starts_with(samples.not_facing) == samples.never_face(forward, backward, target)
+    expect message.starts_with(match_model.not_facing)
+      == match_model.never_face(forward, backward, target)
   }
 }

@@ -1,5 +1,6 @@
 import random
 import ./dna
+import ./match_model
 import ./panel { Pair }
 import ./samples { energies_at }
 
@@ -103,7 +104,7 @@ test "a primer never loses more than its main competitor can explain" (
     fresh = dna.text(samples.random_strand(edit rng, 18))
     earlier = rng.choice(sequences) else fresh
     sequences.push(
-      [fresh, earlier, samples.other_strand(earlier), earlier[1..] + "A"][rng.below(4)]
+      [fresh, earlier, match_model.other_strand(earlier), earlier[1..] + "A"][rng.below(4)]
     )
   }
 
