@@ -4,17 +4,13 @@ import ./energies { Celsius }
 import ./panel { Pair }
 import ./parting { Slack }
 import ./samples { energies_at }
-import ./tube { Shares, Tube }
+import ./solving { all_shares }
+import ./tube { Tube }
 
 fn parting_from(plan: Plan, pairs: [Pair], celsius: Celsius, slack: Slack) -> (Parting, Strands) {
   energies = energies_at(celsius)
   strands = Strands(pairs, energies)
-  var usual = List.filled(2 * pairs.size, Shares { bound: 0.0, stuck: 0.0 })
-  for tube in 0..plan.tube_count {
-    here = plan.pairs_in(tube)
-    for at, shares in Tube(strands, here).shares() { usual[2 * here[at / 2] + at % 2] = shares }
-  }
-
+  usual = all_shares(strands, plan.tube_of)
   (Parting { dimers: Dimers(pairs, energies, -4.0), usual, slack }, strands)
 }
 

@@ -1,21 +1,18 @@
 import random
 import ./samples { clingy_pairs, energies_at }
+import ./solving { all_shares }
 import ./tube { per_mille }
+
+// Each primer's bound and stuck shares as they'd be shown, in the order of the pairs.
+fn shown_shares(strands: Strands, tube_of: [Size]) -> List<(Int, Int)> {
+  all_shares(strands, tube_of).map(each => (per_mille(each.bound), per_mille(each.stuck)))
+}
 
 // Every primer's bound share from the weakest up, and then minus the total that's stuck. So the
 // greater list is the better division.
-fn merit(strands: Strands, tube_of: [Size], tube_count: Int) -> List<Int> {
-  var bound = List<Int>(), stuck = 0
-  for number in 0..tube_count {
-    pairs = List.filled_by(tube_of.size, pair => Size(pair)).filter(pair => tube_of[pair] == number)
-    tube = Tube(strands, pairs)
-    for primer in tube.primers() {
-      bound.push(per_mille(tube.bound_share(primer)))
-      stuck += per_mille(tube.stuck_share(primer))
-    }
-  }
-
-  bound.sorted() + [-stuck]
+fn merit(strands: Strands, tube_of: [Size]) -> List<Int> {
+  shown = shown_shares(strands, tube_of)
+  shown.map(each => each.0).sorted() + [-shown.sum(each => each.1)]
 }
 
 // In these panels, a pair can only overlap the next one.
@@ -49,10 +46,8 @@ fn swaps_of(pair: Int, plan: Plan) -> List<List<Size>> {
 }
 
 fn any_helps(divisions: [List<Size>], plan: Plan, strands: Strands) -> Bool {
-  reached = merit(strands, plan.tube_of, plan.tube_count)
-  divisions.any(
-    tube_of => not has_overlap(plan, tube_of) and merit(strands, tube_of, plan.tube_count) > reached
-  )
+  reached = merit(strands, plan.tube_of)
+  divisions.any(tube_of => not has_overlap(plan, tube_of) and merit(strands, tube_of) > reached)
 }
 
 type PairCount = Size where 1 <= it <= 7
@@ -68,9 +63,9 @@ test "the weakest is no worse off, and no move or swap that's left would help" (
   strands = Strands(pairs, energies_at(60.0))
   start = Plan(pairs.map(pair => pair.stretch), tubes)
   plan = improve(start, strands)
-  reached = merit(strands, plan.tube_of, tubes)
+  reached = merit(strands, plan.tube_of)
   expect not has_overlap(plan, plan.tube_of)
-  expect reached[0] >= merit(strands, start.tube_of, tubes)[0]
+  expect reached[0] >= merit(strands, start.tube_of)[0]
 
   for pair in 0..count {
     expect not any_helps(moves_of(pair, plan) + swaps_of(pair, plan), plan, strands)
@@ -96,21 +91,15 @@ test "with a forecast too, the weakest is no worse off" (
   start = Plan(pairs.map(pair => pair.stretch), tubes)
   plan = improve(start, strands, forecast_above: 0)
   expect not has_overlap(plan, plan.tube_of)
-  expect merit(strands, plan.tube_of, tubes) >= merit(strands, start.tube_of, tubes)
+  expect merit(strands, plan.tube_of) >= merit(strands, start.tube_of)
 }
 
 // The pairs that have a primer with the lowest share that would be shown.
 fn weakest_pairs(plan: Plan, strands: Strands) -> List<Size> {
-  least = merit(strands, plan.tube_of, plan.tube_count)[0]
-  var found = List<Size>()
-  for tube in 0..plan.tube_count {
-    pairs = plan.pairs_in(tube)
-    for at, shares in Tube(strands, pairs).shares() {
-      if per_mille(shares.bound) == least { found.push(pairs[at / 2]) }
-    }
-  }
-
-  found
+  bound = shown_shares(strands, plan.tube_of).map(each => each.0)
+  List
+    .filled_by(plan.tube_of.size, pair => Size(pair))
+    .filter(pair => bound[2 * pair..2 * pair + 2].min() == bound.min())
 }
 
 test "whatever the forecast says, no move is left that would help, nor a swap of the weakest" (
@@ -140,20 +129,7 @@ test "a large panel's weakest primer is helped where three pairs interfere" {
   pairs = samples.pairs(clinging + harmless)
   strands = Strands(pairs, energies_at(60.0))
   plan = improve(Plan(pairs.map(pair => pair.stretch), 2), strands)
-  expect merit(strands, plan.tube_of, 2)[0] == 854
-}
-
-// Each primer's bound and stuck shares as they'd be shown, in the order of the pairs.
-fn shown_shares(strands: Strands, tube_of: [Size]) -> List<(Int, Int)> {
-  var shown = List.filled(2 * tube_of.size, (0, 0))
-  for number in Set.of(tube_of) {
-    pairs = List.filled_by(tube_of.size, pair => Size(pair)).filter(pair => tube_of[pair] == number)
-    for at, shares in Tube(strands, pairs).shares() {
-      shown[2 * pairs[at / 2] + at % 2] = (per_mille(shares.bound), per_mille(shares.stuck))
-    }
-  }
-
-  shown
+  expect merit(strands, plan.tube_of)[0] == 854
 }
 
 // The most that any primer loses, from one division to another.
@@ -209,11 +185,11 @@ fn expect_parted(seed: u32, count: Size, tubes: Size, is_large: Bool) {
   forecast_above = if is_large { 0 } else { small_panel }
   usual = improve(Plan(pairs.map(pair => pair.stretch), tubes), strands, forecast_above)
   plan = part_dimers(usual, strands, dimers, slack, forecast_above)
-  (left, reached) = (dimers.under(plan.tube_of).size, merit(strands, plan.tube_of, tubes))
+  (left, reached) = (dimers.under(plan.tube_of).size, merit(strands, plan.tube_of))
   expect not has_overlap(plan, plan.tube_of)
   expect worst_loss(strands, usual.tube_of, plan.tube_of) <= slack
   expect left <= dimers.under(usual.tube_of).size
-  expect left < dimers.under(usual.tube_of).size or reached >= merit(strands, usual.tube_of, tubes)
+  expect left < dimers.under(usual.tube_of).size or reached >= merit(strands, usual.tube_of)
 
   // Among ties, a large panel is only sure to have tried the moves.
   moves = forced_moves(plan)
@@ -221,7 +197,7 @@ fn expect_parted(seed: u32, count: Size, tubes: Size, is_large: Bool) {
     if worst_loss(strands, usual.tube_of, tube_of) > slack { continue }
     expect dimers.under(tube_of).size >= left
     if dimers.under(tube_of).size == left and (not is_large or moves.has(tube_of)) {
-      expect merit(strands, tube_of, tubes) <= reached
+      expect merit(strands, tube_of) <= reached
     }
   }
 }
