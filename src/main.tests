@@ -1,4 +1,4 @@
-// These tests run the real main on a simulated machine.
+// Tests of the whole command, by subject. dimer_reports.tests and kept_reports.tests have more.
 import server/scenarios { CommandResult, run_command, start_command, write_file }
 import ./command { inputs, refused, run_at_60, with_files }
 import ./match_model
@@ -11,9 +11,42 @@ const expected_report: [u8] = embed "../example/report.txt"
 
 const example = "{inputs} --temperature 62 --tubes 2"
 
+const gene_g = "CAGAGCAGACAACTAAGTGCTATCAACTAGGCGAAAGCCGCCTGAGGTGCTACTACAGTGTCGGGCTTCGAGGTTCCGAC"
+  + "AAATAACTACGTTTCCCTTAAAACGCACCGTGGGGATTTTCCAGAAAACAAAACATGACCCATTCCAACCTAATGAGAGT"
+  + "TGCCATGTCATTTTTGAGCAACCGTCTTTCAAAAGTTCGTAGTTTCATCTTCCTGAAATTATTGCGAATGGTCTTACCAG"
+  + "CCATCCGTCTGGGACAATACGGCGGTAGACTGGTTCGGGGCGCTGTTCGTTAACAAAGTTAGGATTATCCTTACGCACGA"
+
+// On gene_g, these two bound 11-150, and b's primers bound 149-300.
+const a_forward = "AACTAAGTGCTATCAACTAGGC"
+const a_reverse = "GGTTGGAATGGGTCATGTTTTG"
+const pair_b = "b,g,CCTAATGAGAGTTGCCATGTCA,AACTTTGTTAACGAACAGCGCC,200,200,0.01,,"
+
+const tail = "ACACTGACGACATGGTTCTACA"
+
 fn with_example(scene: fn()) {
   with_files(pairs_file.utf8_lossy(), targets_file.utf8_lossy(), scene)
 }
+
+// The example's pairs, with more at the end of the header and of each of the six rows.
+fn pairs_with(heading: Str, cells: [Str]) -> Text {
+  var text = ""
+  for at, line in pairs_file.utf8_lossy().lines() {
+    text.add("{line},{if at == 0 { heading } else { cells[at - 1] }}\n")
+  }
+
+  text
+}
+
+fn pair_a(forward: Str, backward: Str, ends: Str) -> Text {
+  "a,g,{forward},{backward},200,200,0.01,{ends}"
+}
+
+fn write_panel(target: Str, rows: [Text]) {
+  write_file("targets.fasta", ">g\n{target}\n")
+  write_file("pairs.csv", "{pairs_header_with_ends}\n{rows.join("\n")}\n")
+}
+
+// --- Reports ---
 
 test "the example" with scenarios {
   with_example(() => {
@@ -37,85 +70,6 @@ test "the example's dimers, as README.md shows them" with scenarios {
       3'             GACGTCTTGCCTTGGCTT
 
       """
-  })
-}
-
-test "too few tubes are refused" with scenarios {
-  with_example(() => {
-    expect run_command("{inputs} --temperature 62 --tubes 1") == refused(
-      1,
-      "this needs at least 2 tubes, since these pairs all cover position 131 of virus: virus1, virus2",
-    )
-  })
-}
-
-test "one base in common takes a third tube, and the refusal says so" with scenarios {
-  with_example(() => {
-    unmatched = "geneA,ACGTACGT,ACGTACGT,1,1,1"  // so any ends are trusted
-    two = "{pairs_header_with_ends}\na,{unmatched},1,90\nb,{unmatched},20,50\n"
-    write_file("pairs.csv", two + "c,{unmatched},51,99\n")
-    expect run_command(example).exit_code == 0
-
-    write_file("pairs.csv", two + "c,{unmatched},50,99\n")
-    expect run_command(example) == refused(
-      1,
-      "this needs at least 3 tubes, since these pairs all cover position 50 of geneA: a, b, c",
-    )
-    expect run_command("{inputs} --temperature 62 --tubes 3").exit_code == 0
-  })
-}
-
-test "an unknown letter is rejected with its position" with scenarios {
-  with_example(() => {
-    write_file("pairs.csv", concat([pairs_file, "new,virus,ACGT,GGNA,1,1,1\n"]))
-    expect run_command(example)
-      == refused(2, "pairs.csv: line 8: new/R has the unknown letter 'N' at position 3")
-
-    write_file("targets.fasta", concat([">virus\nACGT\nA", [0xb5]]))
-    expect run_command(example) == refused(
-      2,
-      "targets.fasta: line 3: the target virus has the unknown letter U+FFFD at position 6",
-    )
-  })
-}
-
-test "a wrong option or a missing file" with scenarios {
-  with_example(() => {
-    for options in ["335 --tubes 2", "-1 --tubes 2", "nan --tubes 2", "60 --tubes 0", "60"] {
-      expect run_command("{inputs} --temperature {options}").exit_code == 2
-    }
-
-    expect run_command(example.replace("pairs.csv", "x")) == refused(2, "x: no such file or folder")
-  })
-}
-
-test "the limit for dimers has to be a number below 0" with scenarios {
-  with_example(() => {
-    for limit in ["0", "-0", "4", "nan", "-inf", "-1e999", "x", ""] {
-      result = run_command("{example} --dimers={limit}")
-      expect (result.exit_code, result.stdout) == (2, "") and result.stderr.contains("--dimers")
-    }
-
-    expect run_command("{example} --dimers -0.01").exit_code == 0
-  })
-}
-
-test "the slack has to be from 0 to 100" with scenarios {
-  with_example(() => {
-    for points in ["-0.1", "100.1", "nan", "inf", "x", ""] {
-      result = run_command("{example} --dimers -4 --slack={points}")
-      expect (result.exit_code, result.stdout) == (2, "") and result.stderr.contains("--slack")
-    }
-
-    expect run_command("{example} --dimers -4 --slack {each(0, 100)}").exit_code == 0
-  })
-}
-
-test "a refusal is the same with --dimers" with scenarios {
-  with_example(() => {
-    expect run_at_60("--tubes 1 --dimers -4") == run_at_60("--tubes 1")
-    write_file("pairs.csv", concat([pairs_file, "new,virus,ACGT,GGNA,1,1,1\n"]))
-    expect run_command("{example} --dimers -4") == run_command(example)
   })
 }
 
@@ -169,26 +123,102 @@ test "a plentiful target that soaks up a shared primer is its main competitor" w
   })
 }
 
-const gene_g = "CAGAGCAGACAACTAAGTGCTATCAACTAGGCGAAAGCCGCCTGAGGTGCTACTACAGTGTCGGGCTTCGAGGTTCCGAC"
-  + "AAATAACTACGTTTCCCTTAAAACGCACCGTGGGGATTTTCCAGAAAACAAAACATGACCCATTCCAACCTAATGAGAGT"
-  + "TGCCATGTCATTTTTGAGCAACCGTCTTTCAAAAGTTCGTAGTTTCATCTTCCTGAAATTATTGCGAATGGTCTTACCAG"
-  + "CCATCCGTCTGGGACAATACGGCGGTAGACTGGTTCGGGGCGCTGTTCGTTAACAAAGTTAGGATTATCCTTACGCACGA"
+test "two primers of 60 bases aren't too tight at 37 °C" with scenarios {
+  forward = "AACTAAGTGCTATCAACTAGGCGAAAGCCGCCTGAGGTGCTACTACAGTGTCGGGCTTCG"
+  backward = "AGACGGATGGCTGGTAAGACCATTCGCAATAATTTCAGGAAGATGAAACTACGAACTTTT"
+  with_example(() => {
+    write_panel(gene_g, [pair_a(forward, backward, ",")])
+    expect run_command("{inputs} --temperature 37 --tubes 1") == CommandResult {
+      stdout: """
+        tube  primer  stretch      ΔG   bound  stuck  main competitor    ΔG  takes
+           1  a/F     g:11-250  -83.3  100.0%  14.3%  itself           -8.5  14.3%
+           1  a/R     g:11-250  -75.7  100.0%   0.1%  a/F              -5.0   0.1%
 
-// On gene_g, these two bound 11-150, and b's primers bound 149-300.
-const a_forward = "AACTAAGTGCTATCAACTAGGC"
-const a_reverse = "GGTTGGAATGGGTCATGTTTTG"
-const pair_b = "b,g,CCTAATGAGAGTTGCCATGTCA,AACTTTGTTAACGAACAGCGCC,200,200,0.01,,"
+        The weakest primer is a/F, with 100.0% bound.
 
-const tail = "ACACTGACGACATGGTTCTACA"
-
-fn pair_a(forward: Str, backward: Str, ends: Str) -> Text {
-  "a,g,{forward},{backward},200,200,0.01,{ends}"
+        """,
+    }
+  })
 }
 
-fn write_panel(target: Str, rows: [Text]) {
-  write_file("targets.fasta", ">g\n{target}\n")
-  write_file("pairs.csv", "{pairs_header_with_ends}\n{rows.join("\n")}\n")
+test "a reader that goes away ends the tool with 141" with scenarios {
+  with_example(() => {
+    process = start_command(example)
+    process.close_output()
+    expect process.wait_for_exit(1m) == 141
+  })
 }
+
+// --- Options ---
+
+test "a wrong option or a missing file" with scenarios {
+  with_example(() => {
+    for options in ["335 --tubes 2", "-1 --tubes 2", "nan --tubes 2", "60 --tubes 0", "60"] {
+      expect run_command("{inputs} --temperature {options}").exit_code == 2
+    }
+
+    expect run_command(example.replace("pairs.csv", "x")) == refused(2, "x: no such file or folder")
+  })
+}
+
+test "the limit for dimers has to be a number below 0" with scenarios {
+  with_example(() => {
+    for limit in ["0", "-0", "4", "nan", "-inf", "-1e999", "x", ""] {
+      result = run_command("{example} --dimers={limit}")
+      expect (result.exit_code, result.stdout) == (2, "") and result.stderr.contains("--dimers")
+    }
+
+    expect run_command("{example} --dimers -0.01").exit_code == 0
+  })
+}
+
+test "the slack has to be from 0 to 100" with scenarios {
+  with_example(() => {
+    for points in ["-0.1", "100.1", "nan", "inf", "x", ""] {
+      result = run_command("{example} --dimers -4 --slack={points}")
+      expect (result.exit_code, result.stdout) == (2, "") and result.stderr.contains("--slack")
+    }
+
+    expect run_command("{example} --dimers -4 --slack {each(0, 100)}").exit_code == 0
+  })
+}
+
+test "a refusal is the same with --dimers" with scenarios {
+  with_example(() => {
+    expect run_at_60("--tubes 1 --dimers -4") == run_at_60("--tubes 1")
+    write_file("pairs.csv", concat([pairs_file, "new,virus,ACGT,GGNA,1,1,1\n"]))
+    expect run_command("{example} --dimers -4") == run_command(example)
+  })
+}
+
+// --- Overlaps ---
+
+test "too few tubes are refused" with scenarios {
+  with_example(() => {
+    expect run_command("{inputs} --temperature 62 --tubes 1") == refused(
+      1,
+      "this needs at least 2 tubes, since these pairs all cover position 131 of virus: virus1, virus2",
+    )
+  })
+}
+
+test "one base in common takes a third tube, and the refusal says so" with scenarios {
+  with_example(() => {
+    unmatched = "geneA,ACGTACGT,ACGTACGT,1,1,1"  // so any ends are trusted
+    two = "{pairs_header_with_ends}\na,{unmatched},1,90\nb,{unmatched},20,50\n"
+    write_file("pairs.csv", two + "c,{unmatched},51,99\n")
+    expect run_command(example).exit_code == 0
+
+    write_file("pairs.csv", two + "c,{unmatched},50,99\n")
+    expect run_command(example) == refused(
+      1,
+      "this needs at least 3 tubes, since these pairs all cover position 50 of geneA: a, b, c",
+    )
+    expect run_command("{inputs} --temperature 62 --tubes 3").exit_code == 0
+  })
+}
+
+// --- Where the primers lie ---
 
 test "a start or an end that a primer contradicts is refused" with scenarios {
   short_end = "a/R matches its target at 129-150, pointing left, but the stretch ends at 148"
@@ -257,6 +287,22 @@ test "primers that don't face each other are told so, with or without their ends
   })
 }
 
+// --- Letters, lines and columns ---
+
+test "an unknown letter is rejected with its position" with scenarios {
+  with_example(() => {
+    write_file("pairs.csv", concat([pairs_file, "new,virus,ACGT,GGNA,1,1,1\n"]))
+    expect run_command(example)
+      == refused(2, "pairs.csv: line 8: new/R has the unknown letter 'N' at position 3")
+
+    write_file("targets.fasta", concat([">virus\nACGT\nA", [0xb5]]))
+    expect run_command(example) == refused(
+      2,
+      "targets.fasta: line 3: the target virus has the unknown letter U+FFFD at position 6",
+    )
+  })
+}
+
 test "a FASTA file with bare CR line ends is refused for that" with scenarios {
   with_example(() => {
     write_panel(gene_g, [pair_a(a_forward, a_reverse, ",")])
@@ -285,47 +331,6 @@ test "lines of only spaces and tabs are skipped in both CSV files" with scenario
 
         """,
     }
-  })
-}
-
-// The example's pairs, with more at the end of the header and of each of the six rows.
-fn pairs_with(heading: Str, cells: [Str]) -> Text {
-  var text = ""
-  for at, line in pairs_file.utf8_lossy().lines() {
-    text.add("{line},{if at == 0 { heading } else { cells[at - 1] }}\n")
-  }
-
-  text
-}
-
-const swallowed = "a stray quote may have swallowed a row"
-
-test "ditto marks that would swallow a pair are refused" with scenarios {
-  with_example(() => {
-    write_file("pairs.csv", pairs_with("note", ["lot 1", `"`, `"`, `"`, `"`, "lot 2"]))
-    expect run_command(example) == refused(2, "pairs.csv: line 3: {swallowed}")
-
-    // Here no cell is over the limit, since each holds just part of the row.
-    three = `",","`
-    write_file("pairs.csv", pairs_with("a,b,c", ["1,2,3", three, three, "1,2,3", ",,", ",,"]))
-    expect run_command(example) == refused(2, "pairs.csv: line 3: {swallowed}")
-
-    write_file("pairs.csv", pairs_with(`"note`, [`"`, "", "", "", "", ""]))
-    expect run_command(example) == refused(2, "pairs.csv: line 1: {swallowed}")
-  })
-}
-
-test "so are those that would swallow an energy" with scenarios {
-  var text = "step;source;dH;dS\n"
-  for line in samples.energies_text().lines()[1..] {
-    [step, enthalpy, entropy, _] = line.split(',').list() else panic("a row has four cells")
-    source = if step is "AT/TG" | "CG/GT" { `"` } else { "paper" }
-    text.add("{step};{source};{enthalpy};{entropy}\n")
-  }
-
-  with_example(() => {
-    write_file("energies.csv", text)
-    expect run_command(example) == refused(2, "energies.csv: line 15: {swallowed}")
   })
 }
 
@@ -358,6 +363,65 @@ test "a column's name may be repeated, unless this run reads it" with scenarios 
   })
 }
 
+type File = pairs | targets | energies
+
+// Changes one byte of a file, or cuts it short there.
+test "damaged input is either solved or refused" (file: File, position: u16, new_byte: u8?)
+    with scenarios {
+  var (name, contents) = match file {
+    :pairs => ("pairs.csv", copy pairs_file)
+    :targets => ("targets.fasta", copy targets_file)
+    :energies => ("energies.csv", samples.energies_text().into_bytes())
+  }
+
+  at = Int(position) % contents.size
+  if new_byte is some(byte) { contents[at] = byte } else { contents.truncate(at) }
+  with_example(() => {
+    write_file(name, contents)
+    result = run_command(example)
+    expect (result.exit_code, result.stdout.is_empty(), result.stderr.is_empty()) is (
+      0,
+      false,
+      true,
+    ) | (2, true, false)
+  })
+}
+
+// --- Stray quotes ---
+
+const swallowed = "a stray quote may have swallowed a row"
+
+test "ditto marks that would swallow a pair are refused" with scenarios {
+  with_example(() => {
+    write_file("pairs.csv", pairs_with("note", ["lot 1", `"`, `"`, `"`, `"`, "lot 2"]))
+    expect run_command(example) == refused(2, "pairs.csv: line 3: {swallowed}")
+
+    // Here no cell is over the limit, since each holds just part of the row.
+    three = `",","`
+    write_file("pairs.csv", pairs_with("a,b,c", ["1,2,3", three, three, "1,2,3", ",,", ",,"]))
+    expect run_command(example) == refused(2, "pairs.csv: line 3: {swallowed}")
+
+    write_file("pairs.csv", pairs_with(`"note`, [`"`, "", "", "", "", ""]))
+    expect run_command(example) == refused(2, "pairs.csv: line 1: {swallowed}")
+  })
+}
+
+test "so are those that would swallow an energy" with scenarios {
+  var text = "step;source;dH;dS\n"
+  for line in samples.energies_text().lines()[1..] {
+    [step, enthalpy, entropy, _] = line.split(',').list() else panic("a row has four cells")
+    source = if step is "AT/TG" | "CG/GT" { `"` } else { "paper" }
+    text.add("{step};{source};{enthalpy};{entropy}\n")
+  }
+
+  with_example(() => {
+    write_file("energies.csv", text)
+    expect run_command(example) == refused(2, "energies.csv: line 15: {swallowed}")
+  })
+}
+
+// --- Energies that are too strong ---
+
 test "energies in kJ, or with dS in kcal, are refused" with scenarios {
   (text, place) = each(
     (samples.energies_scaled(4.184, 4.184), "line 5: CA/GT"),
@@ -370,24 +434,6 @@ test "energies in kJ, or with dS in kcal, are refused" with scenarios {
       "energies.csv: {place} has a ΔG below -5 kcal/mol at 37 °C, which is too strong to be real. "
         + "dH has to be in kcal/mol, and dS in cal/(mol·K)",
     )
-  })
-}
-
-test "two primers of 60 bases aren't too tight at 37 °C" with scenarios {
-  forward = "AACTAAGTGCTATCAACTAGGCGAAAGCCGCCTGAGGTGCTACTACAGTGTCGGGCTTCG"
-  backward = "AGACGGATGGCTGGTAAGACCATTCGCAATAATTTCAGGAAGATGAAACTACGAACTTTT"
-  with_example(() => {
-    write_panel(gene_g, [pair_a(forward, backward, ",")])
-    expect run_command("{inputs} --temperature 37 --tubes 1") == CommandResult {
-      stdout: """
-        tube  primer  stretch      ΔG   bound  stuck  main competitor    ΔG  takes
-           1  a/F     g:11-250  -83.3  100.0%  14.3%  itself           -8.5  14.3%
-           1  a/R     g:11-250  -75.7  100.0%   0.1%  a/F              -5.0   0.1%
-
-        The weakest primer is a/F, with 100.0% bound.
-
-        """,
-    }
   })
 }
 
@@ -419,37 +465,5 @@ test "a duplex is too tight just above 1e217 L/mol, and not just below" with sce
     write_file("energies.csv", energies_giving(1.000000001e217, tightest))
     expect run_at_60("--tubes 1")
       == refused(2, "{names} bind too tightly to calculate. Are they short strands?")
-  })
-}
-
-type File = pairs | targets | energies
-
-// Changes one byte of a file, or cuts it short there.
-test "damaged input is either solved or refused" (file: File, position: u16, new_byte: u8?)
-    with scenarios {
-  var (name, contents) = match file {
-    :pairs => ("pairs.csv", copy pairs_file)
-    :targets => ("targets.fasta", copy targets_file)
-    :energies => ("energies.csv", samples.energies_text().into_bytes())
-  }
-
-  at = Int(position) % contents.size
-  if new_byte is some(byte) { contents[at] = byte } else { contents.truncate(at) }
-  with_example(() => {
-    write_file(name, contents)
-    result = run_command(example)
-    expect (result.exit_code, result.stdout.is_empty(), result.stderr.is_empty()) is (
-      0,
-      false,
-      true,
-    ) | (2, true, false)
-  })
-}
-
-test "a reader that goes away ends the tool with 141" with scenarios {
-  with_example(() => {
-    process = start_command(example)
-    process.close_output()
-    expect process.wait_for_exit(1m) == 141
   })
 }
