@@ -123,6 +123,62 @@ test "a plentiful target that soaks up a shared primer is its main competitor" w
   })
 }
 
+test "a shared primer, at unequal concentrations, is left half bound" with scenarios {
+  pairs = """
+    {pairs_header}
+    a,rare,GACCATCTGCGAAATGCT,TATGGAGTCTACCCACGT,200,200,0.01
+    b,common,TTCGGTTCCGTTCTGCAG,TATGGAGTCTACCCACGT,900,100,600
+    """
+  fasta = """
+    >rare
+    GTATTCCTAACGGAGCATAAGACCATCTGCGAAATGCTTTGTCGAACCTTGGTCCAAGATCGGGACTCGGTCTCCAGGTAAGACGGGCTC
+    ATTCATAAACGTTACTAAGGGGTATAATCTTCTATTTGTGGGTGGGAACACTACGTGGGTAGACTCCATAATTACAGCAGTCTTGTGCGC
+    >common
+    CTAGGGGCGCCCCAATTCGGTTCCGTTCTGCAGGGTCAATCTTGTCGCGGCTGATGAATTTGAAGCAGTGGCCGGGAGTGTCTATTTGTG
+    GGTGGGAACACTACGTGGGTAGACTCCATAATTACAGCAGTCTTGTGCGC
+    """
+  with_files(pairs, fasta, () => {
+    expect run_at_60("--tubes 1") == CommandResult {
+      stdout: """
+        tube  primer  stretch           ΔG  bound  stuck  main competitor     ΔG  takes
+           1  a/F     rare:21-160    -13.9  99.6%   0.0%  b/F               -1.3   0.0%
+           1  a/R     rare:21-160    -13.2  49.7%   0.0%  the site of b/R  -13.2  99.3%
+           1  b/F     common:16-120  -14.8  99.9%   0.0%  itself            -3.1   0.0%
+           1  b/R     common:16-120  -13.2  99.3%   0.0%  the site of a/R  -13.2   0.0%
+
+        The weakest primer is a/R, with 49.7% bound.
+
+        """,
+    }
+  })
+}
+
+test "a table of just the required rows is enough" with scenarios {
+  with_example(() => {
+    write_file("energies.csv", samples.energies_text().lines()[..12].join("\n"))
+    write_file(
+      "pairs.csv",
+      """
+        {pairs_header}
+        virus1,virus,TACCTTACTATCGCGCGA,CGAGCATTTCGCAGATGG,50,400,0.01
+        geneA,geneA,GACCATCTGCGAAATGCT,TATGGAGTCTACCCACGT,200,200,0.01
+        """,
+    )
+    expect run_command("{inputs} --temperature 62 --tubes 1") == CommandResult {
+      stdout: """
+        tube  primer    stretch          ΔG  bound  stuck  main competitor     ΔG  takes
+           1  virus1/F  virus:11-170  -12.8  91.5%   0.2%  itself            -7.1   0.2%
+           1  virus1/R  virus:11-170  -13.6  99.4%  42.6%  geneA/F          -11.3  42.6%
+           1  geneA/F   geneA:21-160  -13.0  89.9%  85.2%  virus1/R         -11.3  85.2%
+           1  geneA/R   geneA:21-160  -12.3  95.3%   0.0%  itself            -1.2   0.0%
+
+        The weakest primer is geneA/F, with 89.9% bound.
+
+        """,
+    }
+  })
+}
+
 test "two primers of 60 bases aren't too tight at 37 °C" with scenarios {
   forward = "AACTAAGTGCTATCAACTAGGCGAAAGCCGCCTGAGGTGCTACTACAGTGTCGGGCTTCG"
   backward = "AGACGGATGGCTGGTAAGACCATTCGCAATAATTTCAGGAAGATGAAACTACGAACTTTT"
@@ -218,6 +274,16 @@ test "one base in common takes a third tube, and the refusal says so" with scena
   })
 }
 
+test "two pairs that overlap are named if they're kept in one tube" with scenarios {
+  with_example(() => {
+    write_file("pairs.csv", pairs_with("tube", ["2", "1", "1", "2", "2", "1"]))
+    expect run_command("{example} --keep") == refused(
+      1,
+      "virus2 and virus3 can't share tube 1, since their stretches overlap: virus:131-290 and virus:251-410",
+    )
+  })
+}
+
 // --- Where the primers lie ---
 
 test "a start or an end that a primer contradicts is refused" with scenarios {
@@ -295,6 +361,12 @@ test "an unknown letter is rejected with its position" with scenarios {
     expect run_command(example)
       == refused(2, "pairs.csv: line 8: new/R has the unknown letter 'N' at position 3")
 
+    write_file("targets.fasta", targets_file.utf8_lossy().replace("AAATTCCTCC", "AAATTNCTCC"))
+    expect run_command(example) == refused(
+      2,
+      "targets.fasta: line 3: the target virus has the unknown letter 'N' at position 75",
+    )
+
     write_file("targets.fasta", concat([">virus\nACGT\nA", [0xb5]]))
     expect run_command(example) == refused(
       2,
@@ -331,6 +403,26 @@ test "lines of only spaces and tabs are skipped in both CSV files" with scenario
 
         """,
     }
+  })
+}
+
+test "a sheet may have tabs, an empty row, and its columns in any order and case" with scenarios {
+  var text = "\u{feff}"
+  for at, line in pairs_file.utf8_lossy().lines() {
+    cells = line.split(',').map(cell => copy cell).reversed()
+    if at == 3 { text.add("\t\t\t\t\t\t\r\n") }
+    written = if at == 0 {
+      cells.map(name => name.upper_ascii())
+    } else {
+      cells[..5].map(cell => cell.lower_ascii()) + cells[5..]
+    }
+
+    text.add("{written.join("\t")}\r\n")
+  }
+
+  with_example(() => {
+    write_file("pairs.csv", text)
+    expect run_command(example) == CommandResult { stdout: expected_report.utf8_lossy() }
   })
 }
 
