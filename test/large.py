@@ -3,13 +3,12 @@
 
 To try another size by hand, pass the numbers of pairs and tubes, and the temperature.
 """
-import os
 import random
 import re
-import subprocess
 import sys
 import time
-from pathlib import Path
+
+from command import PAIRS_HEADER, reverse_complement, run, weakest, write_panel
 
 pair_count, tubes, temperature = map(int, sys.argv[1:] or [300, 4, 62])
 rng = random.Random(1)
@@ -17,10 +16,6 @@ rng = random.Random(1)
 
 def random_bases(length):
     return "".join(rng.choices("ACGT", k=length))
-
-
-def reverse_complement(bases):
-    return bases[::-1].translate(str.maketrans("ACGT", "TGCA"))
 
 
 def new_primer():
@@ -43,7 +38,7 @@ rng.shuffle(primers)
 # A third of the stretches overlap the next one.
 genome = list(random_bases(300 * pair_count + 100))
 stretches = {}
-rows = ["pair,target,forward,reverse,forward_nM,reverse_nM,target_nM"]
+rows = [PAIRS_HEADER]
 for at in range(pair_count):
     forward, reverse = primers[2 * at : 2 * at + 2]
     start, end = 300 * at + 1, 300 * at + rng.choice([200, 250, 380])
@@ -51,26 +46,12 @@ for at in range(pair_count):
     genome[end - 20 : end] = reverse_complement(reverse)
     stretches[f"p{at}"] = (start, end)
     rows.append(f"p{at},genome,{forward},{reverse},200,200,0.01")
-Path("pairs.csv").write_text("\n".join(rows) + "\n")
-Path("targets.fasta").write_text(">genome\n" + "".join(genome) + "\n")
-
-
-def run(tube_count, *options):
-    """Returns the words of each primer's row in the report, and the lines about dimers."""
-    energies = Path(__file__).resolve().parent.parent / "example" / "energies.csv"
-    command = [os.environ["PROGRAM"], "pairs.csv", "--targets", "targets.fasta"]
-    command += ["--energies", energies, "--temperature", temperature, "--tubes", tube_count]
-    report = subprocess.check_output([*map(str, command), *options], encoding="utf-8")
-    shares, _, dimers = report.partition("\nDimers: ")
-    return [line.split() for line in shares.splitlines()[1:-1] if line], dimers.splitlines()
+genome = "".join(genome)
+write_panel(rows, genome)
 
 
 def tenths(percent):
     return round(10 * float(percent.rstrip("%")))
-
-
-def weakest(table):
-    return min(float(row[4].rstrip("%")) for row in table)
 
 
 def badly_stuck(table):
@@ -91,12 +72,12 @@ def check_division(table):
 
 
 started = time.monotonic()
-table, _ = run(tubes)
+table, _ = run(temperature, tubes)
 usual_seconds = time.monotonic() - started
 check_division(table)
 
 # The division should be nearly as good as giving each pair a tube of its own.
-apart, _ = run(pair_count)
+apart, _ = run(temperature, pair_count)
 print(f"weakest: {weakest(table)}%, against {weakest(apart)}% apart")
 print(f"over 10% stuck: {badly_stuck(table)} primers, against {badly_stuck(apart)} apart")
 assert weakest(table) >= weakest(apart) - 0.5
@@ -106,7 +87,7 @@ assert badly_stuck(table) <= badly_stuck(apart) + 4
 usual = {row[1]: row for row in table}
 for slack in [1, 0]:
     started = time.monotonic()
-    parted, dimers = run(tubes, "--dimers", "-4", "--slack", str(slack))
+    parted, dimers = run(temperature, tubes, "--dimers", "-4", "--slack", str(slack))
     seconds = time.monotonic() - started
     print(f"slack {slack}: {dimers[0]} It took {seconds:.1f} s, against {usual_seconds:.1f}")
     check_division(parted)
@@ -125,8 +106,8 @@ for slack in [1, 0]:
 def keep(chosen, *options):
     tube_of = {row[1]: row[0] for row in chosen}
     cells = ["tube"] + [tube_of[f"{pair}/F"] for pair in stretches]
-    Path("pairs.csv").write_text("".join(f"{row},{cell}\n" for row, cell in zip(rows, cells)))
-    return run(tubes, "--keep", *options)
+    write_panel([f"{row},{cell}" for row, cell in zip(rows, cells)], genome)
+    return run(temperature, tubes, "--keep", *options)
 
 
 assert keep(table) == (table, [])
