@@ -1,10 +1,11 @@
-// The dimers that a polymerase can extend. A pair's primers are numbered 2 × pair and 2 × pair + 1.
+// The dimers that a polymerase can extend.
 part proofs/dimers
 
 import parallel
 import ./alignment
 import ./dna { Base }
 import ./energies { Energies }
+import ./numbering { pair_of }
 import ./panel { Pair, numbered_primer }
 import ./plan { are_alike }
 
@@ -94,7 +95,7 @@ pub fn Dimers.under(self, tube_of: [Size]) -> List<Dimer> {
   claim result.size == @count(tube_of)
 
   @possible.filter(dimer => {
-    tube_of[dimer.extending / 2] == tube_of[dimer.template / 2]
+    tube_of[pair_of(dimer.extending)] == tube_of[pair_of(dimer.template)]
       and @is_first(dimer.extending, tube_of)
       and @is_first(dimer.template, tube_of)
   })
@@ -102,10 +103,10 @@ pub fn Dimers.under(self, tube_of: [Size]) -> List<Dimer> {
 
 // Primers with the same sequence in a tube count as one, which is the first of them.
 fn Dimers.is_first(self, primer: Size, tube_of: [Size]) -> Bool {
-  require primer / 2 < tube_of.size
+  require pair_of(primer) < tube_of.size
   claim result == stands_for_its_kind(primer, @sequences, tube_of)
 
-  @earlier_copies[primer].all(each => tube_of[each / 2] != tube_of[primer / 2])
+  @earlier_copies[primer].all(each => tube_of[pair_of(each)] != tube_of[pair_of(primer)])
 }
 
 // The first primer in the panel that has the same sequence as this one.

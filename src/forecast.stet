@@ -3,6 +3,7 @@
 // It solves each two pairs alone together, and supposes that their effects on a primer add up. A
 // wrong guess can only waste time or miss a gain, since a swap is still solved before it's made.
 import parallel
+import ./numbering { primer_in_panel }
 import ./plan { Plan, Swap }
 import ./score
 import ./strands { Strands }
@@ -17,7 +18,7 @@ const least_effect = 1e-4
 const max_misses = 8
 
 // What happens to a primer when a pair and its `neighbor` share a tube. The primer is from one of
-// those two. A pair's primers are numbered 2 × pair and 2 × pair + 1.
+// those two.
 type Effect { neighbor: Size, primer: Int, change: Shares }
 
 pub type Forecast {
@@ -38,9 +39,10 @@ fn effects_of(pair: Size, strands: Strands, alone: [Shares]) -> List<Effect> {
   var effects = List<Effect>()
   for neighbor in 0..alone.size / 2 {
     if neighbor == pair { continue }
-    together = Tube(strands, [pair, neighbor]).shares()
-    for at, primer in [2 * pair, 2 * pair + 1, 2 * neighbor, 2 * neighbor + 1] {
-      change = together[at].plus(alone[primer], times: -1.0)
+    both: [Size; 2] = [pair, neighbor]
+    for at, together in Tube(strands, both).shares() {
+      primer = primer_in_panel(both, at)
+      change = together.plus(alone[primer], times: -1.0)
       if max(change.bound.abs(), change.stuck.abs()) >= least_effect {
         effects.push(Effect { neighbor, primer, change })
       }

@@ -3,10 +3,11 @@ import ./alignment { BasePair }
 import ./dimers { Dimer, are_dimers_of, are_sequences_of }
 import ./dna { Base }
 import ./energies { Energies }
+import ./numbering { Side, pair_of, primer_of, side_of, site_of, strand_of }
 import ./panel { Pair, numbered_primer }
 import ./parting { shares_under }
 import ./plan { Plan, members }
-import ./strands { Strands, per_pair, site_of }
+import ./strands { Strands }
 import ./stretch { Stretch }
 import ./tube { Shares, Tube, solved }
 
@@ -20,9 +21,6 @@ pub data Entry {
   shares: Shares,
   competitor: Rival?,
 }
-
-// 0 for a forward primer, and 1 for a reverse one.
-pub type Side = Int where 0 <= it <= 1
 
 // A primer's main competitor, and the share that it takes.
 pub data Rival { name: Text, energy: F64, share: F64 }
@@ -44,12 +42,10 @@ spec fn is_listed(entries: [Entry], pair: Int) -> Bool {
 pub spec fn Entry.is_true_to(self, plan: Plan, strands: Strands) -> Bool {
   if @pair >= plan.tube_of.size { return false }
   pairs = members(plan.tube_of, plan.tube_of[@pair])
-  strands.names.get(per_pair * @pair + @side) == @name
+  primer = primer_of(@pair, @side)
+  strands.names.get(strand_of(primer)) == @name
     and @stretch == plan.stretches[@pair]
-    and identical(
-      @energy,
-      strands.energy(per_pair * @pair + @side, site_of(per_pair * @pair + @side)),
-    )
+    and identical(@energy, strands.energy(strand_of(primer), site_of(primer)))
     and solved(strands, pairs) is some(shares)
     and any at in 0..pairs.size {
       pairs[at] == @pair
@@ -120,18 +116,19 @@ fn of_tube(plan: Plan, strands: Strands, which: Int, number: Int) -> List<Entry>
 
   pairs = plan.pairs_in(which)
   tube = Tube(strands, pairs)
-  (primers, shares) = (tube.primers(), tube.shares())
-  entries = List.filled_by(primers.size, at => {
-    strand = tube.members[primers[at]]
+  shares = tube.shares()
+  entries = List.filled_by(shares.size, primer => {
+    pair = pairs[pair_of(primer)]
+    (strand, site) = (tube.members[strand_of(primer)], tube.members[site_of(primer)])
     Entry {
       tube: number,
-      pair: pairs[at / 2],
-      side: at % 2,
+      pair,
+      side: side_of(primer),
       name: strands.names[strand],
-      stretch: plan.stretches[pairs[at / 2]],
-      energy: strands.energy(strand, site_of(strand)),
-      shares: shares[at],
-      competitor: rival(tube, primers[at], strands),
+      stretch: plan.stretches[pair],
+      energy: strands.energy(strand, site),
+      shares: shares[primer],
+      competitor: rival(tube, primer, strands),
     }
   })
 
@@ -148,9 +145,9 @@ fn of_tube(plan: Plan, strands: Strands, which: Int, number: Int) -> List<Entry>
 fn rival(tube: Tube, primer: Int, strands: Strands) -> Rival? {
   competitor = try tube.main_competitor(primer)
   strand = tube.members[competitor.strand]
-  name = if competitor.strand == primer {
+  name = if competitor.strand == strand_of(primer) {
     "itself"
-  } else if competitor.taken == primer {
+  } else if competitor.taken == strand_of(primer) {
     strands.names[strand]
   } else {
     "{strands.names[strand]}, on its site"
@@ -161,9 +158,9 @@ fn rival(tube: Tube, primer: Int, strands: Strands) -> Rival? {
 }
 
 // For claims: a primer's main competitor in a tube of just these pairs.
-fn rival_among(pairs: [Size], at: Int, strands: Strands) -> Rival? {
+fn rival_among(pairs: [Size], primer: Int, strands: Strands) -> Rival? {
   tube = Tube(strands, pairs) catch _ { return none }
-  rival(tube, tube.primers()[at], strands)
+  rival(tube, primer, strands)
 }
 
 // A dimer is within a pair if one pair in its tube lists both sequences.
@@ -187,7 +184,7 @@ pub fn of_dimers(
 fn dimer_entry(dimer: Dimer, entries: [Entry], pairs: [Pair], energies: Energies) -> DimerEntry {
   claim result.dimer == dimer and result.is_in_its_tube(entries)
 
-  own = entries.first_where(entry => entry.pair == dimer.extending / 2)
+  own = entries.first_where(entry => entry.pair == pair_of(dimer.extending))
     else panic("every pair is listed")
   top = numbered_primer(pairs, dimer.extending).bases
   bottom = numbered_primer(pairs, dimer.template).bases

@@ -5,6 +5,7 @@ import ./dna { Base }
 import ./energies { Energies }
 import ./input { Mistake }
 import ./locate
+import ./numbering { pair_of, side_of }
 import ./stretch { Stretch }
 import ./targets { Target }
 
@@ -25,9 +26,8 @@ pub data Pair {
   primers: [Primer; 2],  // forward, and then reverse
 }
 
-// A pair's primers are numbered 2 × pair and 2 × pair + 1.
-pub fn numbered_primer(pairs: [Pair], number: Int) -> read Primer {
-  pairs[number / 2].primers[number % 2]
+pub fn numbered_primer(pairs: [Pair], primer: Int) -> read Primer {
+  pairs[pair_of(primer)].primers[side_of(primer)]
 }
 
 // The pair is the one that this row describes.

@@ -1,5 +1,6 @@
 // What the search is after when it parts dimers, and what it may give up for that.
 import ./dimers { Dimers }
+import ./numbering { primer_in_panel }
 import ./plan { are_alike, members, same_members }
 import ./strands { Strands }
 import ./tube { Shares, costs_at_most, per_mille, solved }
@@ -25,7 +26,7 @@ pub fn Parting.allows(self, pairs: [Size], shares: [Shares]) -> Bool {
   claim result == @covers_these(pairs, shares)
 
   for at, now in shares {
-    usual = @usual[2 * pairs[at / 2] + at % 2]
+    usual = @usual[primer_in_panel(pairs, at)]
     if per_mille(usual.bound) - per_mille(now.bound) > @slack { return false }
     if per_mille(now.stuck) - per_mille(usual.stuck) > @slack { return false }
   }

@@ -5,9 +5,10 @@
 // would take a primer past the slack, the swap can't be within it. So unlike the forecast, this
 // never turns down a swap that solving would allow.
 import parallel
+import ./numbering { primers_of, site_of, strand_of }
 import ./parting { Parting }
 import ./plan { Plan, Swap }
-import ./strands { Strands, is_primer, per_pair, site_of }
+import ./strands { Strands }
 import ./tube { per_mille }
 
 // A share is shown to the nearest 0.1%. The little extra covers the solver's error, and rounding
@@ -44,7 +45,6 @@ fn Pulls.plus(self, other: Pulls, times: F64) -> Pulls {
   }
 }
 
-// A pair's primers are numbered 2 × pair and 2 × pair + 1.
 pub type Screen {
   limits: List<Limits>,        // for each primer
   by_pair: List<List<Pulls>>,  // each pair's least pulls on each primer
@@ -54,8 +54,9 @@ pub type Screen {
 pub fn Screen.new(parting: Parting, plan: Plan, strands: Strands) -> Screen {
   limits = List.filled_by(parting.usual.size, primer => limits_of(primer, parting, strands))
   by_pair = parallel.filled_by(plan.tube_of.size, pair => List.filled_by(limits.size, primer => {
-    pulls_of(2 * pair, primer, limits, strands)
-      .plus(pulls_of(2 * pair + 1, primer, limits, strands), times: 1.0)
+    [forward, backward] = primers_of(pair)
+    pulls_of(forward, primer, limits, strands)
+      .plus(pulls_of(backward, primer, limits, strands), times: 1.0)
   }))
 
   var screen = Screen { limits, by_pair, by_tube: List.filled(plan.tube_count, []) }
@@ -63,19 +64,17 @@ pub fn Screen.new(parting: Parting, plan: Plan, strands: Strands) -> Screen {
   screen
 }
 
-fn strand_of(primer: Int) -> Int { per_pair * (primer / 2) + primer % 2 }
-
 fn limits_of(primer: Int, parting: Parting, strands: Strands) -> Limits {
   (usual, strand) = (parting.usual[primer], strand_of(primer))
   most_stuck = F64(per_mille(usual.stuck) + parting.slack) / 1000.0 + leeway
 
   // What isn't stuck is free, or else on the site of a pair that lists the same sequence.
   var most_on_sites = 0.0, all_copies = 0.0
-  for each, kind in strands.kinds {
-    if is_primer(each) and kind == strands.kinds[strand] {
-      all_copies += strands.concentrations[each]
-      most_on_sites =
-        max(most_on_sites, strands.concentrations[site_of(each)] / strands.concentrations[each])
+  for each in 0..parting.usual.size {
+    if strands.kinds[strand_of(each)] == strands.kinds[strand] {
+      total = strands.concentrations[strand_of(each)]
+      all_copies += total
+      most_on_sites = max(most_on_sites, strands.concentrations[site_of(each)] / total)
     }
   }
 
@@ -83,8 +82,8 @@ fn limits_of(primer: Int, parting: Parting, strands: Strands) -> Limits {
     least_bound: max(F64(per_mille(usual.bound) - parting.slack) / 1000.0 - leeway, 0.0),
     most_stuck,
     least_free: max(1.0 - most_stuck - most_on_sites, 0.0),
-    site_constant: strands.constant(strand, site_of(strand)),
-    site_total: strands.concentrations[site_of(strand)],
+    site_constant: strands.constant(strand, site_of(primer)),
+    site_total: strands.concentrations[site_of(primer)],
     supply_error: 1e-10 * all_copies,
   }
 }
@@ -96,7 +95,7 @@ fn pulls_of(puller: Int, primer: Int, limits: [Limits], strands: Strands) -> Pul
   if strands.kinds[holder] == strands.kinds[strand] {
     Pulls { on_primer, supply: strands.concentrations[holder] }
   } else {
-    Pulls { on_primer, on_site: min(strands.constant(holder, site_of(strand)) * free, max_pull) }
+    Pulls { on_primer, on_site: min(strands.constant(holder, site_of(primer)) * free, max_pull) }
   }
 }
 
@@ -126,7 +125,7 @@ pub fn Screen.rules_out(self, plan: Plan, swap: Swap) -> Bool {
 
 // `tube` is where the pair is after the swap.
 fn Screen.harms(self, pair: Size, tube: Size, plan: Plan, swap: Swap) -> Bool {
-  for primer in [2 * pair, 2 * pair + 1] {
+  for primer in primers_of(pair) {
     var pulls = @by_tube[tube][primer]
     for mover in swap.movers {
       is_leaving = plan.tube_of[mover] == tube

@@ -4,6 +4,7 @@ part proofs/search
 import parallel
 import ./dimers { Dimers }
 import ./forecast { Forecast }
+import ./numbering { pair_of, primer_in_panel, primer_of }
 import ./parting { Parting, Slack, stays_within }
 import ./plan { Plan, Swap, members, same_members }
 import ./score
@@ -254,7 +255,7 @@ fn Search.recheck_between(edit self, one: Size, other: Size, strands: Strands) -
   groups = @plan.groups(one, other)
   weakest = @shares.find_min_by(each => each.bound) else panic("a tube is only made for a pair")
   var choices = copy groups
-  if groups.first_where(group => group.has(Size(weakest / 2))) is some(own) {
+  if groups.first_where(group => group.has(Size(pair_of(weakest)))) is some(own) {
     for group in groups {
       invariant every movers in choices { @plan.is_whole(one, other, movers) }
 
@@ -328,7 +329,7 @@ fn Search.recall(self, pairs: [Size]) -> List<Shares> {
   claim remembers(@shares, pairs, result)
   claim is_no_weaker(result, @shares)
 
-  List.filled_by(2 * pairs.size, at => @shares[2 * pairs[at / 2] + at % 2])
+  List.filled_by(2 * pairs.size, at => @shares[primer_in_panel(pairs, at)])
 }
 
 fn Search.record(edit self, pairs: [Size], shares: [Shares]) {
@@ -351,7 +352,7 @@ fn Search.record(edit self, pairs: [Size], shares: [Shares]) {
   }
 
   for at, pair in pairs {
-    @shares[2 * pair] = shares[2 * at]
-    @shares[2 * pair + 1] = shares[2 * at + 1]
+    @shares[primer_of(pair, 0)] = shares[primer_of(at, 0)]
+    @shares[primer_of(pair, 1)] = shares[primer_of(at, 1)]
   }
 }

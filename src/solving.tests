@@ -8,8 +8,8 @@ pub fn all_shares(strands: Strands, tube_of: [Size]) -> List<Shares> {
   for number in Set.of(tube_of) {
     pairs = List.filled_by(tube_of.size, pair => Size(pair)).filter(pair => tube_of[pair] == number)
     tube = Tube(strands, pairs)
-    for at, primer in tube.primers() {
-      shares[2 * pairs[at / 2] + at % 2] = Shares {
+    for primer in 0..tube.primer_count() {
+      shares[2 * pairs[primer / 2] + primer % 2] = Shares {
         bound: tube.bound_share(primer),
         stuck: tube.stuck_share(primer),
       }

@@ -1,19 +1,11 @@
 // All the strands of a panel, and how strongly any two of them bind.
-//
-// Each pair brings four strands, which are numbered in this order: its forward primer, its reverse
-// primer, and then their two sites on the target. Any list of whole pairs is numbered the same way.
 import parallel
 import ./alignment
 import ./dna { Base }
 import ./energies { Energies }
 import ./equilibrium
+import ./numbering { is_site, strands_per_pair }
 import ./panel { Pair }
-
-pub const per_pair = 4
-
-pub fn is_primer(strand: Int) -> Bool { strand % per_pair < 2 }
-
-pub fn site_of(primer: Int) -> Int { primer + 2 }
 
 pub type Strands {
   pub readonly names: List<Text>,
@@ -31,11 +23,11 @@ TooTight is Shown {
   }
 }
 
-// Each primer's name is at its number.
+// Each primer's name is at its strand's number.
 pub spec fn are_named(names: [Text], pairs: [Pair]) -> Bool {
-  names.size == per_pair * pairs.size and every at, pair in pairs {
-    names[per_pair * at] == pair.primers[0].name
-      and names[per_pair * at + 1] == pair.primers[1].name
+  names.size == strands_per_pair * pairs.size and every at, pair in pairs {
+    names[strands_per_pair * at] == pair.primers[0].name
+      and names[strands_per_pair * at + 1] == pair.primers[1].name
   }
 }
 
@@ -62,7 +54,7 @@ pub fn Strands.new(pairs: [Pair], energies: Energies) -> Strands {
 
   constants = parallel.filled_by(sequences.size, a => List.filled_by(a + 1, b => {
     // Sites are parts of long targets, which are taken to stay apart.
-    if not is_primer(a) and not is_primer(b) { return 0.0 }
+    if is_site(a) and is_site(b) { return 0.0 }
     (-alignment.strongest(sequences[a], sequences[b], energies) / energies.thermal).exp()
   }))
 

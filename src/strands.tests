@@ -1,3 +1,4 @@
+import ./numbering { site_of }
 import ./samples { energies_at }
 
 test "a constant is exp(−ΔG/RT), and sites don't bind each other" {

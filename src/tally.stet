@@ -2,6 +2,7 @@
 //
 // Primers with the same sequence are of one kind, which has the number of the first in the panel.
 import ./dimers { Dimers }
+import ./numbering { pair_of, primers_of }
 import ./plan { Plan, Swap }
 
 pub type Tally {
@@ -29,7 +30,7 @@ pub fn Tally.new(dimers: Dimers, plan: Plan) -> Tally {
 pub fn Tally.follow(edit self, plan: Plan, tube: Size) {
   var listings = List.filled(@kinds.size, 0)
   for primer, kind in @kinds {
-    if plan.tube_of[primer / 2] == tube { listings[kind] += 1 }
+    if plan.tube_of[pair_of(primer)] == tube { listings[kind] += 1 }
   }
 
   @listings[tube] = listings
@@ -44,7 +45,8 @@ pub fn Tally.added_by(self, plan: Plan, swap: Swap) -> Int {
 fn Tally.added_to(self, tube: Size, plan: Plan, swap: Swap) -> Int {
   var listings = copy @listings[tube], added = 0
   for pair in swap.movers {
-    for kind in @kinds[2 * pair..2 * pair + 2] {
+    for primer in primers_of(pair) {
+      kind = @kinds[primer]
       if plan.tube_of[pair] == tube {
         if listings[kind] == 1 { added -= @partners[kind].count(each => listings[each] > 0) }
         listings[kind] -= 1

@@ -2,12 +2,14 @@
 import math
 import ./equilibrium { Mixture }
 import ./matrix { Matrix }
-import ./strands { Strands, is_primer, per_pair, site_of }
+import ./numbering { primer_at, site_of, strand_in_panel, strand_of, strands_per_pair }
+import ./strands { Strands }
 
-// Within a tube, a strand is known by its place in `members`, which has its number in the panel.
+// Its primers and strands are numbered among its own pairs. `members` has each strand's number in
+// the panel.
 pub type Tube {
   pub readonly members: List<Int>,
-  kinds: List<Int>,
+  kinds: List<Int>,  // of each primer
   primers_by_kind: Map<Int, List<Int>>,
   mixture: Mixture,
   free: List<F64>,
@@ -16,31 +18,25 @@ pub type Tube {
 pub fn Tube.new(strands: Strands, pairs: [Size]) -> Tube {
   // It holds all the strands of these pairs, and no others.
   claim if succeeds {
-    result.members.size == per_pair * pairs.size and every at, strand in result.members {
-      strand == per_pair * pairs[at / per_pair] + at % per_pair
+    result.members.size == strands_per_pair * pairs.size and every at, strand in result.members {
+      strand == strands_per_pair * pairs[at / strands_per_pair] + at % strands_per_pair
     }
   }
 
-  members =
-    List.filled_by(per_pair * pairs.size, at => per_pair * pairs[at / per_pair] + at % per_pair)
+  members = List.filled_by(strands_per_pair * pairs.size, strand => strand_in_panel(pairs, strand))
   mixture = Mixture {
     totals: members.map(strand => strands.concentrations[strand]),
     constants: Matrix.of(members.size, (a, b) => strands.constant(members[a], members[b])),
   }
 
-  kinds = members.map(strand => strands.kinds[strand])
+  kinds = List.filled_by(2 * pairs.size, primer => strands.kinds[members[strand_of(primer)]])
   var primers_by_kind = Map<Int, List<Int>>()
-  for strand, kind in kinds {
-    if is_primer(strand) { primers_by_kind.get_or_insert(kind, []).push(strand) }
-  }
+  for primer, kind in kinds { primers_by_kind.get_or_insert(kind, []).push(primer) }
 
   Tube { members, kinds, primers_by_kind, mixture, free: mixture.solve() }
 }
 
-// Each pair's forward primer, and then its reverse one.
-pub fn Tube.primers(self) -> List<Int> {
-  List.filled_by(@members.size / 2, at => per_pair * (at / 2) + at % 2)
-}
+pub fn Tube.primer_count(self) -> Int { @members.size / 2 }
 
 // How much of one strand is held by another, in mol/L.
 fn Tube.held(self, strand: Int, holder: Int) -> F64 {
@@ -53,18 +49,25 @@ fn Tube.copies(self, primer: Int) -> [Int] {
   @primers_by_kind.get(@kinds[primer]) else panic("every primer is listed under its kind")
 }
 
+// The strands of all a primer's copies. A site has no copies, so it's by itself.
+fn Tube.strands_like(self, strand: Int) -> List<Int> {
+  primer = primer_at(strand) else return [strand]
+  @copies(primer).map(each => strand_of(each))
+}
+
 // The primer's duplex with its own site, as a share of the scarcer of the two.
 pub fn Tube.bound_share(self, primer: Int) -> F64 {
   site = site_of(primer)
-  duplex = @copies(primer).sum(each => @held(site, each))
-  duplex / min(@copies(primer).sum(each => @mixture.totals[each]), @mixture.totals[site])
+  duplex = @copies(primer).sum(each => @held(site, strand_of(each)))
+  duplex / min(@copies(primer).sum(each => @mixture.totals[strand_of(each)]), @mixture.totals[site])
 }
 
 // The share of the primer that's held by anything but the sites that it's listed for.
 pub fn Tube.stuck_share(self, primer: Int) -> F64 {
-  held = @free[primer] * math.dot(@mixture.constants.row(primer), @free)
-  on_target = @copies(primer).sum(each => @held(primer, site_of(each)))
-  (held - on_target) / @mixture.totals[primer]
+  strand = strand_of(primer)
+  held = @free[strand] * math.dot(@mixture.constants.row(strand), @free)
+  on_target = @copies(primer).sum(each => @held(strand, site_of(each)))
+  (held - on_target) / @mixture.totals[strand]
 }
 
 pub data Shares { bound: F64, stuck: F64 }
@@ -77,7 +80,10 @@ pub fn Shares.plus(self, other: Shares, times: F64) -> Shares {
 pub fn Tube.shares(self) -> List<Shares> {
   claim result.size == @members.size / 2
 
-  @primers().map(primer => Shares { bound: @bound_share(primer), stuck: @stuck_share(primer) })
+  List.filled_by(@primer_count(), primer => Shares {
+    bound: @bound_share(primer),
+    stuck: @stuck_share(primer),
+  })
 }
 
 // For claims: the shares in a tube of just these pairs, or none if it can't be solved.
@@ -90,16 +96,16 @@ pub data Competitor { strand: Int, taken: Int, share: F64 }
 
 // The strand that holds the largest share of the primer or of its site, if any can bind them.
 pub fn Tube.main_competitor(self, primer: Int) -> Competitor? {
-  site = site_of(primer)
+  (own, site) = (strand_of(primer), site_of(primer))
   var competitors = List<Competitor>()
-  for (taken, intended) in [(primer, [site][..]), (site, @copies(primer))] {
+  for (taken, intended) in [(own, @strands_like(site)), (site, @strands_like(own))] {
     for strand in 0..@members.size {
       // All the listings of one primer are one competitor. A tie goes to the first of them.
-      holders: List<Int> = if is_primer(strand) { copy @copies(strand) } else { [strand] }
+      holders = @strands_like(strand)
       share = holders.sum(holder => @held(taken, holder)) / @mixture.totals[taken]
       if not intended.has(strand) and share > 0.0 {
         competitors.push(Competitor {
-          strand: if holders.has(primer) { primer } else { strand },
+          strand: if holders.has(own) { own } else { strand },
           taken,
           share,
         })

@@ -52,7 +52,8 @@ test "a primer may be its own competitor, or have none" {
 
 test "a tube holds both primers of just its own pairs" {
   tube = tube_of(samples.pairs([("A", "C"), ("A", "C"), ("A", "C")]), [0, 2])
-  expect tube.primers().map(primer => tube.members[primer]) == [0, 1, 8, 9]
+  expect List.filled_by(tube.primer_count(), primer => tube.members[strand_of(primer)])
+    == [0, 1, 8, 9]
 }
 
 test "a primer that two pairs list doesn't compete with itself" {
@@ -78,9 +79,9 @@ test "a competitor that two pairs list is one competitor" {
 test "a primer that clings to itself does so under either listing" {
   clinging = "ACGCGATATCGCGT"
   tube = tube_of(samples.pairs([(clinging, "A"), (clinging, "A")]), [0, 1])
-  primer = each(0, 4)
+  (primer, strand) = each((0, 0), (2, 4))
   competitor = tube.main_competitor(primer) else panic("there is one")
-  expect competitor.strand == primer
+  expect competitor.strand == strand
   expect competitor.share.is_near(tube.stuck_share(primer), 1e-6)
 }
 
@@ -116,10 +117,12 @@ test "a primer never loses more than its main competitor can explain" (
 
   strands = Strands(pairs, energies_at(60.0))
   tube = Tube(strands, List.filled_by(count, pair => Size(pair)))
-  for at, primer in tube.primers() {
-    amount = F64(sequences.count(each => each == sequences[at])) * strands.concentrations[primer]
-    site = pairs[at / 2].target_concentration
-    alone = lone_duplex(amount, site, strands.constant(primer, site_of(primer))) / min(amount, site)
+  for primer in 0..tube.primer_count() {
+    strand = strand_of(primer)
+    amount =
+      F64(sequences.count(each => each == sequences[primer])) * strands.concentrations[strand]
+    site = pairs[primer / 2].target_concentration
+    alone = lone_duplex(amount, site, strands.constant(strand, site_of(primer))) / min(amount, site)
     takes = tube.main_competitor(primer)?.share else 0.0
     kept = max(1.0 - F64(tube.members.size) * takes, 0.0)
     expect tube.bound_share(primer) >= kept * kept * alone - 1e-6
