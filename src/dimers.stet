@@ -5,8 +5,9 @@ import parallel
 import ./alignment
 import ./dna { Base }
 import ./energies { Energies }
+import ./kinds { Kinds, are_sequences_of }
 import ./numbering { pair_of }
-import ./panel { Pair, numbered_primer }
+import ./panel { Pair }
 import ./plan { are_alike }
 
 // The two primers may be the same one. `energy` is in tenths of a kcal/mol, as it's reported.
@@ -14,34 +15,21 @@ pub data Dimer { extending: Size, template: Size, energy: Int }
 
 pub type Dimers {
   pub readonly possible: List<Dimer>,  // that any two primers would make, if they shared a tube
-  pub readonly sequences: List<List<Base>>,
-  earlier_copies: List<List<Size>>,  // for each primer, those before it with the same sequence
+  pub readonly kinds: Kinds,
 }
-  claim @earlier_copies.size == @sequences.size and every primer, copies in @earlier_copies {
-    every each: Size {
-      copies.has(each) == (each < primer and @sequences[each] == @sequences[primer])
-    }
-  }
 
 // Finds the dimers at or below `limit`, which is in kcal/mol.
 pub fn Dimers.new(pairs: [Pair], energies: Energies, limit: F64) -> Dimers {
-  claim are_sequences_of(result.sequences, pairs)
-  claim are_all(result.possible, result.sequences, energies, limit)
+  claim are_sequences_of(result.kinds.sequences, pairs)
+  claim are_all(result.possible, result.kinds.sequences, energies, limit)
 
-  sequences = List.filled_by(2 * pairs.size, primer => numbered_primer(pairs, primer).bases)
+  kinds = Kinds(pairs)
+  sequences = kinds.sequences
   table = parallel.filled_by(sequences.size, primer => {
     sequences.map(template => extension_energy(sequences[primer], template, energies, limit))
   })
 
-  Dimers {
-    possible: dimers_in(table),
-    sequences,
-    earlier_copies: List.filled_by(sequences.size, primer => {
-      List
-        .filled_by(primer, each => Size(each))
-        .filter(each => sequences[each] == sequences[primer])
-    }),
-  }
+  Dimers { possible: dimers_in(table), kinds }
 }
 
 // `table` has a row for each primer, with its energy on each template that it extends on.
@@ -91,7 +79,7 @@ fn tenths(energy: F64) -> Int {
 // The dimers that are in the tubes of a division.
 pub fn Dimers.under(self, tube_of: [Size]) -> List<Dimer> {
   claim result
-    == @possible.filter(dimer => meet(dimer.extending, dimer.template, @sequences, tube_of))
+    == @possible.filter(dimer => meet(dimer.extending, dimer.template, @kinds.sequences, tube_of))
   claim result.size == @count(tube_of)
 
   @possible.filter(dimer => {
@@ -104,10 +92,8 @@ pub fn Dimers.under(self, tube_of: [Size]) -> List<Dimer> {
 // Primers with the same sequence in a tube count as one, which is the first of them.
 fn Dimers.is_first(self, primer: Size, tube_of: [Size]) -> Bool {
   require pair_of(primer) < tube_of.size
-  claim result == stands_for_its_kind(primer, @sequences, tube_of)
+  claim result == stands_for_its_kind(primer, @kinds.sequences, tube_of)
 
-  @earlier_copies[primer].all(each => tube_of[pair_of(each)] != tube_of[pair_of(primer)])
+  @kinds.copies(primer)
+    .all(each => each >= primer or tube_of[pair_of(each)] != tube_of[pair_of(primer)])
 }
-
-// The first primer in the panel that has the same sequence as this one.
-pub fn Dimers.first_copy(self, primer: Size) -> Size { @earlier_copies[primer].first() else primer }

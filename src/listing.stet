@@ -1,8 +1,9 @@
 // What the user is told about each primer and each dimer, before it's laid out.
 import ./alignment { BasePair }
-import ./dimers { Dimer, are_dimers_of, are_sequences_of }
+import ./dimers { Dimer, are_dimers_of }
 import ./dna { Base }
 import ./energies { Energies }
+import ./kinds { are_sequences_of }
 import ./numbering { Side, pair_of, primer_of, side_of, site_of, strand_of }
 import ./panel { Pair, numbered_primer }
 import ./parting { shares_under }

@@ -70,12 +70,10 @@ fn limits_of(primer: Int, parting: Parting, strands: Strands) -> Limits {
 
   // What isn't stuck is free, or else on the site of a pair that lists the same sequence.
   var most_on_sites = 0.0, all_copies = 0.0
-  for each in 0..parting.usual.size {
-    if strands.kinds[strand_of(each)] == strands.kinds[strand] {
-      total = strands.concentrations[strand_of(each)]
-      all_copies += total
-      most_on_sites = max(most_on_sites, strands.concentrations[site_of(each)] / total)
-    }
+  for each in strands.kinds.copies(primer) {
+    total = strands.concentrations[strand_of(each)]
+    all_copies += total
+    most_on_sites = max(most_on_sites, strands.concentrations[site_of(each)] / total)
   }
 
   Limits {
@@ -92,7 +90,7 @@ fn pulls_of(puller: Int, primer: Int, limits: [Limits], strands: Strands) -> Pul
   (holder, strand) = (strand_of(puller), strand_of(primer))
   free = limits[puller].least_free * strands.concentrations[holder]
   on_primer = min(strands.constant(holder, strand) * free, max_pull)
-  if strands.kinds[holder] == strands.kinds[strand] {
+  if strands.kinds.of_primer[puller] == strands.kinds.of_primer[primer] {
     Pulls { on_primer, supply: strands.concentrations[holder] }
   } else {
     Pulls { on_primer, on_site: min(strands.constant(holder, site_of(primer)) * free, max_pull) }

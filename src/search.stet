@@ -29,9 +29,9 @@ type Search {
 // These save solving most swaps while dimers are parted. A swap is never made on their word.
 type Shortcuts { tally: Tally, screen: Screen }
 
-fn Shortcuts.follow(edit self, plan: Plan, swap: Swap) {
+fn Shortcuts.follow(edit self, plan: Plan, swap: Swap, strands: Strands) {
   for tube in [swap.one, swap.other] {
-    @tally.follow(plan, tube)
+    @tally.follow(plan, tube, strands.kinds)
     @screen.follow(plan, tube)
   }
 }
@@ -202,16 +202,16 @@ fn Search.try_trade(edit self, swap: Swap, sweep: Sweep, strands: Strands) -> Bo
   claim @plan.trades_only(old @plan, swap.one, swap.other)
   claim @is_current(strands) and @is_no_worse(old self)
 
-  if not @is_promising(swap, sweep) { return false }
+  if not @is_promising(swap, sweep, strands) { return false }
   if @try_swap(swap, strands) { return true }
   if sweep is :trade and edit @forecast is some(forecast) { forecast.count_miss(swap) }
   false
 }
 
 // Whether a swap is worth solving. The forecast may be wrong, so it only has a say among ties.
-fn Search.is_promising(self, swap: Swap, sweep: Sweep) -> Bool {
+fn Search.is_promising(self, swap: Swap, sweep: Sweep, strands: Strands) -> Bool {
   if @shortcuts is some(shortcuts) {
-    added = shortcuts.tally.added_by(@plan, swap)
+    added = shortcuts.tally.added_by(@plan, swap, strands.kinds)
     if added > 0 or (added == 0 and sweep is :part) { return false }
     if shortcuts.screen.rules_out(@plan, swap) { return false }
     if added < 0 { return true }
@@ -276,7 +276,7 @@ fn Search.recheck_between(edit self, one: Size, other: Size, strands: Strands) -
 }
 
 fn Search.would_help(self, swap: Swap, strands: Strands) -> Bool {
-  if not @is_promising(swap, :recheck) { return false }
+  if not @is_promising(swap, :recheck, strands) { return false }
   (one, other) = (@plan.pairs_after(swap, swap.one), @plan.pairs_after(swap, swap.other))
   @is_gain(swap, one + other, Tube(strands, one).shares() + Tube(strands, other).shares())
 }
@@ -311,7 +311,7 @@ fn Search.try_swap(edit self, swap: Swap, strands: Strands) -> Bool {
     }
   }
 
-  if edit @shortcuts is some(shortcuts) { shortcuts.follow(@plan, swap) }
+  if edit @shortcuts is some(shortcuts) { shortcuts.follow(@plan, swap, strands) }
   @record(pairs, after)
   prove if @parting is some(parting) and parting.covers(old @shares) { parting.covers(@shares) }
   prove remembers(@shares, one, in_one)

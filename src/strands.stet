@@ -4,14 +4,15 @@ import ./alignment
 import ./dna { Base }
 import ./energies { Energies }
 import ./equilibrium
+import ./kinds { Kinds }
 import ./numbering { is_site, strands_per_pair }
 import ./panel { Pair }
 
 pub type Strands {
   pub readonly names: List<Text>,
   pub readonly concentrations: List<F64>,  // in mol/L
-  pub readonly kinds: List<Int>,           // equal for strands with the same sequence
-  constants: List<List<F64>>,              // for each strand, with those up to and including itself
+  pub readonly kinds: Kinds,
+  constants: List<List<F64>>,  // for each strand, with those up to and including itself
   thermal: F64,
 }
 
@@ -64,10 +65,7 @@ pub fn Strands.new(pairs: [Pair], energies: Energies) -> Strands {
     }
   }
 
-  var kind_of = Map<List<Base>, Int>(), kinds = List<Int>()
-  for strand, bases in sequences { kinds.push(kind_of.get_or_insert(bases, strand)) }
-
-  Strands { names, concentrations, kinds, constants, thermal: energies.thermal }
+  Strands { names, concentrations, kinds: Kinds(pairs), constants, thermal: energies.thermal }
 }
 
 // The binding constant of two strands' strongest alignment, in L/mol.

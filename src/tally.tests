@@ -12,9 +12,9 @@ test "it agrees with counting all the dimers before and after each swap" (seed: 
     (one, other) = (Size(turn % 3), Size((turn + 1) % 3))
     groups = plan.groups(one, other).filter(_ => rng.chance(0.4))
     swap = Swap { one, other, movers: groups.flat_map(group => group) }
-    expected = dimers.under(plan.tube_of).size + tally.added_by(plan, swap)
+    expected = dimers.under(plan.tube_of).size + tally.added_by(plan, swap, dimers.kinds)
     plan.apply(swap)
-    for tube in [one, other] { tally.follow(plan, tube) }
+    for tube in [one, other] { tally.follow(plan, tube, dimers.kinds) }
     expect dimers.under(plan.tube_of).size == expected
   }
 }

@@ -2,15 +2,17 @@
 import math
 import ./equilibrium { Mixture }
 import ./matrix { Matrix }
-import ./numbering { primer_at, site_of, strand_in_panel, strand_of, strands_per_pair }
+import ./numbering {
+  primer_at, primer_in_panel, site_of, strand_in_panel, strand_of, strands_per_pair,
+}
 import ./strands { Strands }
 
 // Its primers and strands are numbered among its own pairs. `members` has each strand's number in
 // the panel.
 pub type Tube {
   pub readonly members: List<Int>,
-  kinds: List<Int>,  // of each primer
-  primers_by_kind: Map<Int, List<Int>>,
+  kinds: List<Size>,  // of each primer
+  primers_by_kind: Map<Size, List<Int>>,
   mixture: Mixture,
   free: List<F64>,
 }
@@ -29,8 +31,11 @@ pub fn Tube.new(strands: Strands, pairs: [Size]) -> Tube {
     constants: Matrix.of(members.size, (a, b) => strands.constant(members[a], members[b])),
   }
 
-  kinds = List.filled_by(2 * pairs.size, primer => strands.kinds[members[strand_of(primer)]])
-  var primers_by_kind = Map<Int, List<Int>>()
+  kinds = List.filled_by(
+    2 * pairs.size,
+    primer => strands.kinds.of_primer[primer_in_panel(pairs, primer)],
+  )
+  var primers_by_kind = Map<Size, List<Int>>()
   for primer, kind in kinds { primers_by_kind.get_or_insert(kind, []).push(primer) }
 
   Tube { members, kinds, primers_by_kind, mixture, free: mixture.solve() }
@@ -43,7 +48,7 @@ fn Tube.held(self, strand: Int, holder: Int) -> F64 {
   @mixture.constants.at(strand, holder) * @free[strand] * @free[holder]
 }
 
-// The primers with the same sequence as this one, including itself. Two pairs may list the same
+// The primers of its kind that are in this tube, including itself. Two pairs may list the same
 // primer, and then its molecules do the job of either.
 fn Tube.copies(self, primer: Int) -> [Int] {
   @primers_by_kind.get(@kinds[primer]) else panic("every primer is listed under its kind")

@@ -16,12 +16,7 @@ pub spec fn meet(one: Int, other: Int, sequences: [List<Base>], tube_of: [Size])
 }
 
 pub spec fn Dimers.count(self, tube_of: [Size]) -> Int {
-  @possible.count(dimer => meet(dimer.extending, dimer.template, @sequences, tube_of))
-}
-
-pub spec fn are_sequences_of(sequences: [List<Base>], pairs: [Pair]) -> Bool {
-  sequences.size == 2 * pairs.size
-    and every at, bases in sequences { bases == pairs[at / 2].primers[at % 2].bases }
+  @possible.count(dimer => meet(dimer.extending, dimer.template, @kinds.sequences, tube_of))
 }
 
 spec fn Dimer.joins(self, one: Int, other: Int) -> Bool {
@@ -123,14 +118,14 @@ pub proof fn lists_all(
   energies: Energies,
   limit: F64,
 ) {
-  require are_all(dimers.possible, dimers.sequences, energies, limit)
+  require are_all(dimers.possible, dimers.kinds.sequences, energies, limit)
   require is_permutation(
     listed,
     dimers.possible.filter(
-      dimer => meet(dimer.extending, dimer.template, dimers.sequences, tube_of)
+      dimer => meet(dimer.extending, dimer.template, dimers.kinds.sequences, tube_of)
     ),
   )
-  claim are_dimers_of(listed, tube_of, dimers.sequences, energies, limit)
+  claim are_dimers_of(listed, tube_of, dimers.kinds.sequences, energies, limit)
 }
 
 pub proof fn counts_alike(dimers: Dimers, a: [Size], b: [Size]) {
