@@ -15,14 +15,15 @@ pub fn slack_of(points: F64) -> Slack {
   slack
 }
 
-pub data Parting {
+// Which dimers count, and what parting them may cost.
+pub data Terms {
   dimers: Dimers,
   usual: List<Shares>,  // of each pair's two primers, in the division that it begins with
   slack: Slack,
 }
 
 // Whether these pairs' primers may have these shares.
-pub fn Parting.allows(self, pairs: [Size], shares: [Shares]) -> Bool {
+pub fn Terms.allows(self, pairs: [Size], shares: [Shares]) -> Bool {
   claim result == @covers_these(pairs, shares)
 
   for at, now in shares {
@@ -34,17 +35,17 @@ pub fn Parting.allows(self, pairs: [Size], shares: [Shares]) -> Bool {
   true
 }
 
-pub spec fn Parting.covers_one(self, primer: Int, now: Shares) -> Bool {
+pub spec fn Terms.covers_one(self, primer: Int, now: Shares) -> Bool {
   @usual.get(primer) is some(usual) and costs_at_most(usual, now, @slack)
 }
 
-pub spec fn Parting.covers_these(self, pairs: [Size], shares: [Shares]) -> Bool {
+pub spec fn Terms.covers_these(self, pairs: [Size], shares: [Shares]) -> Bool {
   every at, now in shares {
     pairs.get(at / 2) is some(pair) and @covers_one(2 * pair + at % 2, now)
   }
 }
 
-pub spec fn Parting.covers(self, shares: [Shares]) -> Bool {
+pub spec fn Terms.covers(self, shares: [Shares]) -> Bool {
   every primer, now in shares { @covers_one(primer, now) }
 }
 

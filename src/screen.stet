@@ -6,7 +6,7 @@
 // never turns down a swap that solving would allow.
 import parallel
 import ./numbering { primers_of, site_of, strand_of }
-import ./parting { Parting }
+import ./parting { Terms }
 import ./plan { Plan, Swap }
 import ./strands { Strands }
 import ./tube { per_mille }
@@ -51,8 +51,8 @@ pub type Screen {
   by_tube: List<List<Pulls>>,  // and their sums
 }
 
-pub fn Screen.new(parting: Parting, plan: Plan, strands: Strands) -> Screen {
-  limits = List.filled_by(parting.usual.size, primer => limits_of(primer, parting, strands))
+pub fn Screen.new(terms: Terms, plan: Plan, strands: Strands) -> Screen {
+  limits = List.filled_by(terms.usual.size, primer => limits_of(primer, terms, strands))
   by_pair = parallel.filled_by(plan.tube_of.size, pair => List.filled_by(limits.size, primer => {
     [forward, backward] = primers_of(pair)
     pulls_of(forward, primer, limits, strands)
@@ -64,9 +64,9 @@ pub fn Screen.new(parting: Parting, plan: Plan, strands: Strands) -> Screen {
   screen
 }
 
-fn limits_of(primer: Int, parting: Parting, strands: Strands) -> Limits {
-  (usual, strand) = (parting.usual[primer], strand_of(primer))
-  most_stuck = F64(per_mille(usual.stuck) + parting.slack) / 1000.0 + leeway
+fn limits_of(primer: Int, terms: Terms, strands: Strands) -> Limits {
+  (usual, strand) = (terms.usual[primer], strand_of(primer))
+  most_stuck = F64(per_mille(usual.stuck) + terms.slack) / 1000.0 + leeway
 
   // What isn't stuck is free, or else on the site of a pair that lists the same sequence.
   var most_on_sites = 0.0, all_copies = 0.0
@@ -77,7 +77,7 @@ fn limits_of(primer: Int, parting: Parting, strands: Strands) -> Limits {
   }
 
   Limits {
-    least_bound: max(F64(per_mille(usual.bound) - parting.slack) / 1000.0 - leeway, 0.0),
+    least_bound: max(F64(per_mille(usual.bound) - terms.slack) / 1000.0 - leeway, 0.0),
     most_stuck,
     least_free: max(1.0 - most_stuck - most_on_sites, 0.0),
     site_constant: strands.constant(strand, site_of(primer)),

@@ -7,17 +7,17 @@ import ./samples { energies_at }
 import ./solving { all_shares }
 import ./tube { Tube }
 
-fn parting_from(plan: Plan, pairs: [Pair], celsius: Celsius, slack: Slack) -> (Parting, Strands) {
+fn terms_from(plan: Plan, pairs: [Pair], celsius: Celsius, slack: Slack) -> (Terms, Strands) {
   energies = energies_at(celsius)
   strands = Strands(pairs, energies)
   usual = all_shares(strands, plan.tube_of)
-  (Parting { dimers: Dimers(pairs, energies, -4.0), usual, slack }, strands)
+  (Terms { dimers: Dimers(pairs, energies, -4.0), usual, slack }, strands)
 }
 
-fn is_allowed(swap: Swap, plan: Plan, parting: Parting, strands: Strands) -> Bool {
+fn is_allowed(swap: Swap, plan: Plan, terms: Terms, strands: Strands) -> Bool {
   [swap.one, swap.other].all(tube => {
     pairs = plan.pairs_after(swap, tube)
-    parting.allows(pairs, Tube(strands, pairs).shares())
+    terms.allows(pairs, Tube(strands, pairs).shares())
   })
 }
 
@@ -50,12 +50,12 @@ fn expect_no_allowed_swap_ruled_out(seed: u32) {
 
   var plan = Plan(pairs.map(pair => pair.stretch), 2)
   celsius = F64(rng.between(20, 70))
-  (parting, strands) = parting_from(plan, pairs, celsius, [0, 1, 10, 100, 1000][rng.below(5)])
-  var screen = Screen(parting, plan, strands)
+  (terms, strands) = terms_from(plan, pairs, celsius, [0, 1, 10, 100, 1000][rng.below(5)])
+  var screen = Screen(terms, plan, strands)
   for _ in 0..12 {
     groups = plan.groups(0, 1).filter(_ => rng.chance(0.3))
     swap = Swap { one: 0, other: 1, movers: groups.flat_map(group => group) }
-    if not is_allowed(swap, plan, parting, strands) { continue }
+    if not is_allowed(swap, plan, terms, strands) { continue }
     expect not screen.rules_out(plan, swap)
     plan.apply(swap)
     for tube in 0..2 { screen.follow(plan, tube) }
@@ -76,12 +76,12 @@ test "a swap that's a little past the slack is ruled out, for being stuck or for
   pairs = samples.pairs([(plain, other_plain), (rival, "CCCAACCAAACCCACAC")])
   plan = Plan(pairs.map(pair => pair.stretch), 2)
   swap = Swap { one: 0, other: 1, movers: [1] }
-  var (parting, strands) = parting_from(plan, pairs, 58.0, 0)
-  expect Screen(parting, plan, strands).rules_out(plan, swap)
+  var (terms, strands) = terms_from(plan, pairs, 58.0, 0)
+  expect Screen(terms, plan, strands).rules_out(plan, swap)
 
   // The pulls are taken to be less by as much as the slack, so it misses more as that grows.
-  while not is_allowed(swap, plan, parting, strands) { parting.slack += 1 }
-  expect not Screen(parting, plan, strands).rules_out(plan, swap)
-  parting.slack = parting.slack * 3 / 5
-  expect Screen(parting, plan, strands).rules_out(plan, swap)
+  while not is_allowed(swap, plan, terms, strands) { terms.slack += 1 }
+  expect not Screen(terms, plan, strands).rules_out(plan, swap)
+  terms.slack = terms.slack * 3 / 5
+  expect Screen(terms, plan, strands).rules_out(plan, swap)
 }

@@ -5,7 +5,7 @@ import parallel
 import ./dimers { Dimers }
 import ./forecast { Forecast }
 import ./numbering { pair_of, primer_in_panel, primer_of }
-import ./parting { Parting, Slack, stays_within }
+import ./parting { Terms, Slack, stays_within }
 import ./plan { Plan, Swap, members, same_members }
 import ./score
 import ./screen { Screen }
@@ -22,14 +22,17 @@ type Search {
   plan: Plan,
   shares: List<Shares>,  // of each pair's two primers, under that plan
   forecast: Forecast?,
-  parting: Parting?,
-  shortcuts: Shortcuts?,
+  parting: Parting?,  // none unless dimers are being parted
 }
 
-// These save solving most swaps while dimers are parted. A swap is never made on their word.
-type Shortcuts { tally: Tally, screen: Screen }
+// The tally and the screen save solving most swaps. Only the terms decide whether one is made.
+type Parting { terms: Terms, tally: Tally, screen: Screen }
 
-fn Shortcuts.follow(edit self, plan: Plan, swap: Swap, strands: Strands) {
+fn Parting.new(terms: Terms, plan: Plan, strands: Strands) -> Parting {
+  Parting { terms, tally: Tally(terms.dimers, plan), screen: Screen(terms, plan, strands) }
+}
+
+fn Parting.follow(edit self, plan: Plan, swap: Swap, strands: Strands) {
   for tube in [swap.one, swap.other] {
     @tally.follow(plan, tube, strands.kinds)
     @screen.follow(plan, tube)
@@ -87,14 +90,9 @@ pub fn part_dimers(
 
   var search = Search(plan, strands, forecast_above)
   proof remembers_each(search, strands)
-  parting = Parting { dimers, usual: search.shares, slack }
-  search.shortcuts = Shortcuts {
-    tally: Tally(dimers, plan),
-    screen: Screen(parting, plan, strands),
-  }
-
-  prove parting.covers(search.shares)
-  search.parting = parting
+  terms = Terms { dimers, usual: search.shares, slack }
+  prove terms.covers(search.shares)
+  search.parting = Parting(terms, plan, strands)
   spec start = search
 
   // Dimers come first, so that ties don't use up the slack that they need.
@@ -123,7 +121,6 @@ fn Search.new(plan: Plan, strands: Strands, forecast_above: Int) -> Search {
     shares: List.filled(2 * pair_count, Shares { bound: 0.0, stuck: 0.0 }),
     forecast: if pair_count > forecast_above { Forecast(strands, pair_count) } else { none },
     parting: none,
-    shortcuts: none,
   }
 
   for tube in 0..plan.tube_count {
@@ -210,10 +207,10 @@ fn Search.try_trade(edit self, swap: Swap, sweep: Sweep, strands: Strands) -> Bo
 
 // Whether a swap is worth solving. The forecast may be wrong, so it only has a say among ties.
 fn Search.is_promising(self, swap: Swap, sweep: Sweep, strands: Strands) -> Bool {
-  if @shortcuts is some(shortcuts) {
-    added = shortcuts.tally.added_by(@plan, swap, strands.kinds)
+  if @parting is some(parting) {
+    added = parting.tally.added_by(@plan, swap, strands.kinds)
     if added > 0 or (added == 0 and sweep is :part) { return false }
-    if shortcuts.screen.rules_out(@plan, swap) { return false }
+    if parting.screen.rules_out(@plan, swap) { return false }
     if added < 0 { return true }
   }
 
@@ -227,17 +224,18 @@ fn Search.is_promising(self, swap: Swap, sweep: Sweep, strands: Strands) -> Bool
 fn Search.is_gain(self, swap: Swap, pairs: [Size], after: [Shares]) -> Bool {
   claim if result {
     if @parting is some(parting) {
-      parting.covers_these(pairs, after)
-        and parting.dimers.count(@plan.tubes_after(swap)) <= parting.dimers.count(@plan.tube_of)
+      parting.terms.covers_these(pairs, after)
+        and parting.terms.dimers.count(@plan.tubes_after(swap))
+          <= parting.terms.dimers.count(@plan.tube_of)
     } else {
       is_no_weaker(after, @shares)
     }
   }
 
   if @parting is some(parting) {
-    if not parting.allows(pairs, after) { return false }
-    count = parting.dimers.under(@plan.tube_of).size
-    count_after = parting.dimers.under(@plan.tubes_after(swap)).size
+    if not parting.terms.allows(pairs, after) { return false }
+    count = parting.terms.dimers.under(@plan.tube_of).size
+    count_after = parting.terms.dimers.under(@plan.tubes_after(swap)).size
     if count_after != count { return count_after < count }
   }
 
@@ -311,9 +309,12 @@ fn Search.try_swap(edit self, swap: Swap, strands: Strands) -> Bool {
     }
   }
 
-  if edit @shortcuts is some(shortcuts) { shortcuts.follow(@plan, swap, strands) }
+  if edit @parting is some(parting) { parting.follow(@plan, swap, strands) }
   @record(pairs, after)
-  prove if @parting is some(parting) and parting.covers(old @shares) { parting.covers(@shares) }
+  prove if @parting is some(parting) and parting.terms.covers(old @shares) {
+    parting.terms.covers(@shares)
+  }
+
   prove remembers(@shares, one, in_one)
   prove remembers(@shares, other, in_other)
   prove @knows(swap.one, strands)
@@ -342,9 +343,9 @@ fn Search.record(edit self, pairs: [Size], shares: [Shares]) {
   }
 
   claim if @parting is some(parting)
-      and parting.covers(old @shares)
-      and parting.covers_these(pairs, shares) {
-    parting.covers(@shares)
+      and parting.terms.covers(old @shares)
+      and parting.terms.covers_these(pairs, shares) {
+    parting.terms.covers(@shares)
   }
 
   claim every least: Int {

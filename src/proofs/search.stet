@@ -52,10 +52,10 @@ proof fn remembers_the_weakest(search: Search, strands: Strands) {
 
 // What every swap keeps. Parting dimers trades the rule about the weakest for the slack.
 spec fn Search.is_no_worse(self, before: Search) -> Bool {
-  identical(@parting, before.parting)
+  identical(@parting?.terms, before.parting?.terms)
     and if @parting is some(parting) {
-      parting.dimers.count(@plan.tube_of) <= parting.dimers.count(before.plan.tube_of)
-        and if parting.covers(before.shares) { parting.covers(@shares) }
+      parting.terms.dimers.count(@plan.tube_of) <= parting.terms.dimers.count(before.plan.tube_of)
+        and if parting.terms.covers(before.shares) { parting.terms.covers(@shares) }
     } else {
       is_no_weaker(@shares, before.shares)
     }
