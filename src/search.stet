@@ -133,8 +133,11 @@ fn Search.new(plan: Plan, strands: Strands, forecast_above: Int) -> Search {
   search
 }
 
-// To `part` is to trade only where that leaves fewer dimers.
-type Sweep = trade | part | recheck
+// Which swaps a sweep tries. Whichever it is, one is only made if solving it shows a gain.
+type Sweep =
+  | trade    // every move of a group and swap of two, unless the forecast expects nothing of it
+  | part     // just those of them that would leave fewer dimers
+  | recheck  // every move, and every swap of the weakest primer's group, whatever the forecast says
 
 // Sweeps through every two tubes, again and again, until none are improved. Returns whether any
 // were.
@@ -174,7 +177,7 @@ fn Search.trade_between(edit self, one: Size, other: Size, sweep: Sweep, strands
   var has_improved = false
   for movers in groups {
     swap = Swap { one, other, movers }
-    if @try_trade(swap, sweep, strands) { has_improved = true }
+    if @try_if_promising(swap, sweep, strands) { has_improved = true }
   }
 
   for at, first in groups {
@@ -184,7 +187,7 @@ fn Search.trade_between(edit self, one: Size, other: Size, sweep: Sweep, strands
       invariant @is_current(strands) and @is_no_worse(old self)
 
       swap = Swap { one, other, movers: copy first + second }
-      if @try_trade(swap, sweep, strands) { has_improved = true }
+      if @try_if_promising(swap, sweep, strands) { has_improved = true }
     }
   }
 
@@ -192,7 +195,7 @@ fn Search.trade_between(edit self, one: Size, other: Size, sweep: Sweep, strands
 }
 
 // Tries the swap if it looks promising, and tells the forecast if it only looked so.
-fn Search.try_trade(edit self, swap: Swap, sweep: Sweep, strands: Strands) -> Bool {
+fn Search.try_if_promising(edit self, swap: Swap, sweep: Sweep, strands: Strands) -> Bool {
   proved require swap.one < @plan.tube_count and swap.other < @plan.tube_count
   proved require @plan.is_whole(swap.one, swap.other, swap.movers)
   proved require swap.one != swap.other and @is_current(strands)
@@ -200,7 +203,7 @@ fn Search.try_trade(edit self, swap: Swap, sweep: Sweep, strands: Strands) -> Bo
   claim @is_current(strands) and @is_no_worse(old self)
 
   if not @is_promising(swap, sweep, strands) { return false }
-  if @try_swap(swap, strands) { return true }
+  if @swap_if_better(swap, strands) { return true }
   if sweep is :trade and edit @forecast is some(forecast) { forecast.count_miss(swap) }
   false
 }
@@ -262,25 +265,37 @@ fn Search.recheck_between(edit self, one: Size, other: Size, strands: Strands) -
   }
 
   // Few of them help, so all are solved at once, and those few are solved again in their turn.
-  helps = parallel.map(choices, movers => @would_help(Swap { one, other, movers }, strands))
+  helps = parallel.map(choices, movers => {
+    swap = Swap { one, other, movers }
+    @is_promising(swap, :recheck, strands) and @gain_from(swap, strands) is not none
+  })
+
   var has_improved = false
   for at, movers in choices {
     invariant @plan.trades_only(old @plan, one, other)
 
-    if helps[at] and @try_swap(Swap { one, other, movers }, strands) { has_improved = true }
+    if helps[at] and @swap_if_better(Swap { one, other, movers }, strands) { has_improved = true }
   }
 
   has_improved
 }
 
-fn Search.would_help(self, swap: Swap, strands: Strands) -> Bool {
-  if not @is_promising(swap, :recheck, strands) { return false }
+// The pairs of a swap's two tubes, and the shares that it would give their primers.
+data Outcome { pairs: List<Size>, shares: List<Shares> }
+
+// Solves both tubes as they would be after the swap. Returns none unless they'd be better.
+fn Search.gain_from(self, swap: Swap, strands: Strands) -> Outcome? {
   (one, other) = (@plan.pairs_after(swap, swap.one), @plan.pairs_after(swap, swap.other))
-  @is_gain(swap, one + other, Tube(strands, one).shares() + Tube(strands, other).shares())
+  outcome = Outcome {
+    pairs: one + other,
+    shares: Tube(strands, one).shares() + Tube(strands, other).shares(),
+  }
+
+  if @is_gain(swap, outcome.pairs, outcome.shares) { outcome } else { none }
 }
 
-// Solves both tubes as they would be, and makes the swap if they'd be better.
-fn Search.try_swap(edit self, swap: Swap, strands: Strands) -> Bool {
+// Makes the swap if solving it shows a gain, and returns whether it did.
+fn Search.swap_if_better(edit self, swap: Swap, strands: Strands) -> Bool {
   proved require swap.one < @plan.tube_count and swap.other < @plan.tube_count
   proved require @plan.is_whole(swap.one, swap.other, swap.movers)
   proved require swap.one != swap.other and @is_current(strands)
@@ -288,13 +303,11 @@ fn Search.try_swap(edit self, swap: Swap, strands: Strands) -> Bool {
   claim @is_current(strands)
   claim @is_no_worse(old self)
 
-  (one, other) = (@plan.pairs_after(swap, swap.one), @plan.pairs_after(swap, swap.other))
-  pairs = one + other
-  after = Tube(strands, one).shares() + Tube(strands, other).shares()
+  Outcome { pairs, shares: after } = @gain_from(swap, strands) else return false
+  spec (one, other) = (@plan.pairs_after(swap, swap.one), @plan.pairs_after(swap, swap.other))
   spec (in_one, in_other) = (after[..2 * one.size], after[2 * one.size..])
   prove solved(strands, one) is some(shares) and identical(shares, in_one)
   prove solved(strands, other) is some(shares) and identical(shares, in_other)
-  if not @is_gain(swap, pairs, after) { return false }
 
   @plan.apply(swap)
   prove members(@plan.tube_of, swap.one) == one
