@@ -20,13 +20,6 @@ const max_rounds = 100_000
 // their free amounts. This only affects the speed.
 const tight_coupling = 0.01
 
-// A primer that clings to an adapter tail links most of a tube that way, and then each round is
-// very slow. But it holds little of any one strand. So if a cluster has more strands than this, and
-// over a quarter of them all, the first rounds only join those that really hold `strong_coupling`.
-const large_cluster = 64
-const strong_coupling = 0.3
-const quick_rounds = 30
-
 pub data NotSettled {}
 
 // `totals` are in mol/L, and `constants`, which is symmetric, in L/mol.
@@ -38,19 +31,7 @@ pub fn Mixture.solve(self) -> List<F64> {
 
   clusters = @clusters(@totals, tight_coupling)
   var free = @totals
-  if clusters.any(cluster => cluster.size > max(large_cluster, free.size / 4)) {
-    var rough = @totals
-    for _ in 0..2 { @balance_each(edit rough) }
-    cores = @clusters(rough, strong_coupling)
-
-    // If most strands are nearly used up, as by plentiful targets, many competitors all but tie.
-    // Which is named would then depend on the way to the answer, so that's left as it is.
-    if cores.sum(core => core.size) <= free.size / 2 {
-      free = rough
-      if @settles(edit free, cores, quick_rounds) { return free }
-    }
-  }
-
+  if @has_large_cluster(clusters) and @settles_by_cores(edit free) { return free }
   if not @settles(edit free, clusters, max_rounds) { fail NotSettled {} }
   free
 }
@@ -128,4 +109,44 @@ fn Mixture.newton_step(self, cluster: [Int], edit free: [F64]) {
   for change in step { reach = max(reach, 2.0 * change.abs()) }
   damping = reach.log1p() / reach
   for i, change in step { free[cluster[i]] *= (damping * change).exp() }
+}
+
+// A primer that clings to an adapter tail links most of a tube into one cluster, and then each
+// round is very slow. A cluster is large if it's over both this many strands and this share of them
+// all.
+const large_cluster = 64
+const large_cluster_share = 0.25
+
+fn Mixture.has_large_cluster(self, clusters: [List<Int>]) -> Bool {
+  clusters.any(
+    cluster => cluster.size > large_cluster and @share_of(cluster.size) > large_cluster_share
+  )
+}
+
+fn Mixture.share_of(self, strand_count: Int) -> F64 { F64(strand_count) / F64(@totals.size) }
+
+// Such a primer holds little of any one strand. A core joins only the strands that really hold this
+// much of each other, going by the free amounts after a few rough rounds.
+const strong_coupling = 0.3
+const rough_rounds = 2
+
+// If the cores have more of the strands than this, most are nearly used up, as by plentiful
+// targets, and many competitors all but tie. Which is named would then depend on the way to the
+// answer.
+const max_core_share = 0.5
+
+const quick_rounds = 30
+
+// Tries a few quick rounds that solve only the cores together, and returns whether they were
+// enough. If they weren't, the usual rounds can go on from `free`.
+fn Mixture.settles_by_cores(self, edit free: List<F64>) -> Bool {
+  claim if result { @is_balanced(free) }
+
+  var rough = copy free
+  for _ in 0..rough_rounds { @balance_each(edit rough) }
+  cores = @clusters(rough, strong_coupling)
+  if @share_of(cores.sum(core => core.size)) > max_core_share { return false }
+
+  free = rough
+  @settles(edit free, cores, quick_rounds)
 }

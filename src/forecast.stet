@@ -13,9 +13,12 @@ import ./tube { Shares, Tube }
 const least_effect = 1e-4
 
 // Where all primers interfere a little, as with adapter tails, the effects don't add up, and the
-// same few pairs look promising with any partner. So once there have been more wrong guesses than
-// this for each pair in the panel, nothing is expected of a pair that has been in this many.
-const max_misses = 8
+// same few pairs look promising with any partner. So the forecast turns wary once it has made more
+// wrong guesses than this for each pair in the panel. An ordinary panel has fewer.
+const tolerated_misses_per_pair = 8
+
+// A wary forecast expects nothing of a pair that has been in this many wrong guesses.
+const misses_to_give_up = 8
 
 // What happens to a primer when a pair and its `neighbor` share a tube. The primer is from one of
 // those two.
@@ -60,8 +63,8 @@ pub fn Forecast.count_miss(edit self, swap: Swap) {
 
 // `shares` are every primer's, as things stand.
 pub fn Forecast.expects_gain(self, plan: Plan, swap: Swap, shares: [Shares]) -> Bool {
-  is_wary = @total_misses > max_misses * @misses.size
-  if is_wary and swap.movers.any(pair => @misses[pair] >= max_misses) { return false }
+  is_wary = @total_misses > tolerated_misses_per_pair * @misses.size
+  if is_wary and swap.movers.any(pair => @misses[pair] >= misses_to_give_up) { return false }
 
   var guesses = Map<Int, Shares>()
   for mover in swap.movers {

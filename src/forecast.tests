@@ -21,12 +21,12 @@ test "it expects a gain from parting primers that cling, and from nothing else" 
 test "it gives up on a pair that's often wrong, but only once it has been wrong a lot" {
   var (forecast, plan, shares) = forecast_of_three()
   (blamed, other) = (Swap { one: 0, other: 1, movers: [0] }, Swap { one: 0, other: 1, movers: [2] })
-  for _ in 0..3 * max_misses { forecast.count_miss(blamed) }
+  for _ in 0..3 * tolerated_misses_per_pair { forecast.count_miss(blamed) }
   expect forecast.expects_gain(plan, blamed, shares)
 
   forecast.count_miss(blamed)
   expect not forecast.expects_gain(plan, blamed, shares)
-  for _ in 0..max_misses {
+  for _ in 0..misses_to_give_up {
     expect forecast.expects_gain(plan, other, shares)
     forecast.count_miss(other)
   }
