@@ -1,24 +1,11 @@
 // Finds the stretch of a target that lies between two primers, or checks one that's given.
 import ./dna { Base }
 
+// Why a primer has no one place on its target.
 pub type Unplaced =
   | missing(primer: Text)
   | repeated(primer: Text, first: Int, second: Int)
   | on_both_strands(primer: Text, start: Int)
-  | not_facing
-
-Unplaced is Shown {
-  fn text(self) -> Text {
-    match self {
-      :missing(primer) => "{primer} isn't in its target letter for letter"
-      :repeated(primer, first, second) => "{primer} is in its target at both {first} and {second}"
-      :on_both_strands(primer, start) =>
-        "{primer} is its own reverse complement, so it matches both strands at {start}"
-      :not_facing =>
-        "the primers don't face each other. They have to be on opposite strands, pointing inward"
-    }
-  }
-}
 
 // Where a primer matches the target. Positions count from 1, and both ends are included. It points
 // right if it reads as the target is written, and left if it reads as the other strand.
@@ -50,7 +37,6 @@ spec fn Unplaced.is_true_of(self, primer: [Base], target: [Base]) -> Bool {
     :repeated(_, first, second) =>
       first != second and starts_at(primer, target, first) and starts_at(primer, target, second)
     :on_both_strands(_, start) => dna.is_duplex(primer, primer) and starts_at(primer, target, start)
-    :not_facing => false
   }
 }
 
@@ -129,13 +115,14 @@ pub spec fn faces(left: Place, right: Place) -> Bool {
 }
 
 // Returns the first and last positions that two primers copy, which include the primers themselves.
-pub fn between(one: Place, other: Place) -> (Size, Size) {
-  claim succeeds == (faces(one, other) or faces(other, one))
-  claim if succeeds {
-    result.0 == min(one.start, other.start) and result.1 == max(one.end, other.end)
+// It's none if they don't face each other.
+pub fn between(one: Place, other: Place) -> (Size, Size)? {
+  claim (result is not none) == (faces(one, other) or faces(other, one))
+  claim if result is some((first, last)) {
+    first == min(one.start, other.start) and last == max(one.end, other.end)
   }
 
-  if not are_facing(one, other) { fail Unplaced.not_facing }
+  if not are_facing(one, other) { return none }
   if one.points_right { (one.start, other.end) } else { (other.start, one.end) }
 }
 
@@ -276,6 +263,8 @@ pub fn never_face(one: [Base], other: [Base], target: [Base]) -> Bool {
 fn outermost(primer: [Base], target: [Base]) -> List<Place> {
   require not primer.is_empty()
 
+  // A match that points right fits by its start, and one that points left by its end. So the
+  // nearest to fitting the whole target are the first of the one sort and the last of the other.
   right = nearest(primer, target, 1, target.size, points_right: true)
   left = nearest(dna.reverse_complement(primer), target, 1, target.size, points_right: false)
   [right, left].filter_map(each => each)

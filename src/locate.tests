@@ -1,15 +1,17 @@
 import ./match_model { not_facing }
+import ./misplaced { Misplaced }
 import ./samples { strand }
 
 fn found(one: Str, other: Str) -> Text {
   target = strand("TTACCAGTAAAACGGCTATT")
-  (start, end) = between(
+  ends = between(
     place("one", strand(one), target),
     place("other", strand(other), target),
-  ) catch e {
-    return "{e}"
+  ) catch reason {
+    return misplaced.unplaced_text(reason)
   }
 
+  (start, end) = ends else return Misplaced.not_facing.message(strand(one), strand(other), target)
   "{start} to {end}"
 }
 

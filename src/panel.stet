@@ -5,6 +5,7 @@ import ./dna { Base }
 import ./energies { Energies }
 import ./input { Mistake }
 import ./locate
+import ./misplaced { Misplaced }
 import ./numbering { pair_of, side_of }
 import ./stretch { Stretch }
 import ./targets { Target }
@@ -140,8 +141,12 @@ fn read_pair(row: Row, targets: [Target], energies: Energies) -> Pair {
     else fail row.mistake("there's no target called \"{target_name}\"")
   bases = targets[target].bases
 
-  span = given_span(row, primers, bases, energies) else found_span(row, primers, bases)
-  Span { start, end, is_forward_first } = span
+  Span { start, end, is_forward_first } = {
+    given_span(row, primers, bases, energies) else found_span(primers, bases)
+  } catch Misplaced(fault) {
+    fail row.mistake(fault.message(primers[0].bases, primers[1].bases, bases))
+  }
+
   copied = bases[start - 1..end]
   primers[0].site = site(primers[0], copied, is_at_start: is_forward_first)
   primers[1].site = site(primers[1], copied, is_at_start: not is_forward_first)
@@ -198,8 +203,7 @@ fn given_span(row: Row, primers: [Primer; 2], target: [Base], energies: Energies
       and 1 <= start <= end <= target.size {
     for primer in primers {
       if locate.misfit(primer.bases, target, start, end) is some(place) {
-        detail = misfit_message(primer.name, place, start, end)
-        fail row.mistake(not_facing_message(primers, target, detail) else detail)
+        fail Misplaced.misfit(primer.name, place, start, end)
       }
     }
 
@@ -212,22 +216,7 @@ fn given_span(row: Row, primers: [Primer; 2], target: [Base], energies: Energies
   fail row.mistake("start and end have to be whole numbers from 1 to {target.size}, in order")
 }
 
-// Other ends won't mend primers that don't face each other, so that's said before the detail.
-fn not_facing_message(primers: [Primer; 2], target: [Base], detail: Str) -> Text? {
-  if not locate.never_face(primers[0].bases, primers[1].bases, target) { return none }
-  "{locate.Unplaced.not_facing}. {detail}"
-}
-
-fn misfit_message(primer: Str, place: locate.Place, start: Int, end: Int) -> Text {
-  opening = "{primer} matches its target at {place.start}-{place.end}"
-  if place.points_right {
-    "{opening}, pointing right, but the stretch starts at {start}"
-  } else {
-    "{opening}, pointing left, but the stretch ends at {end}"
-  }
-}
-
-fn found_span(row: Row, primers: [Primer; 2], target: [Base]) -> Span {
+fn found_span(primers: [Primer; 2], target: [Base]) -> Span {
   claim if succeeds {
     1 <= result.start <= result.end <= target.size
       and matches_once(primers[0].bases, target)
@@ -239,15 +228,15 @@ fn found_span(row: Row, primers: [Primer; 2], target: [Base]) -> Span {
       }
   }
 
-  {
-    forward = locate.place(primers[0].name, primers[0].bases, target)
-    (start, end) = locate.between(forward, locate.place(primers[1].name, primers[1].bases, target))
-    Span { start, end, is_forward_first: forward.points_right }
-  } catch reason {
-    if reason is :not_facing { fail row.mistake("{reason}") }
-    advice = "{reason}. Correct the pair, or give its start and end"
-    fail row.mistake(not_facing_message(primers, target, "{reason}") else advice)
+  (forward, backward) = (
+    locate.place(primers[0].name, primers[0].bases, target),
+    locate.place(primers[1].name, primers[1].bases, target),
+  ) catch reason {
+    fail Misplaced.unplaced(reason)
   }
+
+  (start, end) = locate.between(forward, backward) else fail Misplaced.not_facing
+  Span { start, end, is_forward_first: forward.points_right }
 }
 
 fn total_energy(first: Primer, last: Primer, copied: [Base], energies: Energies) -> F64 {
