@@ -2,9 +2,7 @@
 // rules.
 import ./dimers { Dimer, Dimers, counts_alike, lists_all }
 import ./energies { Energies }
-import ./listing {
-  DimerEntry, Entry, are_dimers_among, has_its_shares, has_tubes_of, lists_each_once,
-}
+import ./listing { Entry, Parted, are_dimers_among, has_its_shares, has_tubes_of, lists_each_once }
 import ./panel { Pair }
 import ./parting { Slack, shares_alike, shares_under }
 import ./plan { Clash, Crowd, Plan, is_division, members, same_members }
@@ -63,9 +61,6 @@ pub fn of(pairs: [Pair], energies: Energies, tubes: Int) -> List<Entry> {
   strands = Strands(pairs, energies)
   listing.of(search.improve(plan, strands), strands)
 }
-
-// `usual_count` is how many dimers there are before any are parted.
-pub data Parted { entries: List<Entry>, dimers: List<DimerEntry>, usual_count: Size }
 
 // Parts the dimers at or below `limit`, which is in kcal/mol, and lists those that remain.
 pub fn parting_dimers(
@@ -204,7 +199,7 @@ pub fn keeping(pairs: [Pair], energies: Energies, tubes: Int, given: [Int]) -> L
     }
   }
 
-  listing.of(plan, strands).map(entry => Entry { ..entry, tube: given[entry.pair] })
+  listing.of_kept(plan, strands, given)
 }
 
 // The same, with its dimers at or below `limit`, which is in kcal/mol. None of them are parted.
@@ -229,7 +224,7 @@ pub fn keeping_dimers(
   claim if succeeds { result.usual_count == result.dimers.size }
 
   plan = Plan.keeping(pairs.map(pair => pair.stretch), tubes, given)
-  entries = keeping(pairs, energies, tubes, given)
+  entries = listing.of_kept(plan, Strands(pairs, energies), given)
   dimers = Dimers(pairs, energies, limit)
   listed = listing.of_dimers(dimers.under(plan.tube_of), entries, pairs, energies)
   proof lists_all(dimers, listed.map(each => each.dimer), plan.tube_of, energies, limit)

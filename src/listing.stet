@@ -101,6 +101,11 @@ pub fn of(plan: Plan, strands: Strands) -> List<Entry> {
   entries
 }
 
+// The same, but under the user's own numbers, which `given` has for each pair's tube.
+pub fn of_kept(plan: Plan, strands: Strands, given: [Int]) -> List<Entry> {
+  of(plan, strands).map(entry => Entry { ..entry, tube: given[entry.pair] })
+}
+
 fn of_tube(plan: Plan, strands: Strands, which: Int, number: Int) -> List<Entry> {
   claim if succeeds {
     every entry in result {
@@ -166,6 +171,9 @@ fn rival_among(pairs: [Size], primer: Int, strands: Strands) -> Rival? {
 
 // A dimer is within a pair if one pair in its tube lists both sequences.
 pub data DimerEntry { tube: Int, dimer: Dimer, is_within_pair: Bool, base_pairs: List<BasePair> }
+
+// `usual_count` is how many dimers there are before any are parted.
+pub data Parted { entries: List<Entry>, dimers: List<DimerEntry>, usual_count: Size }
 
 // `entries` are the primers', for the same division.
 pub fn of_dimers(

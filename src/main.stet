@@ -6,7 +6,7 @@ import ./division
 import ./energies { Celsius, Energies }
 import ./equilibrium { NotSettled }
 import ./input
-import ./panel { Pair, Panel }
+import ./panel { Panel }
 import ./parting
 import ./plan { Clash, Crowd }
 import ./report
@@ -50,45 +50,36 @@ fn load<T: Owned>(file: cli.File, parse: fn(Str) -> T fails input.Mistake) -> T 
 }
 
 // Returns the report.
-fn divide(
-  pairs: [Pair],
-  given_tubes: [Int],
-  target_list: [Target],
-  energy_table: Energies,
-  options: Options,
-) -> Text {
-  limit = options.dimers else {
-    entries = if options.keep {
-      division.keeping(pairs, energy_table, options.tubes, given_tubes)
-    } else {
-      division.of(pairs, energy_table, options.tubes)
+fn divide(request: Panel, target_list: [Target], energy_table: Energies, options: Options) -> Text {
+  (pairs, tubes) = (request.pairs, options.tubes)
+  match (request.given_tubes, options.dimers) {
+    (none, none) => report.division(division.of(pairs, energy_table, tubes), target_list)
+    (some(given), none) =>
+      report.division(division.keeping(pairs, energy_table, tubes, given), target_list)
+    (none, some(limit)) => {
+      slack = parting.slack_of(options.slack else default_slack)
+      parted = division.parting_dimers(pairs, energy_table, tubes, limit, slack)
+      report.with_dimers(parted, pairs, target_list)
     }
-
-    return report.division(entries, target_list)
+    (some(given), some(limit)) => {
+      kept = division.keeping_dimers(pairs, energy_table, tubes, given, limit)
+      report.with_dimers(kept, pairs, target_list)
+    }
   }
-
-  parted = if options.keep {
-    division.keeping_dimers(pairs, energy_table, options.tubes, given_tubes, limit)
-  } else {
-    slack = parting.slack_of(options.slack else default_slack)
-    division.parting_dimers(pairs, energy_table, options.tubes, limit, slack)
-  }
-
-  report.division(parted.entries, target_list)
-    + report.dimers(parted.dimers, parted.usual_count, pairs)
 }
 
 fn run(options: Options) {
   energy_table = load(options.energies, text => energies.read(text, options.temperature))
   target_list = load(options.targets, text => targets.read(text))
-  last_tube: Int? = if options.keep { options.tubes } else { none }
-  Panel { pairs, given_tubes } =
-    load(options.pairs, text => panel.read(text, target_list, energy_table, last_tube))
+  request = load(
+    options.pairs,
+    text => panel.read(text, target_list, energy_table, options.tubes, options.keep),
+  )
 
-  output = divide(pairs, given_tubes, target_list, energy_table, options) catch e {
+  output = divide(request, target_list, energy_table, options) catch e {
     fail match e {
-      Crowd(crowd) => Failure.overlap(report.refusal(crowd, pairs, target_list))
-      Clash(clash) => Failure.overlap(report.clash(clash, pairs, target_list))
+      Crowd(crowd) => Failure.overlap(report.refusal(crowd, request.pairs, target_list))
+      Clash(clash) => Failure.overlap(report.clash(clash, request.pairs, target_list))
       TooTight(strands) => Failure.bad_input("{strands}")
       NotSettled(_) => Failure.unfinished("a tube's equilibrium didn't settle")
     }

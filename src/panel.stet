@@ -74,19 +74,19 @@ spec fn has_sites(first: Primer, last: Primer, copied: [Base]) -> Bool {
     and last.site == copied[max(copied.size - last.bases.size, 0)..]
 }
 
-// `given_tubes` has the user's own number for each pair's tube, or is empty if those weren't read.
-pub data Panel { pairs: List<Pair>, given_tubes: List<Int> }
+// `given_tubes` has the user's own number for each pair's tube, if their tubes are to be kept.
+pub data Panel { pairs: List<Pair>, given_tubes: List<Int>? }
 
-// With a `last_tube`, each row has to give its tube, from 1 to that. Otherwise the column is
+// To `keep` the tubes, each row has to give its own, from 1 to `tubes`. Otherwise that column is
 // ignored.
-pub fn read(text: Str, targets: [Target], energies: Energies, last_tube: Int? = none) -> Panel {
+pub fn read(text: Str, targets: [Target], energies: Energies, tubes: Int, keep: Bool) -> Panel {
   var columns: List<Str> = [
     "pair", "target", "forward", "reverse", "forward_nm", "reverse_nm", "target_nm",
   ]
-  if last_tube is not none { columns.push("tube") }
+  if keep { columns.push("tube") }
   rows =
     csv_file.rows(text, columns, optional: ["start", "end"], row => looks_like_a_pair(row, targets))
-  read_pairs(rows, targets, energies, last_tube)
+  read_pairs(rows, targets, energies, tubes, keep)
 }
 
 fn looks_like_a_pair(row: Row, targets: [Target]) -> Bool {
@@ -94,30 +94,31 @@ fn looks_like_a_pair(row: Row, targets: [Target]) -> Bool {
     and targets.any(each => each.name == row.cell("target"))
 }
 
-fn read_pairs(rows: [Row], targets: [Target], energies: Energies, last_tube: Int?) -> Panel {
+fn read_pairs(rows: [Row], targets: [Target], energies: Energies, tubes: Int, keep: Bool) -> Panel {
   claim if succeeds {
     result.pairs.size == rows.size
       and every at, pair in result.pairs { is_read_from(pair, rows[at], targets) }
   }
 
-  claim if succeeds and last_tube is some(last) {
-    result.given_tubes.size == rows.size and every at, tube in result.given_tubes {
-      rows[at].cell("tube").to_int() == tube and 1 <= tube <= last
+  claim if succeeds { (result.given_tubes is not none) == keep }
+  claim if succeeds and result.given_tubes is some(given) {
+    given.size == rows.size and every at, tube in given {
+      rows[at].cell("tube").to_int() == tube and 1 <= tube <= tubes
     }
   }
 
-  var pairs = List<Pair>(), given_tubes = List<Int>(), names = Set<Text>()
+  var pairs = List<Pair>(), given = List<Int>(), names = Set<Text>()
   for row in rows {
     name = row.cell("pair")
     if name.is_empty() { fail row.mistake("the pair has no name") }
     if names.has(name) { fail row.mistake("two pairs are called {name}") }
     names.add(name)
     pairs.push(read_pair(row, targets, energies))
-    if last_tube is some(last) { given_tubes.push(read_tube(row, last)) }
+    if keep { given.push(read_tube(row, tubes)) }
   }
 
   if pairs.is_empty() { fail Mistake { line: none, message: "there are no pairs" } }
-  Panel { pairs, given_tubes }
+  Panel { pairs, given_tubes: if keep { given } else { none } }
 }
 
 fn read_tube(row: Row, last: Int) -> Int {

@@ -5,16 +5,20 @@ import ./samples { energies_at, pairs_header, pairs_header_with_ends, random_str
 
 const fasta = ">other\nACGT\n>gene\nTTACCAGTCGATGCAAAAAAGGCTATCCGTAGTT"
 
+fn pairs_in(text: Str, target_list: [Target], energy_table: Energies) -> List<Pair> {
+  read(text, target_list, energy_table, tubes: 1, keep: false).pairs
+}
+
 fn read_rows(rows: Str) -> List<Pair> {
-  read("{pairs_header_with_ends}\n{rows}", targets.read(fasta), energies_at(37.0)).pairs
+  pairs_in("{pairs_header_with_ends}\n{rows}", targets.read(fasta), energies_at(37.0))
 }
 
 fn read_one(primers: Str, target: Str, temperature: Celsius) -> Pair {
-  read(
+  pairs_in(
     "{pairs_header}\na,t,{primers},1,1,1",
     targets.read(">t\n{target}"),
     energies_at(temperature),
-  ).pairs[0]
+  )[0]
 }
 
 fn Pair.sites(self) -> Text { @primers.map(primer => dna.text(primer.site)).join(" ") }
@@ -46,11 +50,11 @@ test "with a start and an end, a primer may have a tail or a mismatch" {
 test "if both ways round bind equally, the forward primer goes at the start" {
   // Both totals have the same terms, but they're added in different orders.
   target = targets.read(">t\nGTACTTTCATATAAGTCCATATGATAGTAC")
-  pair = read(
+  pair = pairs_in(
     "{pairs_header_with_ends}\na,t,GTACTATCATAT,GTACTATCATA,1,1,1,1,30",
     target,
     energies_at(36.0),
-  ).pairs[0]
+  )[0]
   expect pair.sites() == "ATATGAAAGTAC TATGATAGTAC"
 }
 
@@ -92,8 +96,14 @@ expect mistake_in("") == "there are no pairs"
 
 const sound = "gene,ACCAGT,CTACGG,1,1,1"
 
-fn read_tubes(rows: Str, last_tube: Int?) -> List<Int> {
-  read("{pairs_header},Tube\n{rows}", targets.read(fasta), energies_at(37.0), last_tube).given_tubes
+fn read_tubes(rows: Str, tubes: Int, keep: Bool = true) -> List<Int>? {
+  read(
+    "{pairs_header},Tube\n{rows}",
+    targets.read(fasta),
+    energies_at(37.0),
+    tubes,
+    keep,
+  ).given_tubes
 }
 
 test "a tube is a whole number from 1 to the last" {
@@ -105,7 +115,7 @@ test "any other tube is a mistake, unless the column is ignored" {
   rows = "a,{sound},1\nb,{sound},{cell}"
   expect read_tubes(rows, 12) fails Mistake(mistake)
     and "{mistake}" == "line 3: tube has to be a whole number from 1 to 12, not \"{cell}\""
-  expect read_tubes(rows, none).is_empty()
+  expect read_tubes(rows, 12, keep: false) is none
 }
 
 test "a row's tube is checked after the rest of that row, and before the next row" {
@@ -159,10 +169,10 @@ test "given ends are refused exactly when a primer contradicts them" (seed: u32)
         else contradiction("a/R", backward, target, start, end)
       if reason is some(detail) {
         message = match_model.refusal(detail, forward, backward, target)
-        expect read(text, target_list, energy_table) fails Mistake(mistake)
+        expect pairs_in(text, target_list, energy_table) fails Mistake(mistake)
           and mistake == Mistake { line: 2, message }
       } else {
-        expect read(text, target_list, energy_table).pairs[0].stretch
+        expect pairs_in(text, target_list, energy_table)[0].stretch
           == Stretch { target: 0, start, end }
       }
     }
@@ -182,7 +192,7 @@ test "a refusal only advises ends that would work, and says if the primers don't
 
   refusals = choices.filter_map(ends => {
     text = "{pairs_header_with_ends}\na,t,{forward},{backward},1,1,1,{ends}"
-    _ = read(text, target_list, energy_table) catch mistake { return some(mistake.message) }
+    _ = pairs_in(text, target_list, energy_table) catch mistake { return some(mistake.message) }
     none
   })
 

@@ -3,7 +3,7 @@ import printf
 import unicode
 import ./alignment { BasePair }
 import ./dna
-import ./listing { DimerEntry, Entry }
+import ./listing { DimerEntry, Entry, Parted }
 import ./panel { Pair, numbered_primer }
 import ./plan { Clash, Crowd }
 import ./stretch { Stretch }
@@ -77,10 +77,11 @@ fn energy_text(energy: F64) -> Text {
 
 fn percent(share: F64) -> Text { "{per_mille(share) / 10}.{per_mille(share) % 10}%" }
 
-// What follows the table: the counts, and then each dimer.
-pub fn dimers(entries: [DimerEntry], usual_count: Int, pairs: [Pair]) -> Text {
-  var text = "\nDimers: {entries.size} ({usual_count} without --dimers).\n"
-  for entry in entries { text.add("\n{dimer_text(entry, pairs)}") }
+// The table, the counts of dimers, and then each dimer.
+pub fn with_dimers(parted: Parted, pairs: [Pair], targets: [Target]) -> Text {
+  var text = division(parted.entries, targets)
+  text.add("\nDimers: {parted.dimers.size} ({parted.usual_count} without --dimers).\n")
+  for entry in parted.dimers { text.add("\n{dimer_text(entry, pairs)}") }
   text
 }
 

@@ -40,7 +40,7 @@ fn Sheet.add_column(edit self, at: Int, cell_on: fn(Int) -> Text) {
 fn Sheet.read(self, separator: Str) -> Answer {
   text = @lines.map(cells => cells.join(separator)).join("\n")
   match @file {
-    :pairs => :pairs(panel.read(text, @target_list, @table))
+    :pairs => :pairs(panel.read(text, @target_list, @table, tubes: 1, keep: false))
     :energies => :energies(energies.read(text, 60.0))
   }
 }
