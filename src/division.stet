@@ -1,11 +1,13 @@
 // The whole job, from the user's pairs to the entries of the report. Its claims are the spec's
 // rules.
+part proofs/division
+
 import ./dimers { Dimer, Dimers, counts_alike, lists_all }
 import ./energies { Energies }
-import ./listing { Entry, Parted, are_dimers_among, has_its_shares, has_tubes_of, lists_each_once }
+import ./listing { Entry, Parted, are_dimers_among, lists_each_once }
 import ./panel { Pair }
-import ./parting { Slack, shares_alike, shares_under }
-import ./plan { Clash, Crowd, Plan, is_division, members, same_members }
+import ./parting { Slack, shares_alike }
+import ./plan { Clash, Crowd, Plan, cannot_be_divided, members, same_members }
 import ./search { reaches }
 import ./strands { Strands }
 import ./tube { all_reach, costs_at_most }
@@ -40,11 +42,7 @@ pub fn of(pairs: [Pair], energies: Energies, tubes: Int) -> List<Entry> {
   }
 
   // A request is refused for lack of tubes only if no division exists.
-  claim if fails Crowd(_) {
-    every tube_of: List<Size> {
-      not is_division(pairs.map(pair => pair.stretch), tubes, tube_of)
-    }
-  }
+  claim if fails Crowd(_) { cannot_be_divided(pairs.map(pair => pair.stretch), tubes) }
 
   // No primer is shown weaker than the weakest was before any swap.
   claim if succeeds
@@ -76,11 +74,7 @@ pub fn parting_dimers(
     lists_every_primer(result.entries, pairs, tubes) and respects_overlaps(result.entries)
   }
 
-  claim if fails Crowd(_) {
-    every tube_of: List<Size> {
-      not is_division(pairs.map(pair => pair.stretch), tubes, tube_of)
-    }
-  }
+  claim if fails Crowd(_) { cannot_be_divided(pairs.map(pair => pair.stretch), tubes) }
 
   // Every dimer in a reported tube is listed once, under that tube, and nothing else is.
   claim if succeeds {
@@ -117,27 +111,11 @@ pub fn parting_dimers(
   (before, left) = (dimers.under(usual_plan.tube_of), dimers.under(plan.tube_of))
   listed = listing.of_dimers(left, entries, pairs, energies)
 
+  // Renumbering the tubes changes no count and no share, and both lists of dimers are complete.
   proof counts_alike(dimers, plan.tube_of, parted_plan.tube_of)
+  proof shares_alike(plan.tube_of, parted_plan.tube_of, strands)
   proof lists_all(dimers, before, usual_plan.tube_of, energies, limit)
   proof lists_all(dimers, listed.map(each => each.dimer), plan.tube_of, energies, limit)
-  proof shares_alike(plan.tube_of, parted_plan.tube_of, strands)
-  proof has_its_shares(entries, plan, strands)
-  prove if of(pairs, energies, tubes) returns usual {
-    has_tubes_of(usual, usual_plan.tube_of)
-      and every entry in usual { entry.is_true_to(usual_plan, strands) }
-  }
-
-  prove if of(pairs, energies, tubes) returns usual {
-    every entry in usual {
-      identical(
-        shares_under(usual_plan.tube_of, strands, 2 * entry.pair + entry.side),
-        some(entry.shares),
-      )
-    }
-  } by {
-    if of(pairs, energies, tubes) returns usual { has_its_shares(usual, usual_plan, strands) }
-  }
-
   Parted { entries, dimers: listed, usual_count: before.size }
 }
 
@@ -162,11 +140,7 @@ pub fn keeping(pairs: [Pair], energies: Energies, tubes: Int, given: [Int]) -> L
   }
 
   // Overlaps are a reason to refuse only if no division exists, or two pairs really clash.
-  claim if fails Crowd(_) {
-    every tube_of: List<Size> {
-      not is_division(pairs.map(pair => pair.stretch), tubes, tube_of)
-    }
-  }
+  claim if fails Crowd(_) { cannot_be_divided(pairs.map(pair => pair.stretch), tubes) }
 
   claim if fails Clash(clash) { clash.is_real(pairs.map(pair => pair.stretch), given) }
 
@@ -187,18 +161,7 @@ pub fn keeping(pairs: [Pair], energies: Energies, tubes: Int, given: [Int]) -> L
 
   plan = Plan.keeping(pairs.map(pair => pair.stretch), tubes, given)
   strands = Strands(pairs, energies)
-  prove every chosen: Plan {
-    every pair in 0..given.size {
-      if has_same_tube(chosen.tube_of, given, pair) {
-        members(chosen.tube_of, chosen.tube_of[pair]) == members(plan.tube_of, plan.tube_of[pair])
-      }
-    }
-  } by {
-    if has_same_tube(chosen.tube_of, given, pair) {
-      same_members(chosen.tube_of, chosen.tube_of[pair], plan.tube_of, plan.tube_of[pair])
-    }
-  }
-
+  proof has_same_members(plan, given)
   listing.of_kept(plan, strands, given)
 }
 

@@ -81,6 +81,16 @@ pub fn of(plan: Plan, strands: Strands) -> List<Entry> {
     }
   }
 
+  // Each primer has the shares that solving its whole tube gives it.
+  claim if succeeds {
+    every entry in result {
+      identical(
+        shares_under(plan.tube_of, strands, 2 * entry.pair + entry.side),
+        some(entry.shares),
+      )
+    }
+  }
+
   var entries = List<Entry>(), number = 0
   for tube in 0..plan.tube_count {
     invariant every entry in entries {
@@ -98,6 +108,7 @@ pub fn of(plan: Plan, strands: Strands) -> List<Entry> {
     entries.append(of_tube(plan, strands, tube, number))
   }
 
+  proof has_its_shares(entries, plan, strands)
   entries
 }
 
@@ -233,7 +244,7 @@ pub spec fn are_dimers_among(
   }
 }
 
-pub proof fn has_its_shares(entries: [Entry], plan: Plan, strands: Strands) {
+proof fn has_its_shares(entries: [Entry], plan: Plan, strands: Strands) {
   require every entry in entries { entry.is_true_to(plan, strands) }
   claim every entry in entries {
     identical(shares_under(plan.tube_of, strands, 2 * entry.pair + entry.side), some(entry.shares))

@@ -12,6 +12,11 @@ pub spec fn is_division(stretches: [Stretch], tube_count: Int, tube_of: [Size]) 
     }
 }
 
+// No division into this many tubes exists.
+pub spec fn cannot_be_divided(stretches: [Stretch], tubes: Int) -> Bool {
+  every tube_of: List<Size> { not is_division(stretches, tubes, tube_of) }
+}
+
 pub type Plan {
   pub readonly stretches: List<Stretch>,
   pub readonly tube_count: Size,
@@ -46,9 +51,7 @@ pub fn Plan.new(stretches: [Stretch], tubes: Int) -> Plan {
   // Every request is either met or refused, and it's only refused if it can't be met.
   claim never panics
   claim terminates
-  claim if fails {
-    every tube_of: List<Size> { not is_division(stretches, tubes, tube_of) }
-  }
+  claim if fails { cannot_be_divided(stretches, tubes) }
 
   // The crowd is real, and a tube for each of its pairs would be enough.
   claim if fails Crowd(crowd) {
@@ -236,9 +239,7 @@ pub fn Plan.keeping(stretches: [Stretch], tubes: Int, given: [Int]) -> Plan {
     clash.is_real(stretches, given) and has_room(stretches, tubes)
   }
 
-  claim if fails Crowd(_) {
-    every tube_of: List<Size> { not is_division(stretches, tubes, tube_of) }
-  }
+  claim if fails Crowd(_) { cannot_be_divided(stretches, tubes) }
 
   // Pairs share a tube exactly when they were given the same number.
   claim if succeeds {
