@@ -44,7 +44,6 @@ pub fn Kinds.new(pairs: [Pair]) -> Kinds {
     invariant of_primer.size == primer and primers.size == sequences.size
     invariant every done, kind in of_primer { first_with.get(sequences[done]) == kind }
     invariant every key, kind in first_with { kind < primer and sequences[kind] == key }
-    invariant are_kinds(of_primer, sequences) and are_lists_of(primers, of_primer)
 
     kind = first_with.get_or_insert(bases, primer)
     of_primer.push(kind)

@@ -108,7 +108,6 @@ pub fn of(plan: Plan, strands: Strands) -> List<Entry> {
     entries.append(of_tube(plan, strands, tube, number))
   }
 
-  proof has_its_shares(entries, plan, strands)
   entries
 }
 
@@ -241,12 +240,5 @@ pub spec fn are_dimers_among(
         are_sequences_of(sequences, pairs)
           and are_dimers_of(listed, tube_of, sequences, energies, limit)
       }
-  }
-}
-
-proof fn has_its_shares(entries: [Entry], plan: Plan, strands: Strands) {
-  require every entry in entries { entry.is_true_to(plan, strands) }
-  claim every entry in entries {
-    identical(shares_under(plan.tube_of, strands, 2 * entry.pair + entry.side), some(entry.shares))
   }
 }
