@@ -39,8 +39,11 @@ pub fn site_of(primer: Int) -> Int {
     is_site(result) and primer_at(result - primers_per_pair) == primer
   }
 
-  strand_of(primer) + primers_per_pair
+  site_beside(strand_of(primer))
 }
+
+// The same, from the primer's strand.
+pub fn site_beside(strand: Int) -> Int { strand + primers_per_pair }
 
 pub fn is_site(strand: Int) -> Bool { strand % strands_per_pair >= primers_per_pair }
 

@@ -3,7 +3,7 @@ import math
 import ./equilibrium { Mixture }
 import ./matrix { Matrix }
 import ./numbering {
-  primer_at, primer_in_panel, site_of, strand_in_panel, strand_of, strands_per_pair,
+  primer_at, primer_in_panel, site_beside, site_of, strand_in_panel, strand_of, strands_per_pair,
 }
 import ./strands { Strands }
 
@@ -12,7 +12,7 @@ import ./strands { Strands }
 pub type Tube {
   pub readonly members: List<Int>,
   kinds: List<Size>,  // of each primer
-  primers_by_kind: Map<Size, List<Int>>,
+  strands_by_kind: Map<Int, List<Int>>,
   mixture: Mixture,
   free: List<F64>,
 }
@@ -35,10 +35,12 @@ pub fn Tube.new(strands: Strands, pairs: [Size]) -> Tube {
     2 * pairs.size,
     primer => strands.kinds.of_primer[primer_in_panel(pairs, primer)],
   )
-  var primers_by_kind = Map<Size, List<Int>>()
-  for primer, kind in kinds { primers_by_kind.get_or_insert(kind, []).push(primer) }
+  var strands_by_kind = Map<Int, List<Int>>()
+  for primer, kind in kinds {
+    strands_by_kind.get_or_insert(kind, []).push(strand_of(primer))
+  }
 
-  Tube { members, kinds, primers_by_kind, mixture, free: mixture.solve() }
+  Tube { members, kinds, strands_by_kind, mixture, free: mixture.solve() }
 }
 
 pub fn Tube.primer_count(self) -> Int { @members.size / 2 }
@@ -48,30 +50,24 @@ fn Tube.held(self, strand: Int, holder: Int) -> F64 {
   @mixture.constants.at(strand, holder) * @free[strand] * @free[holder]
 }
 
-// The primers of its kind that are in this tube, including itself. Two pairs may list the same
-// primer, and then its molecules do the job of either.
+// The strands of the primers of its kind in this tube, including its own. Two pairs may list the
+// same primer, and then its molecules do the job of either.
 fn Tube.copies(self, primer: Int) -> [Int] {
-  @primers_by_kind.get(@kinds[primer]) else panic("every primer is listed under its kind")
-}
-
-// The strands of all a primer's copies. A site has no copies, so it's by itself.
-fn Tube.strands_like(self, strand: Int) -> List<Int> {
-  primer = primer_at(strand) else return [strand]
-  @copies(primer).map(each => strand_of(each))
+  @strands_by_kind.get(@kinds[primer]) else panic("every primer is listed under its kind")
 }
 
 // The primer's duplex with its own site, as a share of the scarcer of the two.
 pub fn Tube.bound_share(self, primer: Int) -> F64 {
-  site = site_of(primer)
-  duplex = @copies(primer).sum(each => @held(site, strand_of(each)))
-  duplex / min(@copies(primer).sum(each => @mixture.totals[strand_of(each)]), @mixture.totals[site])
+  (copies, site) = (@copies(primer), site_of(primer))
+  duplex = copies.sum(each => @held(site, each))
+  duplex / min(copies.sum(each => @mixture.totals[each]), @mixture.totals[site])
 }
 
 // The share of the primer that's held by anything but the sites that it's listed for.
 pub fn Tube.stuck_share(self, primer: Int) -> F64 {
   strand = strand_of(primer)
   held = @free[strand] * math.dot(@mixture.constants.row(strand), @free)
-  on_target = @copies(primer).sum(each => @held(strand, site_of(each)))
+  on_target = @copies(primer).sum(each => @held(strand, site_beside(each)))
   (held - on_target) / @mixture.totals[strand]
 }
 
@@ -103,10 +99,15 @@ pub data Competitor { strand: Int, taken: Int, share: F64 }
 pub fn Tube.main_competitor(self, primer: Int) -> Competitor? {
   (own, site) = (strand_of(primer), site_of(primer))
   var competitors = List<Competitor>()
-  for (taken, intended) in [(own, @strands_like(site)), (site, @strands_like(own))] {
+  for (taken, intended) in [(own, [site][..]), (site, @copies(primer))] {
     for strand in 0..@members.size {
       // All the listings of one primer are one competitor. A tie goes to the first of them.
-      holders = @strands_like(strand)
+      holders: List<Int> = if primer_at(strand) is some(rival) {
+        copy @copies(rival)
+      } else {
+        [strand]
+      }
+
       share = holders.sum(holder => @held(taken, holder)) / @mixture.totals[taken]
       if not intended.has(strand) and share > 0.0 {
         competitors.push(Competitor {
