@@ -22,70 +22,67 @@
     answer for a sound file.
 
 ## Other rules
-- A primer's bound share is its duplex with its site, as a share of the scarcer of the two. So it can
-  show as 100% bound and 100% stuck, since a trace of it is enough to cover a scarce target.
-- A primer that several pairs list counts as all of it in the tube. With plentiful targets, three
-  such pairs show 33.3% together and 100% apart.
-- A primer's other matches on the targets don't compete for it.
-- The weakest primer comes first. Divisions are compared by their bound shares from the weakest up, at
-  the 0.1% that's shown, even if a stronger primer loses more. If those are all level, the one with
-  less stuck in total wins.
-- The search needn't find the best division, and very full tubes may be as slow as README.md says.
-- The user chooses the number of tubes.
-- Tubes needn't be equally full, and an empty one isn't listed. The same input gives the same report.
-- Stretches overlap if they're on the same named target and have a base in common. Targets are linear.
-- Overlaps are judged by a given `start` and `end`, once they've been checked as README.md says.
-- Two primers that fit only at the same end are accepted.
-- The forward primer is checked first. If none of a primer's matches fits, the refusal names the one
-  that the smallest change of `start` or `end` would fit. A tie goes to the match that begins lowest
-  on the target as it's written, and then to pointing right.
-- If a pair is refused for where its primers lie, and both match but nowhere facing each other, the
-  message begins by saying so, with or without a `start` and an `end`. It doesn't advise giving them.
+### Shares and competitors
+- A primer can show as 100% bound and 100% stuck, since a trace of it is enough to cover a scarce target.
+- Each site is a strand of its own, as long as its primer, at its pair's `target_nM`.
+- Primers in one tube that have the same sequence act as one, under the name of the first that's listed.
+  - They count together toward their sites' bound shares. So with plentiful targets, three pairs that
+    list one primer show 33.3% together and 100% apart.
+  - They aren't stuck on each other's sites, though those sites compete for them.
+  - They're one competitor, and they make their dimers once. A dimer that's in two tubes counts twice.
+- A single mismatch costs its two steps or a loop of two bases, whichever is less.
+
+### Choosing the tubes
+- Divisions are compared by their bound shares from the weakest up, at the 0.1% that's shown, even if a
+  stronger primer loses more. If those are all level, the one with less stuck in total wins.
+- When a pair moves, the pairs that overlaps force along change places between the same two tubes, and
+  never go to a third.
+- Tubes needn't be equally full, and an empty one isn't listed.
+- The same input gives the same report. Of equally strong alignments any may be drawn, but always the
+  same one.
+
+### Where the primers lie
+- Targets are linear.
 - Either primer of a pair may be the one that reads as the target is written. A primer that's found
   binds the end where it's found. With a given `start` and `end`, the two go whichever way round binds
   more strongly, and on a tie the forward one goes at the start.
 - A primer that's its own reverse complement matches both strands, so it needs a `start` and an `end`.
-- A primer's site is as long as the primer, at its end of the stretch. Each site is a strand of its
-  own, at its pair's `target_nM`.
-- Primers in one tube that have the same sequence count together toward their sites' bound shares,
-  and aren't stuck on each other's sites, though those sites compete for them. They're one competitor,
-  named after the first that's listed.
-- A single mismatch costs its two steps or a loop of two bases, whichever is less.
-- N and the other ambiguity codes, U, and spaces inside a sequence are unknown letters, in targets too.
-- A FASTA header line is refused if it has a CR with more than white space after it, even before the
-  `>`. A CR amid a sequence's letters is an unknown letter.
-- Only the first mistake in the files is reported.
+- A primer's nearest match is the one that the smallest change of `start` or `end` would fit. A tie goes
+  to the match that begins lowest on the target as it's written, and then to pointing right.
+- If a pair is refused for where its primers lie, and both match but nowhere facing each other, the
+  message begins by saying so, with or without a `start` and an `end`. It doesn't advise giving them.
+
+### Reading the files
+- N and the other ambiguity codes, U, and a space or a CR inside a sequence are unknown letters, in
+  targets too.
+- A FASTA header line is refused if it has a CR with more than white space after it, even before the `>`.
 - A CSV may be separated by commas, semicolons, tabs or bars, whichever finds the most of the required
-  columns in its header. Its columns may come in any order and case, and others are ignored.
-- A repeated name is refused only if this run reads that column, so `tube` may repeat without `--keep`.
-- A CSV line of only spaces and tabs is skipped as an empty one is, before the header too, and still
-  counts in line numbers. Inside a quoted cell, it's part of the cell.
-- A row of empty cells is skipped, but one that has only a note in a spare column is refused.
-- For the limit on a quoted cell, a bare CR is a line break too. That limit is checked before the row's
-  number of cells.
+  columns in its header. Its columns may come in any order and case.
+- A column's name may be repeated unless this run reads it, so `tube` may repeat without `--keep`.
+- A CSV line that's empty, or only spaces and tabs, is skipped, before the header too, and still counts
+  in line numbers. Inside a quoted cell, it's part of the cell. A row of empty cells is skipped too, but
+  one that has only a note in a spare column is refused.
+- For the limit on a quoted cell, a bare CR is a line break too.
+- A `tube` cell is read as `start` and `end` are, so `03` and `+3` are tube 3, and `3.0` is refused.
 - A step may be written from either strand, and may be repeated if its energy is the same.
 - Temperatures are from 0 to 100 °C, concentrations from 1e-12 to 1e9 nM, and dH and dS within ±1000.
-- A step's ΔG at 37 °C is checked after the rest of its row, and before the next row.
-- A duplex with a binding constant above 1e217 L/mol is refused, since floats can't hold its
-  equilibrium. With real energies that takes some 90 bases of G and C at 0 °C, or 200 at 60 °C.
+- A duplex with a binding constant above 1e217 L/mol is refused, even if `--keep` has its strands in
+  different tubes, since floats can't hold its equilibrium. With real energies that takes some 90 bases
+  of G and C at 0 °C, or 200 at 60 °C.
+
+### Which refusal comes first
+- Only the first mistake in the files is reported.
+  - A row's quotes are checked before its number of cells.
+  - The forward primer is checked before the reverse one.
+  - A step's ΔG at 37 °C, or a pair's `tube`, is checked after the rest of its row, and before the next.
+- Overlaps in my own tubes are looked for once the files have no mistakes. The refusal names the first
+  pair in the file that overlaps an earlier one in its tube, and the earliest of those.
+
+### Dimers
 - A dimer's ΔG is that of the strongest alignment in which the primer extends, even if another kind is
   stronger. If each primer extends on the other, the stronger is shown, and on a tie the earlier
   primer extends. "Earlier" goes by the pairs file, forward before reverse.
-- For dimers, energies and shares are compared as they're shown, to 0.1. KCAL and POINTS aren't
-  rounded, so `--dimers -3.95` acts as -4, and `--slack 0.19` as 0.1.
-- Primers with the same sequence in a tube make their dimers once, under the name of the first there.
-  If they're in two tubes, a dimer that's in both counts twice.
+- Energies and shares are compared as they're shown, to 0.1. KCAL and POINTS aren't rounded, so
+  `--dimers -3.95` acts as -4, and `--slack 0.19` as 0.1.
 - Dimers are listed by tube, then strongest first, then earliest extending primer, then earliest other.
-- In a drawing, the shorter side of a loop is filled out with `-` after its bases. Of equally strong
-  alignments, any may be drawn, but always the same one.
-- With `--dimers` and without `--keep`, no move of a pair nor swap of two is left that would lower the
-  count within the slack, in a panel of any size. The pairs that overlaps force along change places
-  between the same two tubes, and never go to a third.
-- 400 pairs in four tubes, at `--dimers -4`, take at most three times as long as without it.
-- 300 pairs in four tubes take at most ten times as long with Nextera or TruSeq tails as without.
-- With `--keep`, a row's tube is checked after the rest of that row, and before the next row. It's read
-  as `start` and `end` are, so `03` and `+3` are tube 3, and `3.0` is refused.
-- Overlaps in my own tubes are looked for once the files have no mistakes. If no division into `--tubes`
-  could part them, that's the usual refusal. Otherwise it names the first pair in the file that
-  overlaps an earlier one in its tube, and the earliest of those.
-- With `--keep`, a duplex that's too tight is refused even if its strands are in different tubes.
+- In a drawing, the `-` that fills out the shorter side of a loop comes after that side's bases.
