@@ -73,7 +73,6 @@
 ### Which refusal comes first
 - Only the first mistake in the files is reported.
   - A row's quotes are checked before its number of cells.
-  - The forward primer is checked before the reverse one.
   - A step's ΔG at 37 °C, or a pair's `tube`, is checked after the rest of its row, and before the next.
 - Overlaps in my own tubes are looked for once the files have no mistakes. The refusal names the first
   pair in the file that overlaps an earlier one in its tube, and the earliest of those.

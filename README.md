@@ -5,9 +5,10 @@ those primers cling to each other and not to the DNA. This command divides them 
 they interfere least, and reports how well each one binds and what most gets in its way.
 
 A **primer** is a short strand of DNA, and a **target** is a longer sequence that you want to copy part
-of. Primers come in **pairs**, a forward one and a reverse one. A pair's **stretch** is the part of its
-target that it copies, from one primer to the other with both included. A primer's **site** is the piece
-of the target that it's meant to bind, at its own end of the stretch.
+of. Primers come in **pairs**, a forward one and a reverse one, and all your pairs make a **panel**. A
+pair's **stretch** is the part of its target that it copies, from one primer to the other with both
+included. A primer's **site** is the piece of the target that it's meant to bind, at its own end of the
+stretch.
 
 The command finds the strongest alignment of every primer with every other primer and every site. It
 solves each tube's binding equilibrium, and swaps pairs between tubes to improve the weakest primer.
