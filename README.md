@@ -189,10 +189,10 @@ Here virus1/R and geneA/F are two thirds stuck on each other, which the command'
   primers, which don't bind each other. So a primer's other matches don't compete for it.
 
 ## How long it takes
-On four cores, 300 pairs in four tubes take a few seconds, or about 9 with Nextera tails. A panel of
-1,000 pairs in eight tubes takes about a minute. Fuller tubes are much slower, so the same panel in two
-takes over a quarter of an hour. `--dimers` usually takes up to twice as long. `--keep` has no search,
-and takes about 4 seconds for 1,000 pairs.
+On four cores, 300 pairs in four tubes take a few seconds, or usually 10 to 15 with Nextera tails. A
+panel of 1,000 pairs in eight tubes takes about a minute. Fuller tubes are much slower, so the same panel
+in two takes over a quarter of an hour. `--dimers` usually takes up to twice as long. `--keep` has no
+search, and takes about 4 seconds for 1,000 pairs.
 
 ## What's proved, and what's tested
 ### Proved
